@@ -1,0 +1,88 @@
+import random
+import ../test/support/grid { Cell, Grid, Swap, bitboard_of }
+
+// Reads a drawing in which a, b and c are gems, and anything else is a hole.
+fn drawn(drawing: Str) -> Board<3> {
+  var gems = [u64(0); 3]
+  for row, line in drawing.lines().reversed() {
+    for column, symbol in line.bytes {
+      if symbol is 'a'..='c' { gems[Int(symbol - 'a')] |= cells.at(row, column) }
+    }
+  }
+
+  Board { gems }
+}
+
+fn board_of(plain: Grid) -> Board<4> {
+  var gems = [u64(0); 4]
+  for color in 0..4 { gems[color] = plain.bitboard(:gem(color)) }
+  Board { gems }
+}
+
+// Returns an 8 by 8 grid of four colors, in which up to a third of the cells are holes.
+fn random_grid(seed: Int) -> Grid {
+  var rng = random.new(seed), rows = List<List<Cell>>()
+  holes = rng.below(4)
+  for _ in 0..8 {
+    var row = List<Cell>()
+    for _ in 0..8 {
+      row.push(if rng.below(9) < holes { :hole } else { :gem(rng.below(4)) })
+    }
+
+    rows.push(row)
+  }
+
+  Grid { rows }
+}
+
+fn settled_grid(seed: Int) -> Grid {
+  var plain = random_grid(seed), rng = random.stream(seed, 1)
+  while plain.runs().first() is some(place) { plain.put(place, :gem(rng.below(4))) }
+  plain
+}
+
+fn swaps_of(swaps: [Swap]) -> Swaps {
+  Swaps {
+    across: bitboard_of(swaps.filter(swap => swap.from.row == swap.to.row).map(swap => swap.from)),
+    up: bitboard_of(swaps.filter(swap => swap.from.row != swap.to.row).map(swap => swap.from)),
+  }
+}
+
+test "runs of three or more are found, and may cross" {
+  expect drawn("aab").runs() == 0
+  expect drawn("baaaab").runs() == 0b011110
+  expect drawn("abc\nacb\naaa").runs() == 0x01_01_07
+}
+
+test "a run doesn't wrap around an edge or cross a hole" {
+  expect drawn("a#######\n######aa").runs() == 0
+  expect drawn("aa######\n#######a").runs() == 0
+  expect drawn("a#\na#\n##\n##\n##\n##\n##\n#a").runs() == 0
+  expect drawn("aa#a").runs() == 0
+}
+
+test "a swap doesn't wrap around an edge or enter a hole" {
+  expect drawn("aaba").legal_swaps() == Swaps { across: 0b100, up: 0 }
+  expect drawn("aa#a").legal_swaps() == Swaps { across: 0, up: 0 }
+  expect drawn("a#######\n#####aab").legal_swaps() == Swaps { across: 0, up: 0 }
+  expect drawn("a#######\n####abaa").legal_swaps() == Swaps { across: 0b1_0000, up: 0 }
+}
+
+test "the runs are those that are found cell by cell" (seed: Int) {
+  plain = random_grid(seed)
+  expect board_of(plain).runs() == bitboard_of(plain.runs())
+}
+
+test "the legal swaps are those that are found by trying each" (seed: Int) {
+  plain = settled_grid(seed)
+  expect board_of(plain).legal_swaps() == swaps_of(plain.legal_swaps())
+}
+
+test "a swap exchanges two gems and leaves the rest" (seed: Int) {
+  plain = settled_grid(seed)
+  swap = plain.legal_swaps().last() else return
+  var board = board_of(plain), expected = plain
+  board.exchange(bitboard_of([swap.from, swap.to]))
+  expected.exchange(swap)
+  expect board == board_of(expected)
+}

@@ -1,0 +1,78 @@
+// The plain version's board, which is checked cell by cell. It calls nothing of the package's.
+
+pub type Cell = hole | empty | gem(Int)
+
+// rows[0] is the bottom row.
+pub data Grid { rows: List<List<Cell>> }
+
+pub data Place { row: Int, column: Int }
+pub data Swap { from: Place, to: Place }
+
+// Beyond an edge there are only holes.
+pub fn Grid.at(self, place: Place) -> Cell {
+  row = @rows.get(place.row) else return :hole
+  row.get(place.column) else :hole
+}
+
+pub fn Grid.put(edit self, place: Place, cell: Cell) { @rows[place.row][place.column] = cell }
+
+// Lists every place, from the bottom row up, and from left to right in each row.
+pub fn Grid.places(self) -> List<Place> {
+  var places = List<Place>()
+  for row, cells in @rows {
+    for column in 0..cells.size { places.push(Place { row, column }) }
+  }
+
+  places
+}
+
+pub fn Grid.runs(self) -> List<Place> { @places().filter(place => @is_in_run(place)) }
+
+fn Grid.is_in_run(self, place: Place) -> Bool {
+  if @at(place) is not :gem(_) { return false }
+  width = @streak(place, 0, -1) + 1 + @streak(place, 0, 1)
+  height = @streak(place, -1, 0) + 1 + @streak(place, 1, 0)
+  width >= 3 or height >= 3
+}
+
+// Counts the gems in a line from this one, in one direction, that have its color.
+fn Grid.streak(self, from: Place, up: Int, right: Int) -> Int {
+  for steps in 1..8 {
+    next = Place { row: from.row + steps * up, column: from.column + steps * right }
+    if @at(next) != @at(from) { return steps - 1 }
+  }
+
+  7
+}
+
+// Tries every swap, those along a row first, and lists the ones that make a run.
+pub fn Grid.legal_swaps(self) -> List<Swap> {
+  var legal = List<Swap>(), trial = copy self
+  for (up, right) in [(0, 1), (1, 0)] {
+    for from in @places() {
+      to = Place { row: from.row + up, column: from.column + right }
+      if @at(from) is not :gem(_) or @at(to) is not :gem(_) { continue }
+      swap = Swap { from, to }
+      trial.exchange(swap)
+      if trial.is_in_run(from) or trial.is_in_run(to) { legal.push(swap) }
+      trial.exchange(swap)
+    }
+  }
+
+  legal
+}
+
+pub fn Grid.exchange(edit self, swap: Swap) {
+  moved = @at(swap.from)
+  @put(swap.from, @at(swap.to))
+  @put(swap.to, moved)
+}
+
+// Returns the places that hold this, as a bitboard, for comparing with the package's.
+pub fn Grid.bitboard(self, cell: Cell) -> u64 {
+  bitboard_of(@places().filter(place => @at(place) == cell))
+}
+
+pub fn bitboard_of(places: [Place]) -> u64 {
+  places.sum(place => u64(1) << (8 * place.row + place.column))
+}
