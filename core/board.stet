@@ -41,8 +41,8 @@ pub inline fn Board.legal_swaps<n>(self) -> Swaps {
   down_right = up_left <<% 7
 
   // A gem that moves makes a run with the two cells ahead of it, with two on one side of where it
-  // lands, or with one on each side. A shift below can't wrap, since it reads from a cell that the
-  // set beside it has shown to be on the board.
+  // lands, or with one on each side. These shifts need no masks: each is paired with a likeness
+  // that keeps it on the board, or else wraps onto the right column, where `beside` is empty.
   can_go_right = (two_right & (beside >> 2))
     | (up_right & (above >> 9))
     | (down_right & (above <<% 15))

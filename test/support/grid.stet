@@ -68,6 +68,20 @@ pub fn Grid.exchange(edit self, swap: Swap) {
   @put(swap.to, moved)
 }
 
+// Lets each gem fall to the lowest empty cell below it, through any holes.
+pub fn Grid.drop_gems(edit self) {
+  for from in @places() {
+    if @at(from) is not :gem(_) { continue }
+    for row in 0..from.row {
+      to = Place { row, column: from.column }
+      if @at(to) is :empty {
+        @exchange(Swap { from, to })
+        break
+      }
+    }
+  }
+}
+
 // Returns the places that hold this, as a bitboard, for comparing with the package's.
 pub fn Grid.bitboard(self, cell: Cell) -> u64 {
   bitboard_of(@places().filter(place => @at(place) == cell))
