@@ -1,0 +1,118 @@
+// The plain version, which plays one game alone and checks it cell by cell. It shares only the
+// types Level and Outcome with the package, and takes for granted that the level is valid.
+import random
+import ../../core/level { Level }
+import ../../core/outcome { Outcome }
+import ./grid { Cell, Grid, Place }
+
+// The generator xoroshiro128++, as its authors give it.
+pub data Generator { s0: u64, s1: u64 }
+
+pub fn Generator.next(edit self) -> u64 {
+  output = (@s0 +% @s1).rotate_left(17) +% @s0
+  @s1 ^= @s0
+  @s0 = @s0.rotate_left(49) ^ @s1 ^ (@s1 <<% 21)
+  @s1 = @s1.rotate_left(28)
+  output
+}
+
+type Game {
+  level: Level,
+  generator: Generator,
+  grid: Grid,
+  jelly: List<Place>,
+  cleared_by_color: List<Int>,
+}
+
+pub fn play(level: Level, seed: Int, number: Size) -> Outcome {
+  var game = Game.new(level, seed, number), outcome = Outcome {}
+  game.deal()
+  while not outcome.is_won and outcome.moves < level.move_limit {
+    if game.grid.legal_swaps().is_empty() {
+      outcome.reshuffles += 1
+      game.deal()
+    }
+
+    game.make_move()
+    outcome.moves += 1
+    outcome.is_won = game.has_met_goals()
+  }
+
+  for color in 0..level.colors.size { outcome.gems[color] = game.grid.bitboard(:gem(color)) }
+  outcome
+}
+
+fn Game.new(level: Level, seed: Int, number: Size) -> Game {
+  var rows = List<List<Cell>>(), jelly = List<Place>()
+  for row, line in level.shape.lines().reversed() {
+    rows.push(line.bytes.map(symbol => if symbol == '#' { Cell.hole } else { Cell.empty }))
+    for column, symbol in line.bytes {
+      if symbol == 'j' { jelly.push(Place { row, column }) }
+    }
+  }
+
+  var stream = random.stream(seed, number)
+  s0 = stream.next()
+  generator = Generator { s0, s1: stream.next() | 1 }
+  Game { level, generator, grid: Grid { rows }, jelly, cleared_by_color: level.colors.map(_ => 0) }
+}
+
+// Fills the board and lets it settle, for no credit, until that leaves a legal move.
+fn Game.deal(edit self) {
+  loop {
+    @replace_gems(@grid.places().filter(place => @grid.at(place) is not :hole))
+    while not @grid.runs().is_empty() { @replace_gems(@grid.runs()) }
+    if not @grid.legal_swaps().is_empty() { return }
+  }
+}
+
+fn Game.make_move(edit self) {
+  swaps = @grid.legal_swaps()
+  @grid.exchange(swaps[Int(@generator.next() >> 32) * swaps.size / (1 << 32)])
+  loop {
+    runs = @grid.runs()
+    if runs.is_empty() { return }
+    for place in runs {
+      if @grid.at(place) is :gem(color) { @cleared_by_color[color] += 1 }
+    }
+
+    @jelly.retain(place => not runs.has(place))
+    @replace_gems(runs)
+  }
+}
+
+fn Game.replace_gems(edit self, places: [Place]) {
+  for place in places { @grid.put(place, :empty) }
+  @grid.drop_gems()
+  loop {
+    empty = @grid.places().filter(place => @grid.at(place) is :empty)
+    if empty.is_empty() { return }
+    @roll_for(empty)
+  }
+}
+
+// Each place rolls a die, whose face is read from its own bit of a few random words. It stays empty
+// if the face has no color.
+fn Game.roll_for(edit self, places: [Place]) {
+  colors = @level.colors.size
+  var words = List<u64>()
+  for _ in 0..(if colors <= 4 { 2 } else { 3 }) { words.push(@generator.next()) }
+  for place in places {
+    var face = 0
+    for digit, word in words {
+      face += Int((word >> (8 * place.row + place.column)) & 1) << digit
+    }
+
+    if face < colors { @grid.put(place, :gem(face)) }
+  }
+}
+
+fn Game.has_met_goals(self) -> Bool {
+  @level.goals.all(goal => match goal {
+    :clear_gems(count) => @cleared_by_color.sum() >= count
+    :collect(color, count) => {
+      @cleared_by_color[@level.colors.find(color) else panic("the level has the color")] >= count
+    }
+    :clear_jelly => @jelly.is_empty()
+  })
+}
