@@ -1,0 +1,62 @@
+// One game's random numbers.
+//
+// The generator is xoroshiro128++, since it has only two words of state, and needs no multiplying,
+// which vector units do slowly. Games side by side all roll together, so each roll says whether
+// this game needed it. If not, its dice stay as they were, and so never depend on its neighbors.
+import random
+import ./cells { Cells }
+
+pub data Dice { low: u64, high: u64 }
+
+pub fn Dice.new(seed: Int, game_number: Size) -> Dice {
+  var stream = random.stream(seed, game_number)
+  low = stream.next()
+
+  // A state of all zeros would never change.
+  Dice { low, high: stream.next() | 1 }
+}
+
+// Returns a number below `choices`, whose chances differ by at most 2^-32. With no choices it
+// returns 0, and doesn't count as a roll.
+pub inline fn Dice.pick(edit self, choices: u64) -> u64 {
+  var rolled = copy self
+
+  // The mask changes nothing, but lets a vector use its 32-bit multiply.
+  picked = ((rolled.next() >> 32) * (choices & 0xffff_ffff)) >> 32
+  @keep_if(choices != 0, rolled)
+  picked
+}
+
+// Rolls a die for each of the empty cells at once, and returns the cells that got each of n colors.
+// Some may get none, and have to roll again, which keeps the colors exactly equally likely. With no
+// empty cells, it doesn't count as a roll.
+pub inline fn Dice.roll_colors<n>(edit self, empty: Cells) -> [Cells; n] {
+  // Each word has one binary digit of every cell's face.
+  var rolled = copy self
+  ones = rolled.next()
+  twos = rolled.next()
+  fours = if n > 4 { rolled.next() } else { 0 }
+  @keep_if(empty != 0, rolled)
+
+  var gems = [empty; n]
+  for face in 0..n {
+    gems[face] &= if face & 1 != 0 { ones } else { ~ones }
+    gems[face] &= if face & 2 != 0 { twos } else { ~twos }
+    gems[face] &= if face & 4 != 0 { fours } else { ~fours }
+  }
+
+  gems
+}
+
+inline fn Dice.next(edit self) -> u64 {
+  output = (@low +% @high).rotate_left(17) +% @low
+  mixed = @low ^ @high
+  @low = @low.rotate_left(49) ^ mixed ^ (mixed <<% 21)
+  @high = mixed.rotate_left(28)
+  output
+}
+
+inline fn Dice.keep_if(edit self, was_needed: Bool, rolled: Dice) {
+  @low = if was_needed { rolled.low } else { @low }
+  @high = if was_needed { rolled.high } else { @high }
+}
