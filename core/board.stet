@@ -3,6 +3,7 @@
 // Nothing here branches on the gems, so a loop that calls these functions for several boards
 // becomes vector instructions.
 import ./cells { Cells, having }
+import ./colors { each_color }
 
 // No cell is in two of the bitboards. A hole or an empty cell is in none.
 pub data Board<n> { gems: [Cells; n] }
@@ -12,7 +13,7 @@ pub data Swaps { across: Cells, up: Cells }
 
 pub inline fn Board.occupied<n>(self) -> Cells {
   var found: Cells = 0
-  for color in 0..n { found |= @gems[color] }
+  each_color<n>(color => { found |= @gems[color] })
   found
 }
 
@@ -69,9 +70,9 @@ pub inline fn Board.legal_swaps<n>(self) -> Swaps {
 
 // Exchanges the gems in a pair of cells, whose colors differ. With no cells, it does nothing.
 pub inline fn Board.exchange<n>(edit self, pair: Cells) {
-  for color in 0..n {
+  each_color<n>(color => {
     @gems[color] ^= if @gems[color] & pair != 0 { pair } else { 0 }
-  }
+  })
 }
 
 // Returns the gems that have the color of the gem `up` rows higher and `right` columns to the
@@ -80,9 +81,9 @@ inline fn Board.alike<n>(self, up: Int, right: Int) -> Cells {
   require 0 <= up <= 2, -1 <= right <= 2, cells.side * up + right > 0
 
   var found: Cells = 0
-  for color in 0..n {
+  each_color<n>(color => {
     found |= @gems[color] & (@gems[color] >> (cells.side * up + right))
-  }
+  })
 
   // This drops the pairs that wrap around an edge.
   found & having(u64.max_value(), up, right)

@@ -5,10 +5,11 @@
 // this game needed it. If not, its dice stay as they were, and so never depend on its neighbors.
 import random
 import ./cells { Cells }
+import ./colors { each_color }
 
 pub data Dice { low: u64, high: u64 }
 
-pub fn Dice.new(seed: Int, game_number: Size) -> Dice {
+pub fn Dice.new(seed: Int, game_number: Int) -> Dice {
   var stream = random.stream(seed, game_number)
   low = stream.next()
 
@@ -39,11 +40,11 @@ pub inline fn Dice.roll_colors<n>(edit self, empty: Cells) -> [Cells; n] {
   @keep_if(empty != 0, rolled)
 
   var gems = [empty; n]
-  for face in 0..n {
+  each_color<n>(face => {
     gems[face] &= if face & 1 != 0 { ones } else { ~ones }
     gems[face] &= if face & 2 != 0 { twos } else { ~twos }
     gems[face] &= if face & 4 != 0 { fours } else { ~fours }
-  }
+  })
 
   gems
 }

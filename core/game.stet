@@ -5,6 +5,7 @@
 // use wrapping operators, since a guard would be a branch. None can pass the move limit.
 import ./board { Board, Swaps }
 import ./cells { Cells }
+import ./colors { each_color }
 import ./dice { Dice }
 import ./gravity { Fall }
 import ./outcome { Outcome }
@@ -28,7 +29,7 @@ pub data Game<n> {
 // Returns a game whose board is empty, so that the first refill deals it.
 pub inline fn Game.new<n>(rules: Rules, dice: Dice) -> Game<n> {
   var colors_wanted = [u64(0); n]
-  for color in 0..n { colors_wanted[color] = rules.targets.by_color[color] }
+  each_color<n>(color => { colors_wanted[color] = rules.targets.by_color[color] })
   Game {
     board: Board { gems: [0; n] },
     dice,
@@ -44,7 +45,7 @@ pub inline fn Game.new<n>(rules: Rules, dice: Dice) -> Game<n> {
 // Rolls once for each empty cell, and returns those that are still empty.
 pub inline fn Game.refill<n>(edit self, rules: Rules) -> Cells {
   new_gems = @dice.roll_colors<n>(rules.shape & ~@board.occupied())
-  for color in 0..n { @board.gems[color] |= new_gems[color] }
+  each_color<n>(color => { @board.gems[color] |= new_gems[color] })
   rules.shape & ~@board.occupied()
 }
 
@@ -82,13 +83,13 @@ pub inline fn Game.outcome<n>(self) -> Outcome {
     reshuffles: Int(@reshuffles),
   }
 
-  for color in 0..n { outcome.gems[color] = @board.gems[color] }
+  each_color<n>(color => { outcome.gems[color] = @board.gems[color] })
   outcome
 }
 
 inline fn Game.has_met_goals<n>(self) -> Bool {
   var wanted = @gems_wanted | @jelly
-  for color in 0..n { wanted |= @colors_wanted[color] }
+  each_color<n>(color => { wanted |= @colors_wanted[color] })
   wanted == 0
 }
 
@@ -108,9 +109,9 @@ inline fn Game.pick_swap<n>(edit self, swaps: Swaps) -> Cells {
 inline fn Game.score<n>(edit self, cleared: Cells) {
   @jelly &= ~cleared
   @gems_wanted = still_wanted(@gems_wanted, cleared)
-  for color in 0..n {
+  each_color<n>(color => {
     @colors_wanted[color] = still_wanted(@colors_wanted[color], cleared & @board.gems[color])
-  }
+  })
 }
 
 inline fn still_wanted(wanted: u64, cleared: Cells) -> u64 {
@@ -119,7 +120,7 @@ inline fn still_wanted(wanted: u64, cleared: Cells) -> u64 {
 
 inline fn Game.remove<n>(edit self, cleared: Cells, rules: Rules) {
   fall = Fall.of(rules.shape & ~cleared)
-  for color in 0..n {
+  each_color<n>(color => {
     @board.gems[color] = rules.shape_fall.spread(fall.pack(@board.gems[color] & ~cleared))
-  }
+  })
 }

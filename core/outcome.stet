@@ -1,5 +1,5 @@
 import ./cells { Cells }
-import ./rules { max_colors }
+import ./colors { max_colors }
 
 // How one game ended.
 pub data Outcome {

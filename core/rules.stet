@@ -1,12 +1,8 @@
 // Checks a level, and turns it into the masks and counts that games are played by.
 import ./cells { Cells, having }
+import ./colors { ColorCount, max_colors }
 import ./gravity { Fall }
 import ./level { Color, Goal, Level, LevelError }
-
-pub const max_colors = 8
-
-// With two colors, nearly every refill makes another run, so a cascade would hardly ever settle.
-pub type ColorCount = Int where 3 <= it <= max_colors
 
 pub type Rules {
   pub readonly shape: Cells,
@@ -75,8 +71,8 @@ fn has_room_to_move(shape: Cells) -> Bool {
   })
 }
 
-fn Targets.of(goals: [Goal], colors: [Color], jelly: Cells) -> Targets fails LevelError {
-  require colors.size <= max_colors
+fn Targets.of(goals: [Goal], palette: [Color], jelly: Cells) -> Targets fails LevelError {
+  require palette.size <= max_colors
 
   if goals.is_empty() { fail :no_goals }
 
@@ -86,7 +82,7 @@ fn Targets.of(goals: [Goal], colors: [Color], jelly: Cells) -> Targets fails Lev
     match goal {
       :clear_gems(count) => targets.gems = max(targets.gems, gem_count(count))
       :collect(color, count) => {
-        slot = colors.find(color) else fail :missing_color(color)
+        slot = palette.find(color) else fail :missing_color(color)
         targets.by_color[slot] = max(targets.by_color[slot], gem_count(count))
       }
       :clear_jelly => {
