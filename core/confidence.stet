@@ -1,0 +1,31 @@
+// How far a win rate from a sample of games can be trusted.
+
+// 95% of a normal distribution is within this many standard deviations of its mean.
+const z = 1.959963984540054
+
+pub data Sample { wins: Size, games: Size } where 1 <= games and wins <= games
+
+// The win rates that a sample is consistent with, from 0 to 1.
+pub data Interval { low: F64, high: F64 }
+
+pub fn Sample.rate(self) -> F64 { F64(@wins) / F64(@games) }
+
+// Returns Wilson's 95% interval, with a continuity correction. The textbook interval would have no
+// width at all if no game or every game were won.
+pub fn Sample.interval(self) -> Interval {
+  Interval { low: 1.0 - highest_rate(@games - @wins, @games), high: highest_rate(@wins, @games) }
+}
+
+// The interval is lopsided near 0 and 1, so this is the longer of its two sides.
+pub fn Sample.margin(self) -> F64 {
+  interval = @interval()
+  max(@rate() - interval.low, interval.high - @rate())
+}
+
+fn highest_rate(wins: Int, games: Int) -> F64 {
+  if wins == games { return 1.0 }
+  n = F64(games)
+  corrected = F64(wins) + 0.5
+  spread = z * (corrected * (F64(games - wins) - 0.5) / n + z * z / 4.0).sqrt()
+  (corrected + z * z / 2.0 + spread) / (n + z * z)
+}
