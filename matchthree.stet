@@ -2,16 +2,27 @@
 
 pub module
 
+import ./core/confidence
+import ./core/estimate as estimates
 import ./core/lanes
 import ./core/level as levels
 import ./core/outcome
 import ./core/rules { Rules }
 
 pub type Color = levels.Color
+pub type Estimate = estimates.Estimate
+pub type GameCount = estimates.GameCount
 pub type Goal = levels.Goal
+pub type Interval = confidence.Interval
 pub type Level = levels.Level
 pub type LevelError = levels.LevelError
 pub type Outcome = outcome.Outcome
+
+// Plays a seed's first games on all cores, and reports how often and how quickly they were won. The
+// answer is the same on every machine.
+pub fn estimate(level: Level, games: GameCount, seed: Int) -> Estimate fails LevelError {
+  estimates.by_playing(Rules.of(level), games, seed)
+}
 
 // Plays `count` of a seed's games, from number `first` on, and returns how each ended. A game's
 // outcome depends only on the level, the seed and its number.

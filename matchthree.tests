@@ -46,3 +46,40 @@ test "another seed gives other games" {
 test "a bad level is refused, even for no games" {
   expect play(Level { ..small, move_limit: 0 }, 0, 1) fails :no_moves
 }
+
+test "an estimate counts each game once, wherever the batches end" {
+  games = each(1, 511, 512, 513, 1100)
+  outcomes = play(small, games, 7)
+  report = estimate(small, games, 7)
+  expect report.games == games and report.wins == outcomes.count(ended => ended.is_won)
+  expect report.reshuffles == outcomes.sum(ended => ended.reshuffles)
+  expect report.wins_by_moves.size <= small.move_limit + 1
+  for moves, wins in report.wins_by_moves {
+    expect wins == outcomes.count(ended => ended.is_won and ended.moves == moves)
+  }
+}
+
+// This is worked out by hand, so it doesn't lean on the plain version. A strip with a legal move is
+// AABA or ABAA, so the move clears three gems. Three more go only if the refill makes a run, which
+// it does if the three new gems match, or the two beside the B are B's: 3 + 3 - 1 ways in 27.
+test "a strip of four cells is won as often as arithmetic says" {
+  strip = Level {
+    shape: "....",
+    colors: [:red, :green, :blue],
+    move_limit: 1,
+    goals: [:clear_gems(4)],
+  }
+
+  report = estimate(strip, 5000, 1)
+  expect (report.win_rate() - 5.0 / 27.0).abs() <= report.margin_of_error()
+}
+
+test "jelly that no run can reach is never cleared" {
+  report = estimate(Level { ..small, shape: "j###\n....", goals: [:clear_jelly] }, 100, 1)
+  expect report.wins == 0 and report.wins_by_moves.is_empty() and report.margin_of_error() > 0.0
+}
+
+test "a huge move limit or goal costs nothing by itself" {
+  expect estimate(Level { ..small, move_limit: Int.max_value() }, 20, 1).wins == 20
+  expect estimate(Level { ..small, goals: [:clear_gems(Int.max_value())] }, 20, 1).wins == 0
+}

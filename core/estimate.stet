@@ -1,0 +1,86 @@
+// Plays a level's games on all cores, and reports on them.
+import parallel
+import ./confidence { Interval, Sample }
+import ./lanes
+import ./outcome { Outcome }
+import ./rules { Rules }
+import ./tally { Tally }
+
+pub type GameCount = Int where 1 <= it <= 1 << 56
+
+// Lanes stand idle at the end of a batch, which costs about 1% at this size.
+const batch_size = 512
+const max_parts = 64
+
+pub type Estimate {
+  pub readonly games: Size,
+  pub readonly wins: Size,
+  // Item m is the number of wins that took m moves. The list ends at the longest win.
+  pub readonly wins_by_moves: List<Size>,
+  // How many times, in all the games, a move left no legal move and the board was dealt again.
+  pub readonly reshuffles: Size,
+} where 1 <= games and wins <= games
+
+pub fn by_playing(rules: Rules, games: GameCount, seed: Int) -> Estimate {
+  total = parallel.fold(
+    games.ceil_div(batch_size),
+    max_parts,
+    Tally.new(),
+    (edit part, batch) => {
+      first = batch * batch_size
+      var outcomes = List.filled(min(batch_size, games - first), Outcome {})
+      lanes.play(rules, seed, first, edit outcomes)
+      for outcome in outcomes { part.record(outcome) }
+    },
+    (edit part, take later) => part.merge(later),
+  )
+
+  Estimate {
+    games: total.games,
+    wins: total.wins(),
+    wins_by_moves: total.wins_by_moves,
+    reshuffles: total.reshuffles,
+  }
+}
+
+// Returns the share of the games that were won, from 0 to 1.
+pub fn Estimate.win_rate(self) -> F64 { @sample().rate() }
+
+// With 95% confidence, the level's true win rate is within this much of `win_rate`.
+pub fn Estimate.margin_of_error(self) -> F64 { @sample().margin() }
+
+// Returns the range that has the true win rate, with 95% confidence. Near 0 or 1, one side of it is
+// shorter than the margin of error.
+pub fn Estimate.interval(self) -> Interval { @sample().interval() }
+
+// Returns the mean number of moves in a win, or none if no game was won.
+pub fn Estimate.mean_moves(self) -> F64? {
+  if @wins == 0 { return none }
+  var total = 0.0
+  for moves, wins in @wins_by_moves { total += F64(moves) * F64(wins) }
+  total / F64(@wins)
+}
+
+// Returns the fewest moves that were enough for half of the wins, or none if no game was won.
+pub fn Estimate.median_moves(self) -> Int? {
+  var so_far = 0
+  for moves, wins in @wins_by_moves {
+    so_far += wins
+    if 2 * so_far >= @wins { return moves }
+  }
+
+  none
+}
+
+fn Estimate.sample(self) -> Sample { Sample { wins: @wins, games: @games } }
+
+Estimate is Shown {
+  fn text(self) -> Text {
+    // The margin is rounded up, so that it never shows as 0.
+    margin = (@margin_of_error() * 10_000.0).ceil() / 100.0
+    rate = "{(@win_rate() * 100.0).to_fixed(2)}% ± {margin.to_fixed(2)}%"
+    won = "won {@wins} of {@games} ({rate})"
+    mean = @mean_moves() else return won
+    "{won}, in {mean.to_fixed(1)} moves on average"
+  }
+}

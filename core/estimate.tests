@@ -1,0 +1,19 @@
+fn of_wins(games: Size, take wins_by_moves: List<Size>) -> Estimate {
+  Estimate { games, wins: wins_by_moves.sum(), wins_by_moves, reshuffles: 0 }
+}
+
+test "the mean and the median are of the wins alone" {
+  skewed = of_wins(10, [0, 2, 1, 0, 0, 0, 0, 0, 1])
+  expect skewed.win_rate() == 0.4 and skewed.mean_moves() == 3.0 and skewed.median_moves() == 1
+  expect of_wins(10, [0, 1, 1, 1]).median_moves() == 2
+}
+
+test "with no wins there's no mean or median" {
+  expect of_wins(10, []).mean_moves() is none and of_wins(10, []).median_moves() is none
+}
+
+test "an estimate is shown on one line" {
+  expect "{of_wins(263, [0, 0, 54, 27])}"
+    == "won 81 of 263 (30.80% ± 6.02%), in 2.3 moves on average"
+  expect "{of_wins(1_000_000, [])}" == "won 0 of 1000000 (0.00% ± 0.01%)"
+}

@@ -1,0 +1,17 @@
+fn tally_of(endings: [(Bool, u8)]) -> Tally {
+  var tally = Tally.new()
+  for (is_won, moves) in endings { tally.record(Outcome { is_won, moves, reshuffles: 2 }) }
+  tally
+}
+
+test "only wins are counted by their moves" {
+  tally = tally_of([(true, 3), (false, 9), (true, 1), (true, 3)])
+  expect tally == Tally { games: 4, reshuffles: 8, wins_by_moves: [0, 1, 0, 2] }
+  expect tally.wins() == 3
+}
+
+test "merging two tallies is like keeping one" (first: List<(Bool, u8)>, second: List<(Bool, u8)>) {
+  var merged = tally_of(first)
+  merged.merge(tally_of(second))
+  expect merged == tally_of(first + second)
+}
