@@ -10,6 +10,7 @@ import ./core/outcome
 import ./core/rules { Rules }
 
 pub type Color = levels.Color
+pub type Comparison = estimates.Comparison
 pub type Estimate = estimates.Estimate
 pub type GameCount = estimates.GameCount
 pub type Goal = levels.Goal

@@ -22,6 +22,14 @@ pub fn Sample.margin(self) -> F64 {
   max(@rate() - interval.low, interval.high - @rate())
 }
 
+// Says whether this rate is lower than the other by more than chance would explain. That's so if
+// Newcombe's 95% interval for their difference leaves out 0.
+pub fn Sample.is_clearly_below(self, other: Sample) -> Bool {
+  room_above = @interval().high - @rate()
+  room_below = other.rate() - other.interval().low
+  other.rate() - @rate() > (room_above * room_above + room_below * room_below).sqrt()
+}
+
 fn highest_rate(wins: Int, games: Int) -> F64 {
   if wins == games { return 1.0 }
   n = F64(games)

@@ -50,3 +50,23 @@ test "there's a margin even if no game or every game is won" (games: u32) {
   expect sample.margin() > 0.0
   expect 0.0 <= interval.low <= sample.rate() <= interval.high <= 1.0
 }
+
+test "two samples of one rate are told apart at most 5% of the time" {
+  (games, other_games) = each((5, 5), (40, 40), (10, 90))
+  for percent in 0..=100 by 5 {
+    rate = F64(percent) / 100.0
+    other_chances = chances_of_wins(other_games, rate)
+    var mistaken = 0.0
+    for wins, chance in chances_of_wins(games, rate) {
+      for other_wins, other_chance in other_chances {
+        one = Sample { wins, games }
+        other = Sample { wins: other_wins, games: other_games }
+        if one.is_clearly_below(other) or other.is_clearly_below(one) {
+          mistaken += chance * other_chance
+        }
+      }
+    }
+
+    expect mistaken <= 0.05
+  }
+}

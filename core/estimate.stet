@@ -21,6 +21,8 @@ pub type Estimate {
   pub readonly reshuffles: Size,
 } where 1 <= games and wins <= games
 
+pub type Comparison = harder | easier | too_close_to_call
+
 pub fn by_playing(rules: Rules, games: GameCount, seed: Int) -> Estimate {
   total = parallel.fold(
     games.ceil_div(batch_size),
@@ -70,6 +72,12 @@ pub fn Estimate.median_moves(self) -> Int? {
   }
 
   none
+}
+
+// Says whether this level is harder than another, which means that it's won less often.
+pub fn Estimate.compared_with(self, other: Estimate) -> Comparison {
+  if @sample().is_clearly_below(other.sample()) { return :harder }
+  if other.sample().is_clearly_below(@sample()) { :easier } else { :too_close_to_call }
 }
 
 fn Estimate.sample(self) -> Sample { Sample { wins: @wins, games: @games } }

@@ -17,3 +17,12 @@ test "an estimate is shown on one line" {
     == "won 81 of 263 (30.80% ± 6.02%), in 2.3 moves on average"
   expect "{of_wins(1_000_000, [])}" == "won 0 of 1000000 (0.00% ± 0.01%)"
 }
+
+test "a level is only called harder or easier if the gap is beyond chance" {
+  half = of_wins(20_000, [0, 10_000])
+  expect of_wins(20_000, [0, 9780]).compared_with(half) == :harder
+  expect half.compared_with(of_wins(20_000, [0, 9780])) == :easier
+  expect of_wins(20_000, [0, 9820]).compared_with(half) == :too_close_to_call
+  expect half.compared_with(half) == :too_close_to_call
+  expect of_wins(1, []).compared_with(half) == :too_close_to_call
+}
