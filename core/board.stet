@@ -2,7 +2,7 @@
 //
 // Nothing here branches on the gems, so a loop that calls these functions for several boards
 // becomes vector instructions.
-import ./cells { Cells, having }
+import ./cells { Cells, has, having }
 import ./colors { each_color }
 
 // No cell is in two of the bitboards. A hole or an empty cell is in none.
@@ -19,8 +19,29 @@ pub inline fn Board.occupied<n>(self) -> Cells {
 
 // Returns the gems that are in a line of three or more of one color.
 pub inline fn Board.runs<n>(self) -> Cells {
-  beside = @alike(0, 1)
-  above = @alike(1, 0)
+  claim every row in 0..8 {
+    every column in 0..8 { has(result, row, column) == @is_in_run(row, column) }
+  }
+
+  lines_of_three(@alike(0, 1), @alike(1, 0))
+}
+
+// Takes the gems that match the one to their right, and those that match the one above.
+inline fn lines_of_three(beside: Cells, above: Cells) -> Cells {
+  claim if beside & cells.right_column == 0 {
+    every row in 0..8 {
+      every column in 0..8 {
+        has(result, row, column)
+          == ((has(beside, row, column) and has(beside, row, column + 1))
+            or (has(beside, row, column - 1) and has(beside, row, column))
+            or (has(beside, row, column - 2) and has(beside, row, column - 1))
+            or (has(above, row, column) and has(above, row + 1, column))
+            or (has(above, row - 1, column) and has(above, row, column))
+            or (has(above, row - 2, column) and has(above, row - 1, column)))
+      }
+    }
+  } by bits
+
   row_starts = beside & (beside >> 1)
   column_starts = above & (above >> 8)
   in_rows = row_starts | (row_starts <<% 1) | (row_starts <<% 2)
@@ -79,6 +100,11 @@ pub inline fn Board.exchange<n>(edit self, pair: Cells) {
 // right.
 inline fn Board.alike<n>(self, up: Int, right: Int) -> Cells {
   require 0 <= up <= 2, -1 <= right <= 2, cells.side * up + right > 0
+  claim every row in 0..8 {
+    every column in 0..8 { has(result, row, column) == @is_like(row, column, up, right) }
+  } by bits
+
+  claim if right == 1 { result & cells.right_column == 0 } by bits
 
   var found: Cells = 0
   each_color<n>(color => {
@@ -87,4 +113,26 @@ inline fn Board.alike<n>(self, up: Int, right: Int) -> Cells {
 
   // This drops the pairs that wrap around an edge.
   found & having(u64.max_value(), up, right)
+}
+
+// The rule of the game, a cell at a time: the cell is the first, second or third of a line.
+spec fn Board.is_in_run<n>(self, row: Int, column: Int) -> Bool {
+  @starts_line(row, column, 0, 1)
+    or @starts_line(row, column - 1, 0, 1)
+    or @starts_line(row, column - 2, 0, 1)
+    or @starts_line(row, column, 1, 0)
+    or @starts_line(row - 1, column, 1, 0)
+    or @starts_line(row - 2, column, 1, 0)
+}
+
+spec fn Board.starts_line<n>(self, row: Int, column: Int, up: Int, right: Int) -> Bool {
+  @is_like(row, column, up, right) and @is_like(row + up, column + right, up, right)
+}
+
+// Says whether this cell has the color of the one `up` rows higher and `right` columns to the
+// right.
+spec fn Board.is_like<n>(self, row: Int, column: Int, up: Int, right: Int) -> Bool {
+  any color in 0..n {
+    has(@gems[color], row, column) and has(@gems[color], row + up, column + right)
+  }
 }

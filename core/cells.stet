@@ -18,6 +18,11 @@ pub fn at(row: Int, column: Int) -> Cells {
   u64(1) << (side * row + column)
 }
 
+// For claims. Beyond an edge there are no cells, so a rule that's stated by this can't wrap.
+pub spec fn has(cells: Cells, row: Int, column: Int) -> Bool {
+  0 <= row < 8 and 0 <= column < 8 and (cells >> (8 * row + column)) & 1 == 1
+}
+
 // Returns the cells whose neighbor, `up` rows higher and `right` columns to the right, is in the
 // set. Both may be negative. Nothing has a neighbor beyond an edge.
 pub inline fn having(cells: Cells, up: Int, right: Int) -> Cells {
