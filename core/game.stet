@@ -53,6 +53,15 @@ pub inline fn Game.refill<n>(edit self, rules: Rules) -> Cells {
 // board with no legal move is emptied instead. Returns true, and changes nothing, if the game is
 // over.
 pub inline fn Game.advance<n>(edit self, rules: Rules) -> Bool {
+  // While there's a run, the game neither moves nor ends. Otherwise it ends if it's won or spent.
+  spec was_settled = (old @board).runs() == 0
+
+  claim if not was_settled { @moves == old @moves }
+  claim result == (was_settled and ((old self).has_met_goals() or old @moves == rules.move_limit))
+
+  // It never makes more moves than the level allows.
+  claim if old @moves <= rules.move_limit { old @moves <= @moves <= rules.move_limit }
+
   is_settled = @board.runs() == 0
   is_over = is_settled & (@has_met_goals() | (@moves == rules.move_limit))
   is_turn = is_settled & (not is_over)

@@ -7,18 +7,25 @@ pub type Tally {
   // Item m is the number of wins that took m moves. The list ends at the longest win.
   pub readonly wins_by_moves: List<Size> = [],
 }
+  claim @wins_by_moves.sum() <= @games
 
 pub fn Tally.new() -> Tally { Tally {} }
 
 pub fn Tally.wins(self) -> Int { @wins_by_moves.sum() }
 
 pub fn Tally.record(edit self, outcome: Outcome) {
+  claim @games == old @games + 1
+  claim @wins_by_moves.sum() == (old @wins_by_moves).sum() + Int(outcome.is_won)
+
   @games += 1
   @reshuffles += outcome.reshuffles
   if outcome.is_won { add_wins(edit @wins_by_moves, outcome.moves, 1) }
 }
 
 pub fn Tally.merge(edit self, other: Tally) {
+  claim @games == old @games + other.games
+  claim @wins_by_moves.sum() == (old @wins_by_moves).sum() + other.wins_by_moves.sum()
+
   @games += other.games
   @reshuffles += other.reshuffles
   for moves, wins in other.wins_by_moves { add_wins(edit @wins_by_moves, moves, wins) }
