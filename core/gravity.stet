@@ -35,9 +35,6 @@ pub inline fn Fall.spread(self, packed: Cells) -> Cells {
   raise(raise(raise(packed, @by_4, 4), @by_2, 2), @by_1, 1)
 }
 
-// Says whether the kept cells are packed already, so that `pack` and `spread` do nothing.
-pub fn Fall.is_still(self) -> Bool { @by_1 | @by_2 | @by_4 == 0 }
-
 inline fn lower(gems: Cells, starts: Cells, rows: Int) -> Cells {
   require 1 <= rows <= 4
 

@@ -18,11 +18,6 @@ test "a gem falls through a hole" {
   expect Fall.of(shape).spread(Fall.of(gem).pack(gem)) == cells.at(1, 2)
 }
 
-test "only a shape with a hole under a cell needs spreading" {
-  expect Fall.of(0x01_03_07).is_still()
-  expect not Fall.of(0x07_03_01).is_still()
-}
-
 // Each gem has a color of its own, so any change in their order would show.
 test "every column of holes, gaps and gems falls as it does cell by cell" {
   for pattern in 0..3.pow(8) {
