@@ -13,3 +13,16 @@
 5. Falling gems keep their column and their order, and none is lost or made on the way.
 6. The report counts every game once, and no win takes more moves than the limit.
 7. The margin of error never claims more certainty than the games give, even if none or all are won.
+
+## Other rules
+- A shape is refused if its lines differ in length, or if no swap on it could ever make a run.
+- A level is refused if it repeats a color, has no goal or no move, asks for fewer than one gem or
+  for a color that it lacks, or has a jelly goal but no jelly.
+- Jelly that no run can reach isn't refused. The level is just never won.
+- Jelly is ignored unless clearing it is a goal. It stays in its cell, and a deal doesn't bring it back.
+- A cleared gem counts toward every goal that it fits, and only once if it's in two runs.
+- A deal that has to be repeated counts as one reshuffle, or as none at the start of a game. A game
+  that has ended isn't reshuffled.
+- The order of a level's colors changes which games a seed gives, but not the chance of winning.
+- The margin of error is the longer side of the interval, and is rounded up when it's printed.
+- With an even number of wins, the median is the lower of the middle two.

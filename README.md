@@ -1,2 +1,79 @@
 # matchthree
-A Stet package that estimates how hard a match-three level is, by playing thousands of random games.
+A Stet package that estimates how hard a match-three level is. It plays thousands of games of random legal moves, and reports how often they're won, the margin of error, and how many moves the wins took.
+
+Add it to a program with `stet add PATH/TO/THIS/FOLDER games/matchthree`, and then:
+
+```stet
+import games/matchthree { Level }
+
+fn main() {
+  level = Level {
+    shape: """
+      #....#
+      ......
+      .j##j.
+      ......
+      ......
+      """,
+    colors: [:red, :yellow, :green, :blue, :purple],
+    move_limit: 15,
+    goals: [:collect(:red, 10), :clear_jelly],
+  }
+
+  estimate = matchthree.estimate(level, games: 20_000, seed: 1)
+  Console.print("{estimate}")
+
+  shorter = matchthree.estimate(Level { ..level, move_limit: 14 }, games: 20_000, seed: 1)
+  Console.print("with one move less, it's {shorter.compared_with(estimate).name}")
+}
+```
+```text
+won 10865 of 20000 (54.33% ± 0.70%), in 11.5 moves on average
+with one move less, it's harder
+```
+demo/main.stet compares three levels. Build and run it with `stet build demo/main.stet -o tmp/demo && tmp/demo`.
+
+## Calls
+| Call | What it gives |
+|-|-|
+| `estimate(level, games, seed)` | An Estimate of the seed's first `games` games, played on all cores |
+| `play(level, count, seed, first)` | Each game's Outcome (`is_won`, `moves`, `reshuffles` and the last board, `gems`), from game number `first` on, played on one core |
+
+Both fail with a LevelError, which prints what's wrong, if the level isn't valid.
+
+| Of an Estimate | What it is |
+|-|-|
+| `games`, `wins`, `win_rate()` | The counts, and their ratio from 0 to 1 |
+| `margin_of_error()`, `interval()` | How far the true rate may be from that, with 95% confidence (Wilson's interval, with a continuity correction) |
+| `wins_by_moves` | A list whose item `m` is the number of wins that took `m` moves |
+| `mean_moves()`, `median_moves()` | The same in one number, or none if no game was won |
+| `reshuffles` | How often, in all the games, a move left no legal move |
+| `compared_with(other)` | `:harder`, `:easier` or `:too_close_to_call`, by the win rates |
+
+A random player is worse than a person, so use the rate to rank levels, and not to predict how often people will win.
+
+## The game
+- **The shape** is at most 8 by 8. `.` is a cell, `j` is a cell with jelly, and `#` is a hole. Gems fall through holes, but runs and swaps don't cross them.
+- **The colors** are three or more of `:red`, `:orange`, `:yellow`, `:green`, `:blue`, `:purple`, `:white` and `:black`.
+- **A move** swaps two neighbors to make a run of three or more in a row or a column. It's picked evenly from all the legal ones. There are no special gems.
+- **A cascade** clears all runs at once, drops the gems above, and fills the empty cells with evenly random colors, until no run is left.
+- **The goals** are `:clear_gems(n)` of any colors, `:collect(color, n)` and `:clear_jelly`, which needs a gem cleared from each `j`. A game is won if all are met once a move has settled, even its last move.
+- **The deal** fills the board and lets it settle, which counts toward no goal. If no legal move remains, then or later, the board is dealt again, and that costs no move.
+
+## Speed
+A board is one 64-bit word for each color. Eight games run side by side in the lanes of a vector, each with its own random numbers, and a game that ends hands its lane to the next.
+
+On a 2 GHz Xeon with four cores, the 20,000 games above take about 5 ms with AVX-512, and 9 ms with AVX2. The plain version takes 700 ms. Time grows with the moves that are played. A game that can't be won, as when no run can reach some jelly, plays all of its moves.
+
+## What's proved, and what's tested
+Proved, for 3 to 8 colors:
+- On every board, the shifts and masks find exactly the gems that are in a line of three alike. No run wraps around an edge or crosses a cell with no gem. That a hole never holds a gem, and a cell never two, is only tested.
+- A game's step counts no move, and doesn't end the game, while the board has a run. It never counts a move past the limit. That the board is refilled before each step is only tested.
+- Recording a game, or merging two tallies, adds exactly its games and its wins. That each game is played and recorded once is only tested.
+
+Only tested:
+- Every game ends exactly as it does in the plain version (test/support/plain.stet), however the games are grouped. test/vectors.sh checks that on the real vector instructions, with and without AVX-512, for over 30,000 games on about 600 levels.
+- Finding and picking legal moves, dropping gems (for every possible column), the evenness of the colors, the goals, and which levels are refused.
+- The statistics, against published values and exact binomial chances.
+
+Cascades and deals end by chance, so there's no proof that they do. Indexes and sums that aren't proved safe are checked at run time.
