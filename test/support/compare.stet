@@ -1,5 +1,5 @@
 // Compares the package with the plain version at full size, and prints how long each took.
-import matchthree { Color, Level, Outcome }
+import matchthree { Color, Estimate, Level, Outcome }
 import parallel
 import ./levels { random_level }
 import ./plain
@@ -21,7 +21,10 @@ fn main() {
   plain_start = Clock.monotonic()
   expected = compare(small, 20_000, 1)
   Console.print("the plain version took {Clock.monotonic() - plain_start}")
-  if estimate.wins != expected.count(outcome => outcome.is_won) { panic("the wins are miscounted") }
+  check_counts(estimate, expected)
+
+  // With this many games, each part of the work has several batches.
+  check_counts(matchthree.estimate(small, 200_001, 2), matchthree.play(small, 200_001, 2))
 
   for colors in 3..=8 {
     // The largest board, for a long game.
@@ -46,4 +49,15 @@ fn compare(level: Level, games: Size, seed: Int) -> List<Outcome> {
   }
 
   expected
+}
+
+fn check_counts(estimate: Estimate, outcomes: [Outcome]) {
+  wins = outcomes.filter(outcome => outcome.is_won)
+  by_moves =
+    List.filled_by(estimate.wins_by_moves.size, moves => wins.count(win => win.moves == moves))
+  is_right = estimate.games == outcomes.size
+    and estimate.wins == wins.size
+    and estimate.wins_by_moves == by_moves
+    and estimate.reshuffles == outcomes.sum(outcome => outcome.reshuffles)
+  if not is_right { panic("the games are miscounted: {estimate}") }
 }
