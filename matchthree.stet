@@ -4,10 +4,10 @@ pub module
 
 import ./core/confidence
 import ./core/estimate as estimates
-import ./core/lanes
 import ./core/level as levels
 import ./core/outcome
 import ./core/rules { Rules }
+import ./core/series
 
 pub type Color = levels.Color
 pub type Comparison = estimates.Comparison
@@ -30,6 +30,6 @@ pub fn estimate(level: Level, games: GameCount, seed: Int) -> Estimate fails Lev
 pub fn play(level: Level, count: Size, seed: Int, first: Size = 0) -> List<Outcome>
     fails LevelError {
   var outcomes = List.filled(count, Outcome {})
-  lanes.play(Rules.of(level), seed, first, edit outcomes)
+  series.play(Rules.of(level), seed, first, count, (i, ended) => { outcomes[i] = ended })
   outcomes
 }

@@ -1,3 +1,4 @@
+import ./core/pool
 import ./test/support/levels as made_up
 import ./test/support/plain
 
@@ -32,6 +33,13 @@ test "games end the same however they're grouped" (
   }
 
   expect grouped == play(level, grouped.size, seed)
+}
+
+test "games end as in the plain version when they fill the pool, or wait for a place in it" {
+  expected = List.filled_by(pool.capacity + 10, game => plain.play(small, 3, game))
+  for count in [pool.capacity - 1, pool.capacity, pool.capacity + 1, expected.size] {
+    expect play(small, count, 3) == expected[..count]
+  }
 }
 
 test "the highest game numbers and the most extreme seeds can be played" {

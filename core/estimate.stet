@@ -1,9 +1,8 @@
 // Plays a level's games on all cores, and reports on them.
 import parallel
 import ./confidence { Interval, Sample }
-import ./lanes
-import ./outcome { Outcome }
 import ./rules { Rules }
+import ./series
 import ./tally { Tally }
 
 pub type GameCount = Int where 1 <= it <= 1 << 56
@@ -30,9 +29,13 @@ pub fn by_playing(rules: Rules, games: GameCount, seed: Int) -> Estimate {
     Tally.new(),
     (edit part, batch) => {
       first = batch * batch_size
-      var outcomes = List.filled(min(batch_size, games - first), Outcome {})
-      lanes.play(rules, seed, first, edit outcomes)
-      for outcome in outcomes { part.record(outcome) }
+      series.play(
+        rules,
+        seed,
+        first,
+        min(batch_size, games - first),
+        (_, ended) => part.record(ended),
+      )
     },
     (edit part, take later) => part.merge(later),
   )

@@ -1,71 +1,48 @@
-// One game, as a machine whose every step runs the same instructions, whether the game is being
-// dealt, is about to move or is in a cascade. That lets games in different phases share a vector.
+// One game, as a machine with two kinds of step: a move, and a step of a cascade. Each runs the
+// same instructions whatever the board holds, so that games can share a vector.
 //
-// So an `if` here only chooses between values, and `&` and `|` stand for `and` and `or`. Counters
-// use wrapping operators, since a guard would be a branch. None can pass the move limit.
+// So an `if` here only chooses between values, and `&` and `|` stand for `and` and `or`. The count
+// of moves uses a wrapping operator, since a guard would be a branch. It can't pass the move limit.
 import ./board { Board, Swaps }
 import ./cells { Cells }
 import ./colors { each_color }
 import ./dice { Dice }
 import ./gravity { Fall }
-import ./outcome { Outcome }
 import ./rules { Rules }
 
-// A game with n colors. Call `refill` until it returns no cells, then `advance`, and repeat.
+// A game with n colors. Call `cascade` until it has settled, then `move`, and repeat.
 pub data Game<n> {
   board: Board<n>,
   dice: Dice,
+  // The cells that keep the board from being settled: the empty ones if there are any, and
+  // otherwise those in a run.
+  unsettled: Cells,
   moves: u64,
-  reshuffles: u64,
   // The cells where a cleared gem counts toward the goals: none from a deal until the next move,
   // and otherwise all of them.
   scoring: Cells,
-  // What the goals still ask for.
-  gems_wanted: u64,
-  colors_wanted: [u64; n],
-  jelly: Cells,
 }
 
-// Returns a game whose board is empty, so that the first refill deals it.
+// Returns a game whose board is empty, so that its first cascade deals it.
 pub inline fn Game.new<n>(rules: Rules, dice: Dice) -> Game<n> {
-  var colors_wanted = [u64(0); n]
-  each_color<n>(color => { colors_wanted[color] = rules.targets.by_color[color] })
-  Game {
-    board: Board { gems: [0; n] },
-    dice,
-    moves: 0,
-    reshuffles: 0,
-    scoring: 0,
-    gems_wanted: rules.targets.gems,
-    colors_wanted,
-    jelly: rules.targets.jelly,
-  }
+  Game { board: Board { gems: [0; n] }, dice, unsettled: rules.shape, moves: 0, scoring: 0 }
 }
 
-// Rolls once for each empty cell, and returns those that are still empty.
-pub inline fn Game.refill<n>(edit self, rules: Rules) -> Cells {
-  new_gems = @dice.roll_colors<n>(rules.shape & ~@board.occupied())
-  each_color<n>(color => { @board.gems[color] |= new_gems[color] })
-  rules.shape & ~@board.occupied()
+pub inline fn Game.is_settled<n>(self) -> Bool { @unsettled == 0 }
+
+pub inline fn Game.is_over<n>(self, rules: Rules, has_met_goals: Bool) -> Bool {
+  @is_settled() & (has_met_goals | (@moves == rules.move_limit))
 }
 
-// Makes a move if the board has settled, then clears its runs and drops the gems above them. A
-// board with no legal move is emptied instead. Returns true, and changes nothing, if the game is
-// over.
-pub inline fn Game.advance<n>(edit self, rules: Rules) -> Bool {
-  // While there's a run, the game neither moves nor ends. Otherwise it ends if it's won or spent.
-  spec was_settled = (old @board).runs() == 0
-
-  claim if not was_settled { @moves == old @moves }
-  claim result == (was_settled and ((old self).has_met_goals() or old @moves == rules.move_limit))
+// Makes a random legal move, if the board has settled and the game isn't over. A board that's still
+// settled afterward either belongs to a game that's over, or has no legal move.
+pub inline fn Game.move<n>(edit self, rules: Rules, has_met_goals: Bool) {
+  tested claim if not (old self).is_settled() { @moves == old @moves }
 
   // It never makes more moves than the level allows.
-  claim if old @moves <= rules.move_limit { old @moves <= @moves <= rules.move_limit }
+  tested claim if old @moves <= rules.move_limit { old @moves <= @moves <= rules.move_limit }
 
-  is_settled = @board.runs() == 0
-  is_over = is_settled & (@has_met_goals() | (@moves == rules.move_limit))
-  is_turn = is_settled & (not is_over)
-
+  is_turn = @is_settled() & (not @is_over(rules, has_met_goals))
   legal = @board.legal_swaps()
   pair = @pick_swap(Swaps {
     across: if is_turn { legal.across } else { 0 },
@@ -73,33 +50,44 @@ pub inline fn Game.advance<n>(edit self, rules: Rules) -> Bool {
   })
 
   has_moved = pair != 0
-  is_stuck = is_turn & (not has_moved)
   @board.exchange(pair)
+  @unsettled = if has_moved { @board.runs() } else { @unsettled }
   @moves +%= u64(has_moved)
-  @reshuffles +%= u64(is_stuck & (@scoring != 0))
-  @scoring = if has_moved { rules.shape } else if is_stuck { 0 } else { @scoring }
-
-  cleared = if is_stuck { rules.shape } else { @board.runs() }
-  @score(cleared & @scoring)
-  @remove(cleared, rules)
-  is_over
+  @scoring = if has_moved { rules.shape } else { @scoring }
 }
 
-pub inline fn Game.outcome<n>(self) -> Outcome {
-  var outcome = Outcome {
-    is_won: @has_met_goals(),
-    moves: Int(@moves),
-    reshuffles: Int(@reshuffles),
-  }
-
-  each_color<n>(color => { outcome.gems[color] = @board.gems[color] })
-  outcome
+// Has the next cascade clear the whole board for no credit, which deals it again.
+pub inline fn Game.deal_again<n>(edit self, rules: Rules) {
+  @unsettled = rules.shape
+  @scoring = 0
 }
 
-inline fn Game.has_met_goals<n>(self) -> Bool {
-  var wanted = @gems_wanted | @jelly
-  each_color<n>(color => { wanted |= @colors_wanted[color] })
-  wanted == 0
+// Returns the gems that the next step of the cascade clears for credit.
+pub inline fn Game.scored<n>(self) -> Cells { @unsettled & @scoring & @board.occupied() }
+
+// Clears the runs, drops the gems above them, and rolls a few times for the empty cells. Any that
+// are still empty get more rolls in the next step, and only a full board is searched for runs.
+pub inline fn Game.cascade<n>(edit self, rules: Rules) {
+  tested claim if @is_settled() { @board.runs() == 0 }
+
+  cleared = @unsettled & @board.occupied()
+  fall = Fall.of(rules.shape & ~cleared)
+  each_color<n>(color => {
+    @board.gems[color] = rules.shape_fall.spread(fall.pack(@board.gems[color] & ~cleared))
+  })
+
+  // Four or eight colors never need a second roll. Five waste the most faces of the die.
+  @refill(rules)
+  if n != 4 and n != 8 { @refill(rules) }
+  if n == 5 { @refill(rules) }
+
+  empty = rules.shape & ~@board.occupied()
+  @unsettled = if empty != 0 { empty } else { @board.runs() }
+}
+
+inline fn Game.refill<n>(edit self, rules: Rules) {
+  new_gems = @dice.roll_colors<n>(rules.shape & ~@board.occupied())
+  each_color<n>(color => { @board.gems[color] |= new_gems[color] })
 }
 
 // Returns the two cells of a random swap, or no cells if there's no swap.
@@ -113,23 +101,4 @@ inline fn Game.pick_swap<n>(edit self, swaps: Swaps) -> Cells {
   )
 
   first | (if is_across { first <<% 1 } else { first <<% cells.side })
-}
-
-inline fn Game.score<n>(edit self, cleared: Cells) {
-  @jelly &= ~cleared
-  @gems_wanted = still_wanted(@gems_wanted, cleared)
-  each_color<n>(color => {
-    @colors_wanted[color] = still_wanted(@colors_wanted[color], cleared & @board.gems[color])
-  })
-}
-
-inline fn still_wanted(wanted: u64, cleared: Cells) -> u64 {
-  wanted -% min(wanted, cells.count(cleared))
-}
-
-inline fn Game.remove<n>(edit self, cleared: Cells, rules: Rules) {
-  fall = Fall.of(rules.shape & ~cleared)
-  each_color<n>(color => {
-    @board.gems[color] = rules.shape_fall.spread(fall.pack(@board.gems[color] & ~cleared))
-  })
 }

@@ -1,23 +1,47 @@
+import ./outcome { Outcome }
 import ../test/support/levels { random_level }
 import ../test/support/plain
 
 // Plays one game, and checks each of its steps.
 fn play_alone<n>(rules: Rules, seed: Int) -> Outcome {
-  var game = Game<n>.new(rules, Dice.new(seed, 0))
+  var game = Game<n>.new(rules, Dice.new(seed, 0)), outcome = Outcome {}
+  var cleared = [u64(0); n], jelly = rules.targets.jelly
   loop {
-    while game.refill(rules) != 0 {}
-    expect game.board.occupied() == rules.shape
-    expect game.board.gems.sum(gems => gems.count_ones()) == rules.shape.count_ones()
+    jelly &= ~game.scored()
+    for color in 0..n {
+      cleared[color] += cells.count(game.scored() & game.board.gems[color])
+    }
+
+    game.cascade(rules)
+
+    occupied = game.board.occupied()
+    expect occupied & ~rules.shape == 0
+    expect game.board.gems.sum(gems => gems.count_ones()) == occupied.count_ones()
+    expect game.is_settled() == (occupied == rules.shape and game.board.runs() == 0)
+
+    outcome.is_won = jelly == 0 and cleared.sum() >= rules.targets.gems
+    for color in 0..n {
+      outcome.is_won &= cleared[color] >= rules.targets.by_color[color]
+    }
 
     before = copy game
-    is_over = game.advance(rules)
-    if before.board.runs() != 0 { expect game.moves == before.moves and not is_over }
-    if game.moves != before.moves { expect game.board.occupied() != rules.shape }
-    if is_over {
-      expect game == before
-      return game.outcome()
+    game.move(rules, outcome.is_won)
+    if game.moves != before.moves {
+      expect before.is_settled() and game.board.runs() != 0 and not game.is_settled()
+      continue
+    }
+
+    expect game == before
+    if game.is_over(rules, outcome.is_won) { break }
+    if game.is_settled() {
+      outcome.reshuffles += Int(game.scoring != 0)
+      game.deal_again(rules)
     }
   }
+
+  outcome.moves = Int(game.moves)
+  for color in 0..n { outcome.gems[color] = game.board.gems[color] }
+  outcome
 }
 
 fn expect_same_as_plain<n>(seed: Int) {
