@@ -1,4 +1,5 @@
 import random
+import ./digits { Swaps }
 import ../test/support/grid { Cell, Grid, Swap, bitboard_of }
 
 // Reads a drawing in which a, b and c are gems, and anything else is a hole.
@@ -13,20 +14,23 @@ fn drawn(drawing: Str) -> Board<3> {
   Board { gems }
 }
 
-fn board_of(plain: Grid) -> Board<4> {
-  var gems = [u64(0); 4]
-  for color in 0..4 { gems[color] = plain.bitboard(:gem(color)) }
+fn Board.all_runs<n>(self) -> Cells { @runs(@occupied()) }
+fn Board.all_swaps<n>(self) -> Swaps { @digits().legal_swaps(@occupied()) }
+
+fn board_of<n>(plain: Grid) -> Board<n> {
+  var gems = [u64(0); n]
+  for color in 0..n { gems[color] = plain.bitboard(:gem(color)) }
   Board { gems }
 }
 
-// Returns an 8 by 8 grid of four colors, in which up to a third of the cells are holes.
-fn random_grid(seed: Int) -> Grid {
+// Returns an 8 by 8 grid of this many colors, in which up to a third of the cells are holes.
+fn random_grid(seed: Int, colors: Int) -> Grid {
   var rng = random.new(seed), rows = List<List<Cell>>()
   holes = rng.below(4)
   for _ in 0..8 {
     var row = List<Cell>()
     for _ in 0..8 {
-      row.push(if rng.below(9) < holes { :hole } else { :gem(rng.below(4)) })
+      row.push(if rng.below(9) < holes { :hole } else { :gem(rng.below(colors)) })
     }
 
     rows.push(row)
@@ -35,8 +39,8 @@ fn random_grid(seed: Int) -> Grid {
   Grid { rows }
 }
 
-fn settled_grid(seed: Int) -> Grid {
-  var plain = random_grid(seed), rng = random.stream(seed, 1)
+fn settled_grid(seed: Int, colors: Int) -> Grid {
+  var plain = random_grid(seed, colors), rng = random.stream(seed, 1)
   while plain.runs().first() is some(place) { plain.put(place, :gem(rng.below(4))) }
   plain
 }
@@ -49,40 +53,42 @@ fn swaps_of(swaps: [Swap]) -> Swaps {
 }
 
 test "runs of three or more are found, and may cross" {
-  expect drawn("aab").runs() == 0
-  expect drawn("baaaab").runs() == 0b011110
-  expect drawn("abc\nacb\naaa").runs() == 0x01_01_07
+  expect drawn("aab").all_runs() == 0
+  expect drawn("baaaab").all_runs() == 0b011110
+  expect drawn("abc\nacb\naaa").all_runs() == 0x01_01_07
 }
 
 test "a run doesn't wrap around an edge or cross a hole" {
-  expect drawn("a#######\n######aa").runs() == 0
-  expect drawn("aa######\n#######a").runs() == 0
-  expect drawn("a#\na#\n##\n##\n##\n##\n##\n#a").runs() == 0
-  expect drawn("aa#a").runs() == 0
+  expect drawn("a#######\n######aa").all_runs() == 0
+  expect drawn("aa######\n#######a").all_runs() == 0
+  expect drawn("a#\na#\n##\n##\n##\n##\n##\n#a").all_runs() == 0
+  expect drawn("aa#a").all_runs() == 0
 }
 
 test "a swap doesn't wrap around an edge or enter a hole" {
-  expect drawn("aaba").legal_swaps() == Swaps { across: 0b100, up: 0 }
-  expect drawn("aa#a").legal_swaps() == Swaps { across: 0, up: 0 }
-  expect drawn("a#######\n#####aab").legal_swaps() == Swaps { across: 0, up: 0 }
-  expect drawn("a#######\n####abaa").legal_swaps() == Swaps { across: 0b1_0000, up: 0 }
+  expect drawn("aaba").all_swaps() == Swaps { across: 0b100, up: 0 }
+  expect drawn("aa#a").all_swaps() == Swaps { across: 0, up: 0 }
+  expect drawn("a#######\n#####aab").all_swaps() == Swaps { across: 0, up: 0 }
+  expect drawn("a#######\n####abaa").all_swaps() == Swaps { across: 0b1_0000, up: 0 }
 }
 
 test "the runs are those that are found cell by cell" (seed: Int) {
-  plain = random_grid(seed)
-  expect board_of(plain).runs() == bitboard_of(plain.runs())
+  (few, many) = (random_grid(seed, 4), random_grid(seed, 8))
+  expect board_of<4>(few).all_runs() == bitboard_of(few.runs())
+  expect board_of<8>(many).all_runs() == bitboard_of(many.runs())
 }
 
 test "the legal swaps are those that are found by trying each" (seed: Int) {
-  plain = settled_grid(seed)
-  expect board_of(plain).legal_swaps() == swaps_of(plain.legal_swaps())
+  (few, many) = (settled_grid(seed, 4), settled_grid(seed, 8))
+  expect board_of<4>(few).all_swaps() == swaps_of(few.legal_swaps())
+  expect board_of<8>(many).all_swaps() == swaps_of(many.legal_swaps())
 }
 
 test "a swap exchanges two gems and leaves the rest" (seed: Int) {
-  plain = settled_grid(seed)
+  plain = settled_grid(seed, 4)
   swap = plain.legal_swaps().last() else return
-  var board = board_of(plain), expected = plain
+  var board = board_of<4>(plain), expected = plain
   board.exchange(bitboard_of([swap.from, swap.to]))
   expected.exchange(swap)
-  expect board == board_of(expected)
+  expect board == board_of<4>(expected)
 }

@@ -28,10 +28,15 @@ pub spec fn has(cells: Cells, row: Int, column: Int) -> Bool {
 pub inline fn having(cells: Cells, up: Int, right: Int) -> Cells {
   require -3 <= up <= 3, -3 <= right <= 3
 
-  distance = side * up + right
-  moved = if distance >= 0 { cells >> distance } else { cells <<% -distance }
   columns = if right >= 0 { u64(0xff) >> right } else { (u64(0xff) << -right) & 0xff }
-  moved & (columns * left_column)
+  shifted(cells, side * up + right) & (columns * left_column)
+}
+
+// Moves every cell this many bits lower, which may be negative. A cell can wrap around an edge.
+pub inline fn shifted(cells: Cells, distance: Int) -> Cells {
+  require -64 < distance < 64
+
+  if distance >= 0 { cells >> distance } else { cells <<% -distance }
 }
 
 // The number of cells in each aligned group of 2, 4, 8, 16 and 32 bits, in that group's low bits.

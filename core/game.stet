@@ -3,10 +3,11 @@
 //
 // So an `if` here only chooses between values, and `&` and `|` stand for `and` and `or`. The count
 // of moves uses a wrapping operator, since a guard would be a branch. It can't pass the move limit.
-import ./board { Board, Swaps }
+import ./board { Board }
 import ./cells { Cells }
 import ./colors { each_color }
 import ./dice { Dice }
+import ./digits { Swaps }
 import ./gravity { Fall }
 import ./rules { Rules }
 
@@ -43,7 +44,7 @@ pub inline fn Game.move<n>(edit self, rules: Rules, has_met_goals: Bool) {
   tested claim if old @moves <= rules.move_limit { old @moves <= @moves <= rules.move_limit }
 
   is_turn = @is_settled() & (not @is_over(rules, has_met_goals))
-  legal = @board.legal_swaps()
+  legal = @board.digits().legal_swaps(rules.shape)
   pair = @pick_swap(Swaps {
     across: if is_turn { legal.across } else { 0 },
     up: if is_turn { legal.up } else { 0 },
@@ -51,7 +52,7 @@ pub inline fn Game.move<n>(edit self, rules: Rules, has_met_goals: Bool) {
 
   has_moved = pair != 0
   @board.exchange(pair)
-  @unsettled = if has_moved { @board.runs() } else { @unsettled }
+  @unsettled = if has_moved { @board.runs(rules.shape) } else { @unsettled }
   @moves +%= u64(has_moved)
   @scoring = if has_moved { rules.shape } else { @scoring }
 }
@@ -68,7 +69,7 @@ pub inline fn Game.scored<n>(self) -> Cells { @unsettled & @scoring & @board.occ
 // Clears the runs, drops the gems above them, and rolls a few times for the empty cells. Any that
 // are still empty get more rolls in the next step, and only a full board is searched for runs.
 pub inline fn Game.cascade<n>(edit self, rules: Rules) {
-  tested claim if @is_settled() { @board.runs() == 0 }
+  tested claim if @is_settled() { @board.runs(rules.shape) == 0 }
 
   cleared = @unsettled & @board.occupied()
   fall = Fall.of(rules.shape & ~cleared)
@@ -82,7 +83,7 @@ pub inline fn Game.cascade<n>(edit self, rules: Rules) {
   if n == 5 { @refill(rules) }
 
   empty = rules.shape & ~@board.occupied()
-  @unsettled = if empty != 0 { empty } else { @board.runs() }
+  @unsettled = if empty != 0 { empty } else { @board.runs(rules.shape) }
 }
 
 inline fn Game.refill<n>(edit self, rules: Rules) {

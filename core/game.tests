@@ -17,7 +17,7 @@ fn play_alone<n>(rules: Rules, seed: Int) -> Outcome {
     occupied = game.board.occupied()
     expect occupied & ~rules.shape == 0
     expect game.board.gems.sum(gems => gems.count_ones()) == occupied.count_ones()
-    expect game.is_settled() == (occupied == rules.shape and game.board.runs() == 0)
+    expect game.is_settled() == (occupied == rules.shape and game.board.runs(rules.shape) == 0)
 
     outcome.is_won = jelly == 0 and cleared.sum() >= rules.targets.gems
     for color in 0..n {
@@ -27,7 +27,7 @@ fn play_alone<n>(rules: Rules, seed: Int) -> Outcome {
     before = copy game
     game.move(rules, outcome.is_won)
     if game.moves != before.moves {
-      expect before.is_settled() and game.board.runs() != 0 and not game.is_settled()
+      expect before.is_settled() and game.board.runs(rules.shape) != 0 and not game.is_settled()
       continue
     }
 

@@ -1,0 +1,97 @@
+// A board's colors as binary digits, in which form a step compares its gems. That takes two or
+// three words however many colors there are.
+//
+// Nothing here branches on the gems, so a loop that calls these functions for several boards
+// becomes vector instructions.
+import ./cells { Cells, has, having }
+
+// The cells whose color, of n, has each digit. Digits mean nothing in a cell that has no gem.
+pub data Digits<n> { ones: Cells, twos: Cells, fours: Cells }
+
+// Swaps of two neighbors. Each is named by its left cell in `across`, or its lower cell in `up`.
+pub data Swaps { across: Cells, up: Cells }
+
+// Where one cell is from another.
+type Offset { up: Step, right: Step }
+type Step = Int where -1 <= it <= 1
+
+const here = Offset { up: 0, right: 0 }
+const left = Offset { up: 0, right: -1 }
+const right = Offset { up: 0, right: 1 }
+const up = Offset { up: 1, right: 0 }
+const down = Offset { up: -1, right: 0 }
+
+// Returns the gems that are in a line of three or more of one color, if `gems` are the cells that
+// have one.
+pub inline fn Digits.runs<n>(self, gems: Cells) -> Cells {
+  lines_of_three(@alike(gems, here, right), @alike(gems, here, up))
+}
+
+// Takes the gems that match the one to their right, and those that match the one above.
+inline fn lines_of_three(beside: Cells, above: Cells) -> Cells {
+  claim if beside & cells.right_column == 0 {
+    every row in 0..8 {
+      every column in 0..8 {
+        has(result, row, column)
+          == ((has(beside, row, column) and has(beside, row, column + 1))
+            or (has(beside, row, column - 1) and has(beside, row, column))
+            or (has(beside, row, column - 2) and has(beside, row, column - 1))
+            or (has(above, row, column) and has(above, row + 1, column))
+            or (has(above, row - 1, column) and has(above, row, column))
+            or (has(above, row - 2, column) and has(above, row - 1, column)))
+      }
+    }
+  } by bits
+
+  row_starts = beside & (beside >> 1)
+  column_starts = above & (above >> 8)
+  in_rows = row_starts | (row_starts <<% 1) | (row_starts <<% 2)
+  in_rows | column_starts | (column_starts <<% 8) | (column_starts <<% 16)
+}
+
+// Returns the swaps that make a run. The answer only means that on a board that has no run yet.
+pub inline fn Digits.legal_swaps<n>(self, gems: Cells) -> Swaps {
+  // Each of these sets has the cells where a gem might land. Six say that two of the cell's four
+  // neighbors are alike, and the last two of those are the first two, seen from the other side.
+  left_right = @alike(gems, left, right)
+  up_down = @alike(gems, up, down)
+  up_left = @alike(gems, up, left)
+  up_right = @alike(gems, up, right)
+  down_right = up_left <<% 7
+  down_left = up_right <<% 9
+
+  // Four say that a neighbor is like the gem beyond it. These shifts need no masks: each is paired
+  // below with a set that keeps it on the board, or else wraps onto the right column, where
+  // `beside` is empty.
+  beside = @alike(gems, here, right)
+  above = @alike(gems, here, up)
+  (two_left, two_right) = (beside <<% 2, beside >> 1)
+  (two_up, two_down) = (above >> 8, above <<% 16)
+
+  // A gem makes a run with the two cells ahead of it, with two on one side of where it lands, or
+  // with one on each side.
+  from_left = (up_left & (two_up | down_left)) | (down_left & two_down) | (left_right & two_right)
+  from_right =
+    (up_right & (two_up | down_right)) | (down_right & two_down) | (left_right & two_left)
+  from_below = (down_left & (two_left | down_right)) | (down_right & two_right) | (up_down & two_up)
+  from_above = (up_left & (two_left | up_right)) | (up_right & two_right) | (up_down & two_down)
+
+  Swaps {
+    across: ((from_left >> 1) | from_right) & (gems & having(gems, 0, 1)),
+    up: ((from_below >> 8) | from_above) & (gems & having(gems, 1, 0)),
+  }
+}
+
+// Returns the cells that have gems of one color at both of these offsets.
+inline fn Digits.alike<n>(self, gems: Cells, a: Offset, b: Offset) -> Cells {
+  // Starting from these drops the pairs that wrap around an edge.
+  var found = having(gems, a.up, a.right) & having(gems, b.up, b.right)
+  found &= ~(seen_from(@ones, a) ^ seen_from(@ones, b))
+  found &= ~(seen_from(@twos, a) ^ seen_from(@twos, b))
+  if n > 4 { found &= ~(seen_from(@fours, a) ^ seen_from(@fours, b)) }
+  found
+}
+
+inline fn seen_from(digit: Cells, offset: Offset) -> Cells {
+  cells.shifted(digit, cells.side * offset.up + offset.right)
+}
