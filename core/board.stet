@@ -9,6 +9,21 @@ import ./digits { Digits }
 // No cell is in two of the bitboards. A hole or an empty cell is in none.
 pub data Board<n> { gems: [Cells; n] }
 
+// Returns the board that has a gem in each of these cells, whose digits have to name a color.
+pub inline fn Board.of<n>(digits: Digits<n>, occupied: Cells) -> Board<n> {
+  Digits { ones, twos, fours } = digits
+  low = if n > 4 { occupied & ~fours } else { occupied }
+  var gems = [u64(0); n]
+  each_color<n>(color => {
+    // A digit that's 0 needs no test if a 1 there would be past the last color.
+    gems[color] = if color & 4 != 0 { occupied & fours } else { low }
+    if color & 2 != 0 { gems[color] &= twos } else if color | 2 < n { gems[color] &= ~twos }
+    if color & 1 != 0 { gems[color] &= ones } else if color | 1 < n { gems[color] &= ~ones }
+  })
+
+  Board { gems }
+}
+
 pub inline fn Board.occupied<n>(self) -> Cells {
   var found: Cells = 0
   each_color<n>(color => { found |= @gems[color] })

@@ -92,3 +92,17 @@ test "a swap exchanges two gems and leaves the rest" (seed: Int) {
   expected.exchange(swap)
   expect board == board_of<4>(expected)
 }
+
+fn expect_same_from_digits<n>(seed: Int) {
+  board = board_of<n>(random_grid(seed, n))
+  expect Board.of(board.digits(), board.occupied()) == board
+}
+
+test "a board's digits give the same board back" (seed: Int) {
+  expect_same_from_digits<3>(seed)
+  expect_same_from_digits<4>(seed)
+  expect_same_from_digits<5>(seed)
+  expect_same_from_digits<6>(seed)
+  expect_same_from_digits<7>(seed)
+  expect_same_from_digits<8>(seed)
+}

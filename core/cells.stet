@@ -39,6 +39,11 @@ pub inline fn shifted(cells: Cells, distance: Int) -> Cells {
   if distance >= 0 { cells >> distance } else { cells <<% -distance }
 }
 
+// Takes the bits of `inside` in these cells, and those of `outside` elsewhere.
+pub inline fn select(cells: Cells, inside: u64, outside: u64) -> u64 {
+  outside ^ ((outside ^ inside) & cells)
+}
+
 // The number of cells in each aligned group of 2, 4, 8, 16 and 32 bits, in that group's low bits.
 type Counts { by_2: u64, by_4: u64, by_8: u64, by_16: u64, by_32: u64 }
 

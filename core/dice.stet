@@ -4,8 +4,8 @@
 // which vector units do slowly. Games side by side all roll together, so each roll says whether
 // this game needed it. If not, its dice stay as they were, and so never depend on its neighbors.
 import random
-import ./cells { Cells }
-import ./colors { each_color }
+import ./cells { Cells, select }
+import ./digits { Digits }
 
 pub data Dice { low: u64, high: u64 }
 
@@ -28,10 +28,10 @@ pub inline fn Dice.pick(edit self, choices: u64) -> u64 {
   picked
 }
 
-// Rolls a die for each of the empty cells at once, and returns the cells that got each of n colors.
-// Some may get none, and have to roll again, which keeps the colors exactly equally likely. With no
-// empty cells, it doesn't count as a roll.
-pub inline fn Dice.roll_colors<n>(edit self, empty: Cells) -> [Cells; n] {
+// Rolls a die for each of the empty cells at once, and writes the faces in `digits`. Returns the
+// cells whose face isn't one of the n colors. Those have to roll again, which keeps the colors
+// exactly equally likely. With no empty cells, it doesn't count as a roll.
+pub inline fn Dice.roll_colors<n>(edit self, empty: Cells, edit digits: Digits<n>) -> Cells {
   // Each word has one binary digit of every cell's face.
   var rolled = copy self
   ones = rolled.next()
@@ -39,14 +39,10 @@ pub inline fn Dice.roll_colors<n>(edit self, empty: Cells) -> [Cells; n] {
   fours = if n > 4 { rolled.next() } else { 0 }
   @keep_if(empty != 0, rolled)
 
-  var gems = [empty; n]
-  each_color<n>(face => {
-    gems[face] &= if face & 1 != 0 { ones } else { ~ones }
-    gems[face] &= if face & 2 != 0 { twos } else { ~twos }
-    gems[face] &= if face & 4 != 0 { fours } else { ~fours }
-  })
-
-  gems
+  digits.ones = select(empty, ones, digits.ones)
+  digits.twos = select(empty, twos, digits.twos)
+  if n > 4 { digits.fours = select(empty, fours, digits.fours) }
+  Digits<n> { ones, twos, fours }.past_last_color(empty)
 }
 
 inline fn Dice.next(edit self) -> u64 {

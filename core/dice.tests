@@ -1,13 +1,24 @@
+import ./board { Board }
+
 // Says whether each count is within five standard deviations of an even share.
 fn is_even(counts: [Int]) -> Bool {
   share = F64(counts.sum()) / F64(counts.size)
   share > 100.0 and counts.all(count => (F64(count) - share).abs() < 5.0 * share.sqrt())
 }
 
+fn roll_board<n>(edit dice: Dice, empty: Cells) -> Board<n> {
+  var digits = Digits<n> { ones: 0, twos: 0, fours: 0 }
+  still_empty = dice.roll_colors(empty, edit digits)
+  expect still_empty & ~empty == 0 and (digits.ones | digits.twos | digits.fours) & ~empty == 0
+  Board.of(digits, empty & ~still_empty)
+}
+
 fn color_counts<n>() -> [Int; n] {
   var dice = Dice.new(1, 0), counts = [0; n]
   for _ in 0..2000 {
-    for color, gems in dice.roll_colors<n>(u64.max_value()) { counts[color] += gems.count_ones() }
+    for color, gems in roll_board<n>(edit dice, u64.max_value()).gems {
+      counts[color] += gems.count_ones()
+    }
   }
 
   counts
@@ -30,7 +41,7 @@ test "every choice is equally likely, from one game to the next" {
 
 test "only empty cells get a gem, and none gets two" (seed: Int, empty: Cells) {
   var dice = Dice.new(seed, 0), filled: Cells = 0
-  for gems in dice.roll_colors<5>(empty) {
+  for gems in roll_board<5>(edit dice, empty).gems {
     expect gems & (filled | ~empty) == 0
     filled |= gems
   }
@@ -38,6 +49,6 @@ test "only empty cells get a gem, and none gets two" (seed: Int, empty: Cells) {
 
 test "a roll that isn't needed leaves the dice as they were" (seed: Int) {
   var dice = Dice.new(seed, 0)
-  expect dice.pick(0) == 0 and dice.roll_colors<6>(0) == [0; 6]
+  expect dice.pick(0) == 0 and roll_board<6>(edit dice, 0).gems == [0; 6]
   expect dice == Dice.new(seed, 0)
 }

@@ -1,5 +1,5 @@
-// A board's colors as binary digits, in which form a step compares its gems. That takes two or
-// three words however many colors there are.
+// A board's colors as binary digits, in which form a step compares, drops and rolls them. That
+// takes two or three words however many colors there are.
 //
 // Nothing here branches on the gems, so a loop that calls these functions for several boards
 // becomes vector instructions.
@@ -20,6 +20,17 @@ const left = Offset { up: 0, right: -1 }
 const right = Offset { up: 0, right: 1 }
 const up = Offset { up: 1, right: 0 }
 const down = Offset { up: -1, right: 0 }
+
+// Returns those of these cells whose digits make a number that's n or more.
+pub inline fn Digits.past_last_color<n>(self, among: Cells) -> Cells {
+  match n {
+    3 => among & @twos & @ones
+    5 => among & (@fours & (@twos | @ones))
+    6 => among & @fours & @twos
+    7 => among & @fours & @twos & @ones
+    else => 0
+  }
+}
 
 // Returns the gems that are in a line of three or more of one color, if `gems` are the cells that
 // have one.

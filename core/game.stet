@@ -5,13 +5,12 @@
 // of moves uses a wrapping operator, since a guard would be a branch. It can't pass the move limit.
 import ./board { Board }
 import ./cells { Cells }
-import ./colors { each_color }
 import ./dice { Dice }
-import ./digits { Swaps }
+import ./digits { Digits, Swaps }
 import ./gravity { Fall }
 import ./rules { Rules }
 
-// A game with n colors. Call `cascade` until it has settled, then `move`, and repeat.
+// A game with n colors. Call `drop` and `refill` until it has settled, then `move`, and repeat.
 pub data Game<n> {
   board: Board<n>,
   dice: Dice,
@@ -66,29 +65,44 @@ pub inline fn Game.deal_again<n>(edit self, rules: Rules) {
 // Returns the gems that the next step of the cascade clears for credit.
 pub inline fn Game.scored<n>(self) -> Cells { @unsettled & @scoring & @board.occupied() }
 
-// Clears the runs, drops the gems above them, and rolls a few times for the empty cells. Any that
-// are still empty get more rolls in the next step, and only a full board is searched for runs.
-pub inline fn Game.cascade<n>(edit self, rules: Rules) {
-  tested claim if @is_settled() { @board.runs(rules.shape) == 0 }
+// A board in the middle of a step: its three digits, and then the cells that have a gem.
+pub type Falling = [Cells; 4]
 
-  cleared = @unsettled & @board.occupied()
-  fall = Fall.of(rules.shape & ~cleared)
-  each_color<n>(color => {
-    @board.gems[color] = rules.shape_fall.spread(fall.pack(@board.gems[color] & ~cleared))
-  })
-
-  // Four or eight colors never need a second roll. Five waste the most faces of the die.
-  @refill(rules)
-  if n != 4 and n != 8 { @refill(rules) }
-  if n == 5 { @refill(rules) }
-
-  empty = rules.shape & ~@board.occupied()
-  @unsettled = if empty != 0 { empty } else { @board.runs(rules.shape) }
+// Begins a step of the cascade. It clears the runs, and packs each column down past its holes too.
+pub inline fn Game.drop<n>(self, rules: Rules) -> Falling {
+  occupied = @board.occupied()
+  digits = @board.digits()
+  fall = Fall.of((@unsettled & occupied) | rules.holes.cells)
+  [
+    fall.pack(digits.ones),
+    fall.pack(digits.twos),
+    fall.pack(digits.fours),
+    fall.pack(occupied & ~@unsettled),
+  ]
 }
 
-inline fn Game.refill<n>(edit self, rules: Rules) {
-  new_gems = @dice.roll_colors<n>(rules.shape & ~@board.occupied())
-  each_color<n>(color => { @board.gems[color] |= new_gems[color] })
+// Ends the step, once the gems have been lifted back over the holes, by rolling a few times for the
+// empty cells. Any that are still empty get more rolls in the next step, and only a full board is
+// searched for runs.
+pub inline fn Game.refill<n>(edit self, fallen: Falling, rules: Rules) {
+  tested claim if @is_settled() and digits_of<n>(fallen).past_last_color(fallen[3]) == 0 {
+    @board.runs(rules.shape) == 0
+  }
+
+  var digits = digits_of<n>(fallen)
+  var empty = rules.shape & ~fallen[3]
+
+  // Four or eight colors never need a second roll. Five waste the most faces of the die.
+  empty = @dice.roll_colors(empty, edit digits)
+  if n != 4 and n != 8 { empty = @dice.roll_colors(empty, edit digits) }
+  if n == 5 { empty = @dice.roll_colors(empty, edit digits) }
+
+  @board = Board.of(digits, rules.shape & ~empty)
+  @unsettled = if empty != 0 { empty } else { digits.runs(rules.shape) }
+}
+
+inline fn digits_of<n>(falling: Falling) -> Digits<n> {
+  Digits { ones: falling[0], twos: falling[1], fours: falling[2] }
 }
 
 // Returns the two cells of a random swap, or no cells if there's no swap.

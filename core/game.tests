@@ -12,7 +12,12 @@ fn play_alone<n>(rules: Rules, seed: Int) -> Outcome {
       cleared[color] += cells.count(game.scored() & game.board.gems[color])
     }
 
-    game.cascade(rules)
+    var falling = game.drop(rules)
+    for rise in rules.holes.rises {
+      for edit word in falling { word = rise.lift(word) }
+    }
+
+    game.refill(falling, rules)
 
     occupied = game.board.occupied()
     expect occupied & ~rules.shape == 0

@@ -1,55 +1,69 @@
 // Drops the gems of all eight columns at once, in a fixed number of shifts and masks.
 //
 // Gems fall through holes, so a higher gem may have less far to go than a lower one. That takes two
-// passes. The first packs each column at the bottom of the grid, as if it had no holes, and the
-// second spreads it back up over the cells that the shape has. These are the "compress" and
-// "expand" of Hacker's Delight, with rows in place of bits.
-import ./cells { Cells }
+// passes. The first packs each column down as if its holes were gaps, and the second spreads it
+// back up over the cells that the shape has. These are the "compress" and "expand" of Hacker's
+// Delight, with rows in place of bits.
+import ./cells { Cells, select }
 
-// How to pack a set of cells. Each falls by the number of gaps below it, a binary digit at a time.
-// `by_1` has the cells that fall one row, `by_2` those that then fall two, from where they are by
-// then, and `by_4` the same for four.
+// How to close some gaps. Each cell falls by the number of gaps below it, a binary digit at a time.
+// `by_1` has the cells that take what's one row above them, `by_2` those that then take what's two
+// rows above, and `by_4` the same for four.
 pub type Fall { by_1: Cells, by_2: Cells, by_4: Cells }
 
-pub inline fn Fall.of(kept: Cells) -> Fall {
-  // Each gap is marked in the row above it. The marks are thinned to every second and every fourth
-  // one, so the parity of those at or below a cell is a digit of its distance.
-  gaps = ~kept <<% 8
-  ones = parity_below(gaps)
-  twos = parity_below(gaps & ~ones)
-  fours = parity_below(gaps & ~ones & ~twos)
+pub inline fn Fall.of(gaps: Cells) -> Fall {
+  // The gaps are thinned to every second and every fourth one, so the parity of those below a cell
+  // is a digit of its distance. A cell that takes from two rows up also counts the gap one row up,
+  // and one that takes from four rows up counts three rows more.
+  by_1 = over_9_rows(gaps ^ (gaps <<% 8) ^ (gaps <<% 16))
+  seconds = gaps & ~by_1
+  by_2 = over_9_rows((seconds >> 8) ^ seconds ^ (seconds <<% 8))
 
-  by_1 = kept & ones
-  after_1 = lower(kept, by_1, 1)
-  by_2 = after_1 & twos
-  Fall { by_1, by_2, by_4: lower(after_1, by_2, 2) & fours }
+  // Parity isn't needed for the last digit, since a column of eight gaps has nothing left to fall.
+  fourths = (seconds >> 8) & ~by_2
+  near = fourths | (fourths >> 8) | (fourths >> 16)
+  Fall { by_1, by_2, by_4: near | (near <<% 24) | (near <<% 48) }
 }
 
-// Moves some of the kept cells to where they land.
-pub inline fn Fall.pack(self, gems: Cells) -> Cells {
-  lower(lower(lower(gems, @by_1, 1), @by_2, 2), @by_4, 4)
+// Takes the parity of three rows, and returns that of those and the six below. Doubling would take
+// as many steps, but its shift by 32 makes the compiler split each word in two, which is slower.
+inline fn over_9_rows(of_3: Cells) -> Cells { of_3 ^ (of_3 <<% 24) ^ (of_3 <<% 48) }
+
+// Moves each cell's bit to where it lands. The cells that are left empty at the top get 0, as long
+// as the gaps had 0.
+pub inline fn Fall.pack(self, bits: Cells) -> Cells {
+  after_1 = select(@by_1, bits >> 8, bits)
+  after_2 = select(@by_2, after_1 >> 16, after_1)
+  select(@by_4, after_2 >> 32, after_2)
 }
 
-// Undoes `pack`.
-pub inline fn Fall.spread(self, packed: Cells) -> Cells {
-  raise(raise(raise(packed, @by_4, 4), @by_2, 2), @by_1, 1)
+// The holes that a gem can fall through, and the shifts that undo packing them. Most shapes need
+// one shift or none.
+pub type Holes { pub readonly cells: Cells, pub readonly rises: List<Rise> }
+
+// These cells take what's this many bits below them.
+pub type Rise { cells: Cells, distance: Int where 0 <= it < 64 }
+
+pub fn Holes.of(shape: Cells) -> Holes {
+  // A hole at the top or the bottom of its column is in no gem's way.
+  var above_a_cell: Cells = 0, below_a_cell: Cells = 0
+  for rows in 1..8 {
+    above_a_cell |= shape <<% (8 * rows)
+    below_a_cell |= shape >> (8 * rows)
+  }
+
+  inner = ~shape & above_a_cell & below_a_cell
+  fall = Fall.of(inner)
+  after_1 = select(fall.by_1, shape >> 8, shape)
+  after_2 = select(fall.by_2, after_1 >> 16, after_1)
+  rises = [
+    Rise { cells: after_2 & (fall.by_4 <<% 32), distance: 32 },
+    Rise { cells: after_1 & (fall.by_2 <<% 16), distance: 16 },
+    Rise { cells: shape & (fall.by_1 <<% 8), distance: 8 },
+  ]
+
+  Holes { cells: inner, rises: rises.filter(rise => rise.cells != 0) }
 }
 
-inline fn lower(gems: Cells, starts: Cells, rows: Int) -> Cells {
-  require 1 <= rows <= 4
-
-  (gems & ~starts) | ((gems & starts) >> (cells.side * rows))
-}
-
-inline fn raise(gems: Cells, ends: Cells, rows: Int) -> Cells {
-  require 1 <= rows <= 4
-
-  (gems & ~(ends >> (cells.side * rows))) | ((gems <<% (cells.side * rows)) & ends)
-}
-
-// Returns the cells that have an odd number of marks at or below them in their column.
-inline fn parity_below(marks: Cells) -> Cells {
-  of_2 = marks ^ (marks <<% 8)
-  of_4 = of_2 ^ (of_2 <<% 16)
-  of_4 ^ (of_4 <<% 32)
-}
+// Moves packed bits up toward the shape's cells. What it leaves in the holes means nothing.
+pub inline fn Rise.lift(self, bits: Cells) -> Cells { select(@cells, bits <<% @distance, bits) }

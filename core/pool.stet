@@ -114,13 +114,14 @@ pub simd fn Pool.cascade_into<n>(self, edit next: Pool<n>, rules: Rules) {
   var low = 0, high = row_count * lane_count, in_use = @lanes_in_use(high - lane_count)
   for row in reverse 0..row_count {
     start: RowStart = row * lane_count
+    falling = @drop(start, rules)
     var gems = [[u64(0); lane_count]; n], dice_low = [u64(0); lane_count]
     var dice_high = [u64(0); lane_count], unsettled = [u64(0); lane_count]
     var scored = [u64(0); lane_count]
     for lane in 0..lane_count {
       var game = @game(start + lane)
       scored[lane] = game.scored()
-      game.cascade(rules)
+      game.refill([falling[0][lane], falling[1][lane], falling[2][lane], falling[3][lane]], rules)
       each_color<n>(color => { gems[color][lane] = game.board.gems[color] })
       dice_low[lane] = game.dice.low
       dice_high[lane] = game.dice.high
@@ -165,6 +166,23 @@ pub simd fn Pool.cascade_into<n>(self, edit next: Pool<n>, rules: Rules) {
 
   next.size = @size
   next.settled = low
+}
+
+// Returns a row for each word of a Falling. The shape's rises are looped over outside the lanes, so
+// that a level pays only for those that it needs.
+inline fn Pool.drop<n>(self, start: RowStart, rules: Rules) -> [Row; 4] {
+  var words = [[u64(0); lane_count]; 4]
+  for lane in 0..lane_count {
+    packed = @game(start + lane).drop(rules)
+    (words[0][lane], words[1][lane]) = (packed[0], packed[1])
+    (words[2][lane], words[3][lane]) = (packed[2], packed[3])
+  }
+
+  for rise in rules.holes.rises {
+    for word in 0..4 { words[word] = row_of(lane => rise.lift(words[word][lane])) }
+  }
+
+  words
 }
 
 // Where a row's games go. The whole row is stored at both places, and later rows overwrite the

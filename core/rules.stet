@@ -1,12 +1,12 @@
 // Checks a level, and turns it into the masks and counts that games are played by.
 import ./cells { Cells, having }
 import ./colors { ColorCount, max_colors }
-import ./gravity { Fall }
+import ./gravity { Holes }
 import ./level { Color, Goal, Level, LevelError }
 
 pub type Rules {
   pub readonly shape: Cells,
-  pub readonly shape_fall: Fall,
+  pub readonly holes: Holes,
   pub readonly color_count: ColorCount,
   pub readonly move_limit: u64,
   pub readonly targets: Targets,
@@ -32,7 +32,7 @@ pub fn Rules.of(level: Level) -> Rules fails LevelError {
 
   Rules {
     shape: drawing.shape,
-    shape_fall: Fall.of(drawing.shape),
+    holes: Holes.of(drawing.shape),
     color_count: level.colors.size,
     move_limit: u64(level.move_limit),
     targets: Targets.of(level.goals, level.colors, drawing.jelly),
