@@ -84,6 +84,14 @@ test "the legal swaps are those that are found by trying each" (seed: Int) {
   expect board_of<8>(many).all_swaps() == swaps_of(many.legal_swaps())
 }
 
+test "the swaps are numbered as the plain version lists them" (seed: Int) {
+  listed = settled_grid(seed, 4).legal_swaps()
+  expect swaps_of(listed).count() == u64(listed.size)
+  for index, swap in listed {
+    expect swaps_of(listed).nth(u64(index)) == bitboard_of([swap.from, swap.to])
+  }
+}
+
 test "a swap exchanges two gems and leaves the rest" (seed: Int) {
   plain = settled_grid(seed, 4)
   swap = plain.legal_swaps().last() else return

@@ -1,7 +1,6 @@
 // Sets of cells on an 8 by 8 grid, one bit for each cell.
 //
-// These functions run inside loops over vector lanes, so they have no loops of unknown length and
-// only use operations that every vector unit has.
+// These functions run inside loops over vector lanes, so they have no loops of unknown length.
 
 pub const side = 8
 
@@ -44,47 +43,17 @@ pub inline fn select(cells: Cells, inside: u64, outside: u64) -> u64 {
   outside ^ ((outside ^ inside) & cells)
 }
 
-// The number of cells in each aligned group of 2, 4, 8, 16 and 32 bits, in that group's low bits.
-type Counts { by_2: u64, by_4: u64, by_8: u64, by_16: u64, by_32: u64 }
+pub inline fn count(cells: Cells) -> u64 { u64(cells.count_ones()) }
 
-// No group's count can carry into the next, and the wrapping operators keep out guards that would
-// stop a loop from being vectorized.
-inline fn Counts.of(cells: Cells) -> Counts {
-  by_2 = cells -% ((cells >> 1) & 0x5555_5555_5555_5555)
-  by_4 = (by_2 & 0x3333_3333_3333_3333) +% ((by_2 >> 2) & 0x3333_3333_3333_3333)
-  by_8 = (by_4 +% (by_4 >> 4)) & 0x0f0f_0f0f_0f0f_0f0f
-  by_16 = by_8 +% (by_8 >> 8)
-  Counts { by_2, by_4, by_8, by_16, by_32: by_16 +% (by_16 >> 16) }
-}
+// Returns the bit of the cell that's `rank` from the end of the set, where the last cell's rank is
+// 1. For a rank that the set lacks, the answer means nothing.
+pub inline fn nth_last(cells: Cells, rank: u64) -> u64 {
+  // A binary search shifts out every cell before that one.
+  var rest = cells
+  for width in [32, 16, 8, 4, 2, 1] {
+    fewer = rest >> width
+    rest = if count(fewer) >= rank { fewer } else { rest }
+  }
 
-// This is `count_ones`, for which AVX2 has no vector instruction.
-pub inline fn count(cells: Cells) -> u64 {
-  halves = Counts.of(cells).by_32
-  (halves +% (halves >> 32)) & 127
-}
-
-// Returns the cell that has `rank` cells of the set before it, or no cell if the set is too small.
-pub inline fn nth(cells: Cells, rank: u64) -> Cells {
-  counts = Counts.of(cells)
-  var search = Search { bit: 0, rank }
-  search.halve(counts.by_32, 32)
-  search.halve(counts.by_16, 16)
-  search.halve(counts.by_8, 8)
-  search.halve(counts.by_4, 4)
-  search.halve(counts.by_2, 2)
-  search.halve(cells, 1)
-  if search.rank == 0 { cells & (u64(1) << Int(search.bit & 63)) } else { 0 }
-}
-
-// A binary search for the cell that has `rank` others between `bit` and itself.
-type Search { bit: u64, rank: u64 }
-
-// Steps over the next `width` bits, unless the cell is among them.
-inline fn Search.halve(edit self, counts: u64, width: u64) {
-  require 1 <= width <= 32
-
-  skipped = (counts >> Int(@bit & 63)) & (2 * width - 1)
-  is_beyond = @rank >= skipped
-  @bit = if is_beyond { @bit | width } else { @bit }
-  @rank = if is_beyond { @rank -% skipped } else { @rank }
+  u64(rest.leading_zeros()) -% u64(cells.leading_zeros())
 }

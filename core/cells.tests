@@ -19,15 +19,13 @@ test "a neighbor is found at every offset" {
 
 fn expect_counted_and_ranked(cells: Cells) {
   var rank: u64 = 0
-  for bit in 0..64 {
-    cell = u64(1) << bit
-    if cells & cell == 0 { continue }
-    expect nth(cells, rank) == cell
+  for bit in reverse 0..64 {
+    if cells & (u64(1) << bit) == 0 { continue }
     rank += 1
+    expect nth_last(cells, rank) == u64(bit)
   }
 
   expect count(cells) == rank
-  expect nth(cells, rank) == 0
 }
 
 test "any set is counted and ranked as a scan would" (cells: Cells) {

@@ -6,7 +6,7 @@
 import ./board { Board }
 import ./cells { Cells }
 import ./dice { Dice }
-import ./digits { Digits, Swaps }
+import ./digits { Digits }
 import ./gravity { Fall }
 import ./rules { Rules }
 
@@ -43,14 +43,11 @@ pub inline fn Game.move<n>(edit self, rules: Rules, has_met_goals: Bool) {
   tested claim if old @moves <= rules.move_limit { old @moves <= @moves <= rules.move_limit }
 
   is_turn = @is_settled() & (not @is_over(rules, has_met_goals))
-  legal = @board.digits().legal_swaps(rules.shape)
-  pair = @pick_swap(Swaps {
-    across: if is_turn { legal.across } else { 0 },
-    up: if is_turn { legal.up } else { 0 },
-  })
-
-  has_moved = pair != 0
-  @board.exchange(pair)
+  swaps = @board.digits().legal_swaps(rules.shape)
+  choices = if is_turn { swaps.count() } else { 0 }
+  has_moved = choices != 0
+  pair = swaps.nth(@dice.pick(choices))
+  @board.exchange(if has_moved { pair } else { 0 })
   @unsettled = if has_moved { @board.runs(rules.shape) } else { @unsettled }
   @moves +%= u64(has_moved)
   @scoring = if has_moved { rules.shape } else { @scoring }
@@ -103,17 +100,4 @@ pub inline fn Game.refill<n>(edit self, fallen: Falling, rules: Rules) {
 
 inline fn digits_of<n>(falling: Falling) -> Digits<n> {
   Digits { ones: falling[0], twos: falling[1], fours: falling[2] }
-}
-
-// Returns the two cells of a random swap, or no cells if there's no swap.
-inline fn Game.pick_swap<n>(edit self, swaps: Swaps) -> Cells {
-  across_count = cells.count(swaps.across)
-  rank = @dice.pick(across_count +% cells.count(swaps.up))
-  is_across = rank < across_count
-  first = cells.nth(
-    if is_across { swaps.across } else { swaps.up },
-    if is_across { rank } else { rank -% across_count },
-  )
-
-  first | (if is_across { first <<% 1 } else { first <<% cells.side })
 }
