@@ -1,5 +1,5 @@
 import random
-import ./digits { Swaps }
+import ./swaps { Swaps }
 import ../test/support/grid { Cell, Grid, Swap, bitboard_of }
 
 // Reads a drawing in which a, b and c are gems, and anything else is a hole.
@@ -88,7 +88,8 @@ test "the swaps are numbered as the plain version lists them" (seed: Int) {
   listed = settled_grid(seed, 4).legal_swaps()
   expect swaps_of(listed).count() == u64(listed.size)
   for index, swap in listed {
-    expect swaps_of(listed).nth(u64(index)) == bitboard_of([swap.from, swap.to])
+    expect swaps_of(listed).choice(u64(index), u64(listed.size)).pair()
+      == bitboard_of([swap.from, swap.to])
   }
 }
 

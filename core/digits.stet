@@ -4,22 +4,10 @@
 // Nothing here branches on the gems, so a loop that calls these functions for several boards
 // becomes vector instructions.
 import ./cells { Cells, has, having }
+import ./swaps { Swaps }
 
 // The cells whose color, of n, has each digit. Digits mean nothing in a cell that has no gem.
 pub data Digits<n> { ones: Cells, twos: Cells, fours: Cells }
-
-// Swaps of two neighbors. Each is named by its left cell in `across`, or its lower cell in `up`.
-pub data Swaps { across: Cells, up: Cells }
-
-pub inline fn Swaps.count(self) -> u64 { cells.count(@across) + cells.count(@up) }
-
-// Returns the two cells of the swap that has `index` others before it, those across coming first.
-pub inline fn Swaps.nth(self, index: u64) -> Cells {
-  is_across = index < cells.count(@across)
-  end = if is_across { cells.count(@across) } else { @count() }
-  bit = cells.nth_last(if is_across { @across } else { @up }, end -% index)
-  (if is_across { u64(0b11) } else { 0x01_01 }) <<% Int(bit & 63)
-}
 
 // Where one cell is from another.
 type Offset { up: Step, right: Step }

@@ -7,10 +7,12 @@ import ./board { Board }
 import ./cells { Cells }
 import ./dice { Dice }
 import ./digits { Digits }
+import ./swaps { Choice, Swaps }
 import ./gravity { Fall }
 import ./rules { Rules }
 
-// A game with n colors. Call `drop` and `refill` until it has settled, then `move`, and repeat.
+// A game with n colors. Call `drop` and `refill` until it has settled, then `choose` and `swap`,
+// and repeat.
 pub data Game<n> {
   board: Board<n>,
   dice: Dice,
@@ -34,23 +36,29 @@ pub inline fn Game.is_over<n>(self, rules: Rules, has_met_goals: Bool) -> Bool {
   @is_settled() & (has_met_goals | (@moves == rules.move_limit))
 }
 
-// Makes a random legal move, if the board has settled and the game isn't over. A board that's still
-// settled afterward either belongs to a game that's over, or has no legal move.
-pub inline fn Game.move<n>(edit self, rules: Rules, has_met_goals: Bool) {
+pub inline fn Game.legal_swaps<n>(self, rules: Rules) -> Swaps {
+  @board.digits().legal_swaps(rules.shape)
+}
+
+// Begins a move by choosing one of the legal swaps, if the board has settled and the game isn't
+// over. Otherwise, or if there's no swap, it changes nothing and chooses no cells.
+pub inline fn Game.choose<n>(edit self, legal: Swaps, rules: Rules, has_met_goals: Bool) -> Choice {
   tested claim if not (old self).is_settled() { @moves == old @moves }
 
   // It never makes more moves than the level allows.
   tested claim if old @moves <= rules.move_limit { old @moves <= @moves <= rules.move_limit }
 
-  is_turn = @is_settled() & (not @is_over(rules, has_met_goals))
-  swaps = @board.digits().legal_swaps(rules.shape)
-  choices = if is_turn { swaps.count() } else { 0 }
-  has_moved = choices != 0
-  pair = swaps.nth(@dice.pick(choices))
-  @board.exchange(if has_moved { pair } else { 0 })
-  @unsettled = if has_moved { @board.runs(rules.shape) } else { @unsettled }
-  @moves +%= u64(has_moved)
-  @scoring = if has_moved { rules.shape } else { @scoring }
+  is_turn = @is_settled() & (not has_met_goals) & (@moves != rules.move_limit)
+  choices = if is_turn { legal.count() } else { 0 }
+  @moves = if choices != 0 { @moves +% 1 } else { @moves }
+  @scoring = if choices != 0 { rules.shape } else { @scoring }
+  legal.choice(@dice.pick(choices), choices)
+}
+
+// Ends the move. A game that's still settled afterward is over, or has no legal move.
+pub inline fn Game.swap<n>(edit self, pair: Cells, rules: Rules) {
+  @board.exchange(pair)
+  @unsettled = if pair != 0 { @board.runs(rules.shape) } else { @unsettled }
 }
 
 // Has the next cascade clear the whole board for no credit, which deals it again.

@@ -30,7 +30,8 @@ fn play_alone<n>(rules: Rules, seed: Int) -> Outcome {
     }
 
     before = copy game
-    game.move(rules, outcome.is_won)
+    choice = game.choose(game.legal_swaps(rules), rules, outcome.is_won)
+    game.swap(choice.pair(), rules)
     if game.moves != before.moves {
       expect before.is_settled() and game.board.runs(rules.shape) != 0 and not game.is_settled()
       continue

@@ -8,8 +8,10 @@ import ./cells
 import ./colors { each_color }
 import ./dice { Dice }
 import ./game { Game }
-import ./rows { Order, Row, chosen_first, lane_count, lanes_where, row_of }
+import ./lanes { Lanes }
+import ./rows { Order, Row, chosen_first, lane_count, zeros, row_of }
 import ./rules { Rules }
+import ./swaps { Choice, Swaps }
 
 // Enough games to spread the cost of a round's branches, and few enough to fit in the first cache.
 pub const capacity = 120
@@ -39,8 +41,20 @@ pub type Pool<n> {
   settled: Count = 0,
 }
 
-// The places of some games, in rising order. A whole row can be written after the last.
-pub data Places { items: [u8; capacity + lane_count] = [0; capacity + lane_count], size: Count = 0 }
+// What a round of moves works on, and what it finds.
+pub type Turn {
+  // Each game's Choice. Its pattern becomes its pair.
+  among: Column = [0; capacity],
+  ranks: Column = [0; capacity],
+  pairs: Column = [0; capacity],
+  // The places of the games that didn't move, in rising order. A row is written at a time.
+  stalled: [u8; capacity + lane_count] = [0; capacity + lane_count],
+  stalled_count: Count = 0,
+}
+
+pub inline fn Turn.new() -> Turn { Turn {} }
+
+pub inline fn Turn.stalled_places(self) -> [u8] { @stalled[..@stalled_count] }
 
 pub inline fn Pool.new<n>() -> Pool<n> { Pool {} }
 
@@ -87,23 +101,69 @@ pub inline fn Pool.has_met_goals<n>(self, place: Place, rules: Rules) -> Bool {
 }
 
 // Makes a move in each game that has settled, and lists those that are over or have no legal move.
-pub simd fn Pool.make_moves<n>(edit self, rules: Rules, edit stalled: Places) {
-  var count: Count = 0
-  for start in 0..@settled by lane_count {
-    wanted = @any_wanted(start, rules)
-    for lane in 0..lane_count {
-      var game = @game(start + lane)
-      game.move(rules, wanted[lane] == 0)
-      @put(start + lane, game)
-    }
+//
+// Each part of a move waits for the last, so each has its own loop over the pool. That lets the
+// processor work on several rows at once.
+pub simd fn Pool.make_moves<n>(edit self, rules: Rules, edit turn: Turn) {
+  for start in 0..@settled by lane_count { @choose(start, rules, edit turn) }
 
-    found = lanes_where(lane => @game(start + lane).is_settled()) & @lanes_in_use(start)
-    order = chosen_first(found).load_le64(0)
-    stalled.items.store_le64(count, order + u64(start) * 0x0101_0101_0101_0101)
-    count += found.count_ones()
+  for start in 0..@settled by lane_count {
+    pairs = row_of(lane => {
+      place = start + lane
+      Choice {
+        among: turn.among[place],
+        rank: turn.ranks[place],
+        pattern: turn.pairs[place],
+      }.pair()
+    })
+
+    store(pairs, edit turn.pairs, start)
   }
 
-  stalled.size = count
+  var count: Count = 0
+  for start in 0..@settled by lane_count {
+    var lanes = @load(start)
+    for lane in 0..lane_count {
+      var game = lanes.get(lane)
+      game.swap(turn.pairs[start + lane], rules)
+      lanes.put(lane, game)
+    }
+
+    each_color<n>(color => store(lanes.gems[color], edit @gems[color], start))
+    store(lanes.unsettled, edit @unsettled, start)
+
+    stalled = lanes.settled() & @lanes_in_use(start)
+    places = chosen_first(stalled).load_le64(0) + u64(start) * 0x0101_0101_0101_0101
+    turn.stalled.store_le64(count, places)
+    count += stalled.count_ones()
+  }
+
+  turn.stalled_count = count
+}
+
+inline fn Pool.choose<n>(edit self, start: RowStart, rules: Rules, edit turn: Turn) {
+  wanted = @any_wanted(start, rules)
+  var lanes = @load(start), across = zeros, up = zeros
+  for lane in 0..lane_count {
+    legal = lanes.get(lane).legal_swaps(rules)
+    (across[lane], up[lane]) = (legal.across, legal.up)
+  }
+
+  var among = zeros, ranks = zeros, patterns = zeros
+  for lane in 0..lane_count {
+    var game = lanes.get(lane)
+    choice = game.choose(Swaps { across: across[lane], up: up[lane] }, rules, wanted[lane] == 0)
+    (among[lane], ranks[lane], patterns[lane]) = (choice.among, choice.rank, choice.pattern)
+    lanes.put(lane, game)
+  }
+
+  store(lanes.dice_low, edit @dice_low, start)
+  store(lanes.dice_high, edit @dice_high, start)
+  store(lanes.moves, edit @moves, start)
+  store(lanes.scoring, edit @scoring, start)
+  store(among, edit turn.among, start)
+  store(ranks, edit turn.ranks, start)
+  store(patterns, edit turn.pairs, start)
 }
 
 // Takes a step of every game's cascade, and writes the games to another pool, settled ones first.
@@ -114,33 +174,23 @@ pub simd fn Pool.cascade_into<n>(self, edit next: Pool<n>, rules: Rules) {
   var low = 0, high = row_count * lane_count, in_use = @lanes_in_use(high - lane_count)
   for row in reverse 0..row_count {
     start: RowStart = row * lane_count
-    falling = @drop(start, rules)
-    var gems = [[u64(0); lane_count]; n], dice_low = [u64(0); lane_count]
-    var dice_high = [u64(0); lane_count], unsettled = [u64(0); lane_count]
-    var scored = [u64(0); lane_count]
-    for lane in 0..lane_count {
-      var game = @game(start + lane)
-      scored[lane] = game.scored()
-      game.refill([falling[0][lane], falling[1][lane], falling[2][lane], falling[3][lane]], rules)
-      each_color<n>(color => { gems[color][lane] = game.board.gems[color] })
-      dice_low[lane] = game.dice.low
-      dice_high[lane] = game.dice.high
-      unsettled[lane] = game.unsettled
-    }
+    var lanes = @load(start)
+    scored = row_of(lane => lanes.get(lane).scored())
+    lanes.cascade(rules)
 
-    settled = lanes_where(lane => unsettled[lane] == 0) & in_use
+    settled = lanes.settled() & in_use
     in_use = 0xff
     split = Split { order: chosen_first(settled), low, high: high - lane_count }
     low += settled.count_ones()
     high -= lane_count - settled.count_ones()
 
-    each_color<n>(color => split.store(gems[color], edit next.gems[color]))
-    split.store(dice_low, edit next.dice_low)
-    split.store(dice_high, edit next.dice_high)
-    split.store(unsettled, edit next.unsettled)
-    split.store(row_of(lane => @moves[start + lane]), edit next.moves)
-    split.store(row_of(lane => @scoring[start + lane]), edit next.scoring)
-    split.store(row_of(lane => @tickets[start + lane]), edit next.tickets)
+    each_color<n>(color => split.store(lanes.gems[color], edit next.gems[color]))
+    split.store(lanes.dice_low, edit next.dice_low)
+    split.store(lanes.dice_high, edit next.dice_high)
+    split.store(lanes.unsettled, edit next.unsettled)
+    split.store(lanes.moves, edit next.moves)
+    split.store(lanes.scoring, edit next.scoring)
+    split.store(load(@tickets, start), edit next.tickets)
     if rules.targets.jelly != 0 {
       split.store(row_of(lane => @jelly[start + lane] & ~scored[lane]), edit next.jelly)
     }
@@ -168,31 +218,14 @@ pub simd fn Pool.cascade_into<n>(self, edit next: Pool<n>, rules: Rules) {
   next.settled = low
 }
 
-// Returns a row for each word of a Falling. The shape's rises are looped over outside the lanes, so
-// that a level pays only for those that it needs.
-inline fn Pool.drop<n>(self, start: RowStart, rules: Rules) -> [Row; 4] {
-  var words = [[u64(0); lane_count]; 4]
-  for lane in 0..lane_count {
-    packed = @game(start + lane).drop(rules)
-    (words[0][lane], words[1][lane]) = (packed[0], packed[1])
-    (words[2][lane], words[3][lane]) = (packed[2], packed[3])
-  }
-
-  for rise in rules.holes.rises {
-    for word in 0..4 { words[word] = row_of(lane => rise.lift(words[word][lane])) }
-  }
-
-  words
-}
-
 // Where a row's games go. The whole row is stored at both places, and later rows overwrite the
 // lanes that don't belong.
 type Split { order: Order, low: RowStart, high: RowStart }
 
 inline fn Split.store(self, row: Row, edit column: Column) {
   sorted = row_of(lane => row[Int(@order[lane] & 7)])
-  for lane in 0..lane_count { column[@low + lane] = sorted[lane] }
-  for lane in 0..lane_count { column[@high + lane] = sorted[lane] }
+  store(sorted, edit column, @low)
+  store(sorted, edit column, @high)
 }
 
 inline fn still_wanted(wanted: u64, cleared: u64) -> u64 {
@@ -201,7 +234,7 @@ inline fn still_wanted(wanted: u64, cleared: u64) -> u64 {
 
 // Returns a row that's 0 for each game that has met its goals.
 inline fn Pool.any_wanted<n>(self, start: RowStart, rules: Rules) -> Row {
-  var wanted = [u64(0); lane_count]
+  var wanted = zeros
   if rules.targets.gems != 0 { wanted = row_of(lane => @gems_wanted[start + lane]) }
   if rules.targets.jelly != 0 { wanted = row_of(lane => wanted[lane] | @jelly[start + lane]) }
   each_color<n>(color => {
@@ -214,7 +247,26 @@ inline fn Pool.any_wanted<n>(self, start: RowStart, rules: Rules) -> Row {
 }
 
 inline fn Pool.lanes_in_use<n>(self, start: RowStart) -> u8 {
-  u8((1 << min(@size - start, lane_count)) - 1)
+  if start + lane_count <= @size { 0xff } else { u8((1 << (@size % lane_count)) - 1) }
+}
+
+inline fn Pool.load<n>(self, start: RowStart) -> Lanes<n> {
+  var gems = [zeros; n]
+  each_color<n>(color => { gems[color] = load(@gems[color], start) })
+  Lanes {
+    gems,
+    dice_low: load(@dice_low, start),
+    dice_high: load(@dice_high, start),
+    unsettled: load(@unsettled, start),
+    moves: load(@moves, start),
+    scoring: load(@scoring, start),
+  }
+}
+
+inline fn load(column: Column, start: RowStart) -> Row { row_of(lane => column[start + lane]) }
+
+inline fn store(row: Row, edit column: Column, start: RowStart) {
+  for lane in 0..lane_count { column[start + lane] = row[lane] }
 }
 
 pub inline fn Pool.game<n>(self, place: Place) -> Game<n> {

@@ -6,6 +6,8 @@ pub const lane_count = 8
 pub type Lane = Int where 0 <= it < lane_count
 pub type Row = [u64; lane_count]
 
+pub const zeros: Row = [0; lane_count]
+
 // Each lane's number, in some order.
 pub type Order = [u8; lane_count]
 
@@ -29,7 +31,7 @@ fn order_of(chosen: u8) -> Order {
 }
 
 pub inline fn row_of(value: fn(Lane) -> u64) -> Row {
-  var row = [u64(0); lane_count]
+  var row = zeros
   for lane in 0..lane_count { row[lane] = value(lane) }
   row
 }

@@ -2,7 +2,7 @@
 import ./colors { each_color }
 import ./dice { Dice }
 import ./outcome { Outcome }
-import ./pool { Place, Places, Pool, capacity }
+import ./pool { Place, Pool, Turn, capacity }
 import ./rules { Rules }
 
 // Plays `count` games from number `first` on, and passes each one's outcome to `finish`, with its
@@ -33,30 +33,30 @@ type Series {
 type Entry { position: Size = 0, reshuffles: Size = 0 }
 
 simd fn Series.play<n>(edit self, rules: Rules, finish: fn(Size, Outcome)) {
-  var pool = Pool<n>.new(), spare = Pool<n>.new(), stalled = Places {}
+  var pool = Pool<n>.new(), spare = Pool<n>.new(), turn = Turn.new()
   for ticket in 0..min(@count, capacity) { pool.add(rules, @begin_next(ticket)) }
   while pool.size > 0 {
     pool.cascade_into(edit spare, rules)
-    spare.make_moves(rules, edit stalled)
-    @attend_to(stalled, edit spare, rules, finish)
+    spare.make_moves(rules, edit turn)
+    @attend_to(turn.stalled_places(), edit spare, rules, finish)
     if spare.size == 0 { return }
     spare.cascade_into(edit pool, rules)
-    pool.make_moves(rules, edit stalled)
-    @attend_to(stalled, edit pool, rules, finish)
+    pool.make_moves(rules, edit turn)
+    @attend_to(turn.stalled_places(), edit pool, rules, finish)
   }
 }
 
 // Ends each of these games that's over, and deals the others again, since they have no legal move.
 inline fn Series.attend_to<n>(
   edit self,
-  stalled: Places,
+  stalled: [u8],
   edit pool: Pool<n>,
   rules: Rules,
   finish: fn(Size, Outcome),
 ) {
   // Removing a game moves the last one, which has been attended to by then.
   for i in reverse 0..stalled.size {
-    place: Place = Int(stalled.items[i])
+    place: Place = Int(stalled[i])
     ticket = pool.ticket(place)
     is_won = pool.has_met_goals(place, rules)
     var game = pool.game(place)

@@ -1,0 +1,63 @@
+// A row of games, one in each lane of a vector.
+import ./board { Board }
+import ./colors { each_color }
+import ./dice { Dice }
+import ./game { Game }
+import ./rows { Lane, Row, lane_count, lanes_where, zeros, row_of }
+import ./rules { Rules }
+
+// A row for each field of a Game.
+pub data Lanes<n> {
+  gems: [Row; n],
+  dice_low: Row,
+  dice_high: Row,
+  unsettled: Row,
+  moves: Row,
+  scoring: Row,
+}
+
+// Takes a step of each game's cascade.
+pub inline fn Lanes.cascade<n>(edit self, rules: Rules) {
+  // A row for each word of a Falling.
+  var words = [zeros; 4]
+  for lane in 0..lane_count {
+    packed = @get(lane).drop(rules)
+    (words[0][lane], words[1][lane]) = (packed[0], packed[1])
+    (words[2][lane], words[3][lane]) = (packed[2], packed[3])
+  }
+
+  // This loop is outside the lanes, so that a level pays only for the rises that it needs.
+  for rise in rules.holes.rises {
+    for word in 0..4 { words[word] = row_of(lane => rise.lift(words[word][lane])) }
+  }
+
+  for lane in 0..lane_count {
+    var game = @get(lane)
+    game.refill([words[0][lane], words[1][lane], words[2][lane], words[3][lane]], rules)
+    @put(lane, game)
+  }
+}
+
+// Returns a bit for each game that has settled.
+pub inline fn Lanes.settled<n>(self) -> u8 { lanes_where(lane => @get(lane).is_settled()) }
+
+pub inline fn Lanes.get<n>(self, lane: Lane) -> Game<n> {
+  var gems = [u64(0); n]
+  each_color<n>(color => { gems[color] = @gems[color][lane] })
+  Game {
+    board: Board { gems },
+    dice: Dice { low: @dice_low[lane], high: @dice_high[lane] },
+    unsettled: @unsettled[lane],
+    moves: @moves[lane],
+    scoring: @scoring[lane],
+  }
+}
+
+pub inline fn Lanes.put<n>(edit self, lane: Lane, game: Game<n>) {
+  each_color<n>(color => { @gems[color][lane] = game.board.gems[color] })
+  @dice_low[lane] = game.dice.low
+  @dice_high[lane] = game.dice.high
+  @unsettled[lane] = game.unsettled
+  @moves[lane] = game.moves
+  @scoring[lane] = game.scoring
+}
