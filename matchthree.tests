@@ -42,6 +42,13 @@ test "games end as in the plain version when they fill the pool, or wait for a p
   }
 }
 
+test "a level can have every goal at once, and have each twice" {
+  var goals = small.colors.map(color => Goal.collect(color, 3))
+  goals.extend([:clear_jelly, :clear_gems(20)])
+  level = Level { ..small, goals: goals + goals }
+  expect play(level, 30, 1) == List.filled_by(30, game => plain.play(level, 1, game))
+}
+
 test "the highest game numbers and the most extreme seeds can be played" {
   seed = each(Int.min_value(), Int.max_value())
   expect play(small, 1, seed, first: 1 << 56) == [plain.play(small, seed, 1 << 56)]

@@ -2,6 +2,8 @@
 
 pub const max_colors = 8
 
+pub type ColorNumber = Int where 0 <= it < max_colors
+
 // With two colors, nearly every refill makes another run, so a cascade would hardly ever settle.
 pub type ColorCount = Int where 3 <= it <= max_colors
 

@@ -5,9 +5,9 @@ import ../test/support/plain
 // Plays one game, and checks each of its steps.
 fn play_alone<n>(rules: Rules, seed: Int) -> Outcome {
   var game = Game<n>.new(rules, Dice.new(seed, 0)), outcome = Outcome {}
-  var cleared = [u64(0); n], jelly = rules.targets.jelly
+  var cleared = [u64(0); n], touched: Cells = 0
   loop {
-    jelly &= ~game.scored()
+    touched |= game.scored()
     for color in 0..n {
       cleared[color] += cells.count(game.scored() & game.board.gems[color])
     }
@@ -24,10 +24,11 @@ fn play_alone<n>(rules: Rules, seed: Int) -> Outcome {
     expect game.board.gems.sum(gems => gems.count_ones()) == occupied.count_ones()
     expect game.is_settled() == (occupied == rules.shape and game.board.runs(rules.shape) == 0)
 
-    outcome.is_won = jelly == 0 and cleared.sum() >= rules.targets.gems
-    for color in 0..n {
-      outcome.is_won &= cleared[color] >= rules.targets.by_color[color]
-    }
+    outcome.is_won = rules.targets.all(target => match target.kind {
+      :any_gems => cleared.sum() >= target.wanted
+      :gems_of(color) => cleared[color] >= target.wanted
+      :jelly => target.wanted & ~touched == 0
+    })
 
     before = copy game
     choice = game.choose(game.legal_swaps(rules), rules, outcome.is_won)

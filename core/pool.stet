@@ -4,13 +4,13 @@
 // they all take one step of a cascade. That step also sorts them, with the settled ones first, so
 // that the next round's moves fill whole rows.
 import ./board { Board }
-import ./cells
+import ./cells { Cells }
 import ./colors { each_color }
 import ./dice { Dice }
 import ./game { Game }
 import ./lanes { Lanes }
 import ./rows { Order, Row, chosen_first, lane_count, zeros, row_of }
-import ./rules { Rules }
+import ./rules { Rules, TargetKind }
 import ./swaps { Choice, Swaps }
 
 // Enough games to spread the cost of a round's branches, and few enough to fit in the first cache.
@@ -31,10 +31,8 @@ pub type Pool<n> {
   unsettled: Column = [0; capacity],
   moves: Column = [0; capacity],
   scoring: Column = [0; capacity],
-  // What the goals still ask for. Only the columns of the level's own goals are ever touched.
-  gems_wanted: Column = [0; capacity],
-  colors_wanted: [Column; n] = [[0; capacity]; n],
-  jelly: Column = [0; capacity],
+  // What each of the level's targets still asks for. There can be one for each color, and two more.
+  wanted: [Column; n + 2] = [[0; capacity]; n + 2],
   // A number that stays with each game, so that the caller can tell which it is.
   tickets: Column = [0; capacity],
   pub readonly size: Count = 0,
@@ -68,22 +66,15 @@ pub inline fn Pool.add<n>(edit self, rules: Rules, dice: Dice) {
 // Puts a new game in this place. It takes over the ticket.
 pub inline fn Pool.start<n>(edit self, place: Place, rules: Rules, dice: Dice) {
   @put(place, Game<n>.new(rules, dice))
-  if rules.targets.gems != 0 { @gems_wanted[place] = rules.targets.gems }
-  if rules.targets.jelly != 0 { @jelly[place] = rules.targets.jelly }
-  each_color<n>(color => {
-    wanted = rules.targets.by_color[color]
-    if wanted != 0 { @colors_wanted[color][place] = wanted }
-  })
+  for i, target in rules.targets { @wanted[i][place] = target.wanted }
 }
 
 // Moves the last game to this place.
-pub inline fn Pool.remove<n>(edit self, place: Place) {
+pub inline fn Pool.remove<n>(edit self, place: Place, rules: Rules) {
   @size -= 1
   last = @size
   @put(place, @game(last))
-  @gems_wanted[place] = @gems_wanted[last]
-  @jelly[place] = @jelly[last]
-  each_color<n>(color => { @colors_wanted[color][place] = @colors_wanted[color][last] })
+  for i in 0..rules.targets.size { @wanted[i][place] = @wanted[i][last] }
   @tickets[place] = @tickets[last]
 }
 
@@ -91,12 +82,7 @@ pub inline fn Pool.ticket<n>(self, place: Place) -> Place { Int(@tickets[place])
 
 pub inline fn Pool.has_met_goals<n>(self, place: Place, rules: Rules) -> Bool {
   var wanted: u64 = 0
-  if rules.targets.gems != 0 { wanted |= @gems_wanted[place] }
-  if rules.targets.jelly != 0 { wanted |= @jelly[place] }
-  each_color<n>(color => {
-    if rules.targets.by_color[color] != 0 { wanted |= @colors_wanted[color][place] }
-  })
-
+  for i in 0..rules.targets.size { wanted |= @wanted[i][place] }
   wanted == 0
 }
 
@@ -191,27 +177,9 @@ pub simd fn Pool.cascade_into<n>(self, edit next: Pool<n>, rules: Rules) {
     split.store(lanes.moves, edit next.moves)
     split.store(lanes.scoring, edit next.scoring)
     split.store(load(@tickets, start), edit next.tickets)
-    if rules.targets.jelly != 0 {
-      split.store(row_of(lane => @jelly[start + lane] & ~scored[lane]), edit next.jelly)
+    for i, target in rules.targets {
+      split.store(@still_wanted(i, target.kind, start, scored), edit next.wanted[i])
     }
-
-    if rules.targets.gems != 0 {
-      wanted = row_of(lane => still_wanted(@gems_wanted[start + lane], scored[lane]))
-      split.store(wanted, edit next.gems_wanted)
-    }
-
-    each_color<n>(color => {
-      if rules.targets.by_color[color] != 0 {
-        wanted = row_of(lane => {
-          still_wanted(
-            @colors_wanted[color][start + lane],
-            scored[lane] & @gems[color][start + lane],
-          )
-        })
-
-        split.store(wanted, edit next.colors_wanted[color])
-      }
-    })
   }
 
   next.size = @size
@@ -228,20 +196,35 @@ inline fn Split.store(self, row: Row, edit column: Column) {
   store(sorted, edit column, @high)
 }
 
-inline fn still_wanted(wanted: u64, cleared: u64) -> u64 {
+// Returns what a target asks for once these cells have been cleared.
+inline fn Pool.still_wanted<n>(
+  self,
+  target: Size,
+  kind: TargetKind,
+  start: RowStart,
+  cleared: Row,
+) -> Row {
+  wanted = load(@wanted[target], start)
+  match kind {
+    :jelly => row_of(lane => wanted[lane] & ~cleared[lane])
+    :any_gems => row_of(lane => less_gems(wanted[lane], cleared[lane]))
+    :gems_of(color) => {
+      gems = load(@gems[color], start)
+      row_of(lane => less_gems(wanted[lane], cleared[lane] & gems[lane]))
+    }
+  }
+}
+
+inline fn less_gems(wanted: u64, cleared: Cells) -> u64 {
   wanted -% min(wanted, cells.count(cleared))
 }
 
 // Returns a row that's 0 for each game that has met its goals.
 inline fn Pool.any_wanted<n>(self, start: RowStart, rules: Rules) -> Row {
-  var wanted = zeros
-  if rules.targets.gems != 0 { wanted = row_of(lane => @gems_wanted[start + lane]) }
-  if rules.targets.jelly != 0 { wanted = row_of(lane => wanted[lane] | @jelly[start + lane]) }
-  each_color<n>(color => {
-    if rules.targets.by_color[color] != 0 {
-      wanted = row_of(lane => wanted[lane] | @colors_wanted[color][start + lane])
-    }
-  })
+  var wanted = load(@wanted[0], start)
+  for i in 1..rules.targets.size {
+    wanted = row_of(lane => wanted[lane] | @wanted[i][start + lane])
+  }
 
   wanted
 }

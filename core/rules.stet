@@ -1,6 +1,6 @@
 // Checks a level, and turns it into the masks and counts that games are played by.
 import ./cells { Cells, having }
-import ./colors { ColorCount, max_colors }
+import ./colors { ColorCount, ColorNumber, max_colors }
 import ./gravity { Holes }
 import ./level { Color, Goal, Level, LevelError }
 
@@ -9,11 +9,13 @@ pub type Rules {
   pub readonly holes: Holes,
   pub readonly color_count: ColorCount,
   pub readonly move_limit: u64,
-  pub readonly targets: Targets,
+  pub readonly targets: List<Target>,
 }
 
-// What the goals ask for. `by_color` is in the order of the level's colors.
-pub data Targets { gems: u64 = 0, by_color: [u64; max_colors] = [0; max_colors], jelly: Cells = 0 }
+// What a goal asks for: a number of gems, or for jelly a set of cells. It's met when that
+// reaches 0. No two of a level's targets are of the same kind.
+pub data Target { kind: TargetKind, wanted: u64 }
+pub type TargetKind = any_gems | gems_of(ColorNumber) | jelly
 
 type Drawing { shape: Cells = 0, jelly: Cells = 0 }
 
@@ -35,7 +37,7 @@ pub fn Rules.of(level: Level) -> Rules fails LevelError {
     holes: Holes.of(drawing.shape),
     color_count: level.colors.size,
     move_limit: u64(level.move_limit),
-    targets: Targets.of(level.goals, level.colors, drawing.jelly),
+    targets: targets_of(level.goals, level.colors, drawing.jelly),
   }
 }
 
@@ -71,24 +73,30 @@ fn has_room_to_move(shape: Cells) -> Bool {
   })
 }
 
-fn Targets.of(goals: [Goal], palette: [Color], jelly: Cells) -> Targets fails LevelError {
+fn targets_of(goals: [Goal], palette: [Color], jelly: Cells) -> List<Target> fails LevelError {
   require palette.size <= max_colors
 
   if goals.is_empty() { fail :no_goals }
 
-  // A gem counts toward every goal that it fits, so of two like goals only the larger matters.
-  var targets = Targets {}
+  var targets = List<Target>()
   for goal in goals {
-    match goal {
-      :clear_gems(count) => targets.gems = max(targets.gems, gem_count(count))
+    target = match goal {
+      :clear_gems(count) => Target { kind: :any_gems, wanted: gem_count(count) }
       :collect(color, count) => {
-        slot = palette.find(color) else fail :missing_color(color)
-        targets.by_color[slot] = max(targets.by_color[slot], gem_count(count))
+        number = palette.find(color) else fail :missing_color(color)
+        Target { kind: :gems_of(number), wanted: gem_count(count) }
       }
       :clear_jelly => {
         if jelly == 0 { fail :no_jelly }
-        targets.jelly = jelly
+        Target { kind: :jelly, wanted: jelly }
       }
+    }
+
+    // A gem counts toward every goal that it fits, so of two like goals only the larger matters.
+    if edit targets.first_where(other => other.kind == target.kind) is some(like) {
+      like.wanted = max(like.wanted, target.wanted)
+    } else {
+      targets.push(target)
     }
   }
 

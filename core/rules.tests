@@ -13,16 +13,19 @@ fn with_goals(take goals: List<Goal>) -> Rules { Rules.of(Level { ..sample, goal
 
 test "a drawing's last line is the bottom row" {
   rules = with_goals([:clear_jelly])
-  expect rules.shape == 0x07_0f and rules.targets.jelly == 0x01_08
+  expect rules.shape == 0x07_0f and rules.targets == [Target { kind: :jelly, wanted: 0x01_08 }]
   expect with_shape("j..#\r\n...j\r\n").shape == 0x07_0f
   expect with_shape("........\n".repeat(8)).shape == u64.max_value()
 }
 
-test "jelly only counts if it's a goal" { expect Rules.of(sample).targets == Targets { gems: 9 } }
+test "jelly only counts if it's a goal" {
+  expect Rules.of(sample).targets == [Target { kind: :any_gems, wanted: 9 }]
+}
 
 test "of two like goals, the larger counts" {
   rules = with_goals([:collect(:blue, 7), :clear_gems(2), :collect(:blue, 4), :clear_gems(3)])
-  expect rules.targets == Targets { gems: 3, by_color: [0, 0, 7, 0, 0, 0, 0, 0] }
+  expect rules.targets
+    == [Target { kind: :gems_of(2), wanted: 7 }, Target { kind: :any_gems, wanted: 3 }]
 }
 
 test "a bad shape is refused" {

@@ -78,7 +78,7 @@ inline fn Series.attend_to<n>(
     if @started < @count {
       pool.start(place, rules, @begin_next(ticket))
     } else {
-      pool.remove(place)
+      pool.remove(place, rules)
     }
   }
 }
