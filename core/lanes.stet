@@ -16,9 +16,11 @@ pub data Lanes<n> {
   scoring: Row,
 }
 
-// Takes a step of each game's cascade.
-pub inline fn Lanes.cascade<n>(edit self, rules: Rules) {
-  // A row for each word of a Falling.
+// A row for each word of a Falling.
+pub type Fallen = [Row; 4]
+
+// Begins a step of each game's cascade.
+pub inline fn Lanes.drop<n>(self, rules: Rules) -> Fallen {
   var words = [zeros; 4]
   for lane in 0..lane_count {
     packed = @get(lane).drop(rules)
@@ -31,6 +33,11 @@ pub inline fn Lanes.cascade<n>(edit self, rules: Rules) {
     for word in 0..4 { words[word] = row_of(lane => rise.lift(words[word][lane])) }
   }
 
+  words
+}
+
+// Ends that step.
+pub inline fn Lanes.refill<n>(edit self, words: Fallen, rules: Rules) {
   for lane in 0..lane_count {
     var game = @get(lane)
     game.refill([words[0][lane], words[1][lane], words[2][lane], words[3][lane]], rules)

@@ -158,14 +158,18 @@ pub simd fn Pool.cascade_into<n>(self, edit next: Pool<n>, rules: Rules) {
   // meet. The last row goes first, so that its unused lanes end up last again.
   row_count = @size.ceil_div(lane_count)
   var low = 0, high = row_count * lane_count, in_use = @lanes_in_use(high - lane_count)
+  var fallen = @load(high - lane_count).drop(rules)
   for row in reverse 0..row_count {
     start: RowStart = row * lane_count
     var lanes = @load(start)
     scored = row_of(lane => lanes.get(lane).scored())
-    lanes.cascade(rules)
+    lanes.refill(fallen, rules)
 
     settled = lanes.settled() & in_use
     in_use = 0xff
+
+    // Dropping the next row here gives the processor work while it looks up this row's order.
+    if row > 0 { fallen = @load(start - lane_count).drop(rules) }
     split = Split { order: chosen_first(settled), low, high: high - lane_count }
     low += settled.count_ones()
     high -= lane_count - settled.count_ones()
