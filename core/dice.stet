@@ -1,8 +1,9 @@
 // One game's random numbers.
 //
 // The generator is xoroshiro128++, since it has only two words of state, and needs no multiplying,
-// which vector units do slowly. Games side by side all roll together, so each roll says whether
-// this game needed it. If not, its dice stay as they were, and so never depend on its neighbors.
+// which vector units do slowly. Games side by side all roll together, so a roll that not every
+// game needs says whether this one did. If not, its dice stay as they were, and so never depend on
+// its neighbors.
 import random
 import ./cells { Cells, select }
 import ./digits { Digits }
@@ -20,29 +21,34 @@ pub fn Dice.new(seed: Int, game_number: Int) -> Dice {
 // Returns a number below `choices`, whose chances differ by at most 2^-32. With no choices it
 // returns 0, and doesn't count as a roll.
 pub inline fn Dice.pick(edit self, choices: u64) -> u64 {
-  var rolled = copy self
+  require choices < 1 << 32
 
-  // The mask changes nothing, but lets a vector use its 32-bit multiply.
-  picked = ((rolled.next() >> 32) * (choices & 0xffff_ffff)) >> 32
+  var rolled = copy self
+  picked = ((rolled.next() >> 32) * choices) >> 32
   @keep_if(choices != 0, rolled)
   picked
 }
 
 // Rolls a die for each of the empty cells at once, and writes the faces in `digits`. Returns the
 // cells whose face isn't one of the n colors. Those have to roll again, which keeps the colors
-// exactly equally likely. With no empty cells, it doesn't count as a roll.
+// exactly equally likely.
 pub inline fn Dice.roll_colors<n>(edit self, empty: Cells, edit digits: Digits<n>) -> Cells {
   // Each word has one binary digit of every cell's face.
-  var rolled = copy self
-  ones = rolled.next()
-  twos = rolled.next()
-  fours = if n > 4 { rolled.next() } else { 0 }
-  @keep_if(empty != 0, rolled)
-
+  ones = @next()
+  twos = @next()
+  fours = if n > 4 { @next() } else { 0 }
   digits.ones = select(empty, ones, digits.ones)
   digits.twos = select(empty, twos, digits.twos)
   if n > 4 { digits.fours = select(empty, fours, digits.fours) }
   Digits<n> { ones, twos, fours }.past_last_color(empty)
+}
+
+// The same, but with no empty cells it doesn't count as a roll.
+pub inline fn Dice.roll_again<n>(edit self, empty: Cells, edit digits: Digits<n>) -> Cells {
+  var rolled = copy self
+  still_empty = rolled.roll_colors(empty, edit digits)
+  @keep_if(empty != 0, rolled)
+  still_empty
 }
 
 inline fn Dice.next(edit self) -> u64 {

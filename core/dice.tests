@@ -48,7 +48,8 @@ test "only empty cells get a gem, and none gets two" (seed: Int, empty: Cells) {
 }
 
 test "a roll that isn't needed leaves the dice as they were" (seed: Int) {
-  var dice = Dice.new(seed, 0)
-  expect dice.pick(0) == 0 and roll_board<6>(edit dice, 0).gems == [0; 6]
+  var dice = Dice.new(seed, 0), digits = Digits<6> { ones: 1, twos: 2, fours: 4 }
+  expect dice.pick(0) == 0 and dice.roll_again(0, edit digits) == 0
+  expect digits == Digits<6> { ones: 1, twos: 2, fours: 4 }
   expect dice == Dice.new(seed, 0)
 }

@@ -3,7 +3,7 @@
 //
 // Nothing here branches on the gems, so a loop that calls these functions for several boards
 // becomes vector instructions.
-import ./cells { Cells, has, having }
+import ./cells { Cells, has, having, select, shifted }
 import ./swaps { Swaps }
 
 // The cells whose color, of n, has each digit. Digits mean nothing in a cell that has no gem.
@@ -52,10 +52,10 @@ inline fn lines_of_three(beside: Cells, above: Cells) -> Cells {
     }
   } by bits
 
-  row_starts = beside & (beside >> 1)
-  column_starts = above & (above >> 8)
-  in_rows = row_starts | (row_starts <<% 1) | (row_starts <<% 2)
-  in_rows | column_starts | (column_starts <<% 8) | (column_starts <<% 16)
+  // These are the pairs that share a gem with another pair in their line.
+  in_rows = beside & ((beside >> 1) | (beside <<% 1))
+  in_columns = above & ((above >> 8) | (above <<% 8))
+  (in_rows | (in_rows <<% 1) | in_columns) | (in_columns <<% 8)
 }
 
 // Returns the swaps that make a run. The answer only means that on a board that has no run yet.
@@ -77,13 +77,10 @@ pub inline fn Digits.legal_swaps<n>(self, gems: Cells) -> Swaps {
   (two_left, two_right) = (beside <<% 2, beside >> 1)
   (two_up, two_down) = (above >> 8, above <<% 16)
 
-  // A gem makes a run with the two cells ahead of it, with two on one side of where it lands, or
-  // with one on each side.
-  from_left = (up_left & (two_up | down_left)) | (down_left & two_down) | (left_right & two_right)
-  from_right =
-    (up_right & (two_up | down_right)) | (down_right & two_down) | (left_right & two_left)
-  from_below = (down_left & (two_left | down_right)) | (down_right & two_right) | (up_down & two_up)
-  from_above = (up_left & (two_left | up_right)) | (up_right & two_right) | (up_down & two_down)
+  from_left = makes_run((up_left, two_up), (down_left, two_down), (left_right, two_right))
+  from_right = makes_run((up_right, two_up), (down_right, two_down), (left_right, two_left))
+  from_below = makes_run((down_left, two_left), (down_right, two_right), (up_down, two_up))
+  from_above = makes_run((up_left, two_left), (up_right, two_right), (up_down, two_down))
 
   Swaps {
     across: ((from_left >> 1) | from_right) & (gems & having(gems, 0, 1)),
@@ -91,16 +88,29 @@ pub inline fn Digits.legal_swaps<n>(self, gems: Cells) -> Swaps {
   }
 }
 
+// Where the gem that moves is like a neighbor of its new cell, and where that neighbor is like the
+// gem beyond it.
+type Line = (Cells, Cells)
+
+// A gem makes a run with two on one side of where it lands, with one on each side, or with the two
+// ahead of it. Each `select` is an `or` of an `and`, in a form that compiles to one instruction.
+inline fn makes_run(side: Line, other_side: Line, ahead: Line) -> Cells {
+  with_side = side.0 & (side.1 | other_side.0)
+  with_either = select(other_side.0, other_side.1 | with_side, with_side)
+  select(ahead.0, ahead.1 | with_either, with_either)
+}
+
 // Returns the cells that have gems of one color at both of these offsets.
 inline fn Digits.alike<n>(self, gems: Cells, a: Offset, b: Offset) -> Cells {
   // Starting from these drops the pairs that wrap around an edge.
   var found = having(gems, a.up, a.right) & having(gems, b.up, b.right)
-  found &= ~(seen_from(@ones, a) ^ seen_from(@ones, b))
-  found &= ~(seen_from(@twos, a) ^ seen_from(@twos, b))
-  if n > 4 { found &= ~(seen_from(@fours, a) ^ seen_from(@fours, b)) }
+  found &= agrees(@ones, a, b)
+  found &= agrees(@twos, a, b)
+  if n > 4 { found &= agrees(@fours, a, b) }
   found
 }
 
-inline fn seen_from(digit: Cells, offset: Offset) -> Cells {
-  cells.shifted(digit, cells.side * offset.up + offset.right)
+// With the `~` outside, the compiler would need more instructions.
+inline fn agrees(digit: Cells, a: Offset, b: Offset) -> Cells {
+  ~shifted(digit, cells.side * a.up + a.right) ^ shifted(digit, cells.side * b.up + b.right)
 }

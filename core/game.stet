@@ -68,16 +68,25 @@ pub inline fn Game.deal_again<n>(edit self, rules: Rules) {
 }
 
 // Returns the gems that the next step of the cascade clears for credit.
-pub inline fn Game.scored<n>(self) -> Cells { @unsettled & @scoring & @board.occupied() }
+pub inline fn Game.scored<n>(self) -> Cells { @cleared() & @scoring }
+
+inline fn Game.cleared<n>(self) -> Cells {
+  if fills_at_once(n) { @unsettled } else { @unsettled & @board.occupied() }
+}
+
+// With four or eight colors, every face of the die is a color. So after its deal has begun, such a
+// board is full between any two steps.
+inline fn fills_at_once(colors: Int) -> Bool { colors == 4 or colors == 8 }
 
 // A board in the middle of a step: its three digits, and then the cells that have a gem.
 pub type Falling = [Cells; 4]
 
-// Begins a step of the cascade. It clears the runs, and packs each column down past its holes too.
+// Begins a step of the cascade, on a board that hasn't settled. It clears the runs, and packs each
+// column down, past its holes too.
 pub inline fn Game.drop<n>(self, rules: Rules) -> Falling {
-  occupied = @board.occupied()
+  occupied = if fills_at_once(n) { rules.shape } else { @board.occupied() }
   digits = @board.digits()
-  fall = Fall.of((@unsettled & occupied) | rules.holes.cells)
+  fall = Fall.of(@cleared() | rules.holes.cells)
   [
     fall.pack(digits.ones),
     fall.pack(digits.twos),
@@ -97,10 +106,10 @@ pub inline fn Game.refill<n>(edit self, fallen: Falling, rules: Rules) {
   var digits = digits_of<n>(fallen)
   var empty = rules.shape & ~fallen[3]
 
-  // Four or eight colors never need a second roll. Five waste the most faces of the die.
+  // Five colors waste the most faces of the die, and three have the most cells to fill.
   empty = @dice.roll_colors(empty, edit digits)
-  if n != 4 and n != 8 { empty = @dice.roll_colors(empty, edit digits) }
-  if n == 5 { empty = @dice.roll_colors(empty, edit digits) }
+  if not fills_at_once(n) { empty = @dice.roll_again(empty, edit digits) }
+  if n == 3 or n == 5 { empty = @dice.roll_again(empty, edit digits) }
 
   @board = Board.of(digits, rules.shape & ~empty)
   @unsettled = if empty != 0 { empty } else { digits.runs(rules.shape) }

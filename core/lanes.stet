@@ -16,6 +16,17 @@ pub data Lanes<n> {
   scoring: Row,
 }
 
+pub inline fn Lanes.new<n>() -> Lanes<n> {
+  Lanes {
+    gems: [zeros; n],
+    dice_low: zeros,
+    dice_high: zeros,
+    unsettled: zeros,
+    moves: zeros,
+    scoring: zeros,
+  }
+}
+
 // A row for each word of a Falling.
 pub type Fallen = [Row; 4]
 

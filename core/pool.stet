@@ -108,9 +108,10 @@ pub simd fn Pool.make_moves<n>(edit self, rules: Rules, edit turn: Turn) {
 
   var count: Count = 0
   for start in 0..@settled by lane_count {
-    var lanes = @load(start)
+    before = @load(start)
+    var lanes = Lanes<n>.new()
     for lane in 0..lane_count {
-      var game = lanes.get(lane)
+      var game = before.get(lane)
       game.swap(turn.pairs[start + lane], rules)
       lanes.put(lane, game)
     }
@@ -119,8 +120,8 @@ pub simd fn Pool.make_moves<n>(edit self, rules: Rules, edit turn: Turn) {
     store(lanes.unsettled, edit @unsettled, start)
 
     stalled = lanes.settled() & @lanes_in_use(start)
-    places = chosen_first(stalled).load_le64(0) + u64(start) * 0x0101_0101_0101_0101
-    turn.stalled.store_le64(count, places)
+    order = chosen_first(stalled)
+    for lane in 0..lane_count { turn.stalled[count + lane] = u8(start) + order[lane] }
     count += stalled.count_ones()
   }
 
@@ -195,7 +196,7 @@ pub simd fn Pool.cascade_into<n>(self, edit next: Pool<n>, rules: Rules) {
 type Split { order: Order, low: RowStart, high: RowStart }
 
 inline fn Split.store(self, row: Row, edit column: Column) {
-  sorted = row_of(lane => row[Int(@order[lane] & 7)])
+  sorted = row_of(lane => row[Int(@order[lane])])
   store(sorted, edit column, @low)
   store(sorted, edit column, @high)
 }
@@ -226,8 +227,8 @@ inline fn less_gems(wanted: u64, cleared: Cells) -> u64 {
 // Returns a row that's 0 for each game that has met its goals.
 inline fn Pool.any_wanted<n>(self, start: RowStart, rules: Rules) -> Row {
   var wanted = load(@wanted[0], start)
-  for i in 1..rules.targets.size {
-    wanted = row_of(lane => wanted[lane] | @wanted[i][start + lane])
+  for column in @wanted[1..rules.targets.size] {
+    wanted = row_of(lane => wanted[lane] | column[start + lane])
   }
 
   wanted

@@ -9,7 +9,8 @@ pub type Row = [u64; lane_count]
 pub const zeros: Row = [0; lane_count]
 
 // Each lane's number, in some order.
-pub type Order = [u8; lane_count]
+pub type Order = [LaneNumber; lane_count]
+pub type LaneNumber = u8 where it < lane_count
 
 const orders = List.filled_by(256, chosen => order_of(u8(chosen)))
 
@@ -17,7 +18,7 @@ const orders = List.filled_by(256, chosen => order_of(u8(chosen)))
 pub inline fn chosen_first(chosen: u8) -> Order { orders[Int(chosen)] }
 
 fn order_of(chosen: u8) -> Order {
-  var order = [u8(0); lane_count], placed = 0
+  var order: Order = [0; lane_count], placed = 0
   for wanted in [u8(1), 0] {
     for lane in 0..lane_count {
       if (chosen >> lane) & 1 == wanted {
