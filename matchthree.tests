@@ -63,7 +63,7 @@ test "a bad level is refused, even for no games" {
 }
 
 test "an estimate counts each game once, wherever the batches end" {
-  games = each(1, 511, 512, 513, 1100)
+  games = each(1, 99, 100, 511, 512, 513, 1100)
   outcomes = play(small, games, 7)
   report = estimate(small, games, 7)
   expect report.games == games and report.wins == outcomes.count(ended => ended.is_won)

@@ -7,9 +7,7 @@ import ./tally { Tally }
 
 pub type GameCount = Int where 1 <= it <= 1 << 56
 
-// Lanes stand idle at the end of a batch, which costs about 1% at this size.
-const batch_size = 512
-const max_parts = 64
+const max_batches = 128
 
 pub type Estimate {
   pub readonly games: Size,
@@ -23,19 +21,15 @@ pub type Estimate {
 pub type Comparison = harder | easier | too_close_to_call
 
 pub fn by_playing(rules: Rules, games: GameCount, seed: Int) -> Estimate {
+  batches = batch_count(games)
   total = parallel.fold(
-    games.ceil_div(batch_size),
-    max_parts,
+    batches,
+    max_batches,
     Tally.new(),
     (edit part, batch) => {
-      first = batch * batch_size
-      series.play(
-        rules,
-        seed,
-        first,
-        min(batch_size, games - first),
-        (_, ended) => part.record(ended),
-      )
+      first = batch_start(batch, batches, games)
+      count = batch_start(batch + 1, batches, games) - first
+      series.play(rules, seed, first, count, (_, ended) => part.record(ended))
     },
     (edit part, take later) => part.merge(later),
   )
@@ -46,6 +40,19 @@ pub fn by_playing(rules: Rules, games: GameCount, seed: Int) -> Estimate {
     wins_by_moves: total.wins_by_moves,
     reshuffles: total.reshuffles,
   }
+}
+
+// Lanes stand idle at the end of each batch, which costs as much as about 20 games. Cores stand
+// idle while the last batch ends. So batches start large and get steadily smaller, down to about 25
+// games.
+fn batch_count(games: GameCount) -> Int { (games / 25).isqrt().clamp(1, max_batches) }
+
+// Returns the number of a batch's first game. After the last batch, that's the number of games.
+fn batch_start(batch: Int, batches: Int, games: GameCount) -> Size {
+  require 0 <= batch <= batches, 1 <= batches <= max_batches
+
+  left = batches - batch
+  games - Int(i128(games) * left * left / (batches * batches))
 }
 
 // Returns the share of the games that were won, from 0 to 1.

@@ -23,7 +23,7 @@ fn main() {
   Console.print("the plain version took {Clock.monotonic() - plain_start}")
   check_counts(estimate, expected)
 
-  // With this many games, each part of the work has several batches.
+  // With this many games, there are nearly a hundred batches.
   check_counts(matchthree.estimate(small, 200_001, 2), matchthree.play(small, 200_001, 2))
 
   for colors in 3..=8 {
