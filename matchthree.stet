@@ -7,7 +7,7 @@ import ./core/estimate as estimates
 import ./core/level as levels
 import ./core/outcome
 import ./core/rules { Rules }
-import ./core/series
+import ./core/series { Series }
 
 pub type Color = levels.Color
 pub type Comparison = estimates.Comparison
@@ -29,7 +29,5 @@ pub fn estimate(level: Level, games: GameCount, seed: Int) -> Estimate fails Lev
 // outcome depends only on the level, the seed and its number.
 pub fn play(level: Level, count: Size, seed: Int, first: Size = 0) -> List<Outcome>
     fails LevelError {
-  var outcomes = List.filled(count, Outcome {})
-  series.play(Rules.of(level), seed, first, count, (i, ended) => { outcomes[i] = ended })
-  outcomes
+  Series { seed, first, count }.outcomes(Rules.of(level))
 }

@@ -2,7 +2,7 @@
 import parallel
 import ./confidence { Interval, Sample }
 import ./rules { Rules }
-import ./series
+import ./series { Series }
 import ./tally { Tally }
 
 pub type GameCount = Int where 1 <= it <= 1 << 56
@@ -29,7 +29,7 @@ pub fn by_playing(rules: Rules, games: GameCount, seed: Int) -> Estimate {
     (edit part, batch) => {
       first = batch_start(batch, batches, games)
       count = batch_start(batch + 1, batches, games) - first
-      series.play(rules, seed, first, count, (_, ended) => part.record(ended))
+      Series { seed, first, count }.add_to(edit part, rules)
     },
     (edit part, take later) => part.merge(later),
   )

@@ -19,21 +19,25 @@ pub data Game<n> {
   // The cells that keep the board from being settled: the empty ones if there are any, and
   // otherwise those in a run.
   unsettled: Cells,
-  moves: u64,
-  // The cells where a cleared gem counts toward the goals: none from a deal until the next move,
-  // and otherwise all of them.
-  scoring: Cells,
+  // Twice the number of moves, plus 1 from a deal until the next move. They share a word, since
+  // each word of a game is sorted in every step.
+  progress: u64,
 }
 
 // Returns a game whose board is empty, so that its first cascade deals it.
 pub inline fn Game.new<n>(rules: Rules, dice: Dice) -> Game<n> {
-  Game { board: Board { gems: [0; n] }, dice, unsettled: rules.shape, moves: 0, scoring: 0 }
+  Game { board: Board { gems: [0; n] }, dice, unsettled: rules.shape, progress: 1 }
 }
+
+pub inline fn Game.moves<n>(self) -> u64 { @progress >> 1 }
+
+// What a deal clears counts toward no goal.
+pub inline fn Game.is_dealing<n>(self) -> Bool { @progress & 1 != 0 }
 
 pub inline fn Game.is_settled<n>(self) -> Bool { @unsettled == 0 }
 
 pub inline fn Game.is_over<n>(self, rules: Rules, has_met_goals: Bool) -> Bool {
-  @is_settled() & (has_met_goals | (@moves == rules.move_limit))
+  @is_settled() & (has_met_goals | (@moves() == rules.move_limit))
 }
 
 pub inline fn Game.legal_swaps<n>(self, rules: Rules) -> Swaps {
@@ -43,15 +47,16 @@ pub inline fn Game.legal_swaps<n>(self, rules: Rules) -> Swaps {
 // Begins a move by choosing one of the legal swaps, if the board has settled and the game isn't
 // over. Otherwise, or if there's no swap, it changes nothing and chooses no cells.
 pub inline fn Game.choose<n>(edit self, legal: Swaps, rules: Rules, has_met_goals: Bool) -> Choice {
-  tested claim if not (old self).is_settled() { @moves == old @moves }
+  tested claim if not (old self).is_settled() { @moves() == (old self).moves() }
 
   // It never makes more moves than the level allows.
-  tested claim if old @moves <= rules.move_limit { old @moves <= @moves <= rules.move_limit }
+  tested claim if (old self).moves() <= rules.move_limit {
+    (old self).moves() <= @moves() <= rules.move_limit
+  }
 
-  is_turn = @is_settled() & (not has_met_goals) & (@moves != rules.move_limit)
+  is_turn = @is_settled() & (not has_met_goals) & (@moves() != rules.move_limit)
   choices = if is_turn { legal.count() } else { 0 }
-  @moves = if choices != 0 { @moves +% 1 } else { @moves }
-  @scoring = if choices != 0 { rules.shape } else { @scoring }
+  @progress = if choices != 0 { (@progress | 1) +% 1 } else { @progress }
   legal.choice(@dice.pick(choices), choices)
 }
 
@@ -64,11 +69,13 @@ pub inline fn Game.swap<n>(edit self, pair: Cells, rules: Rules) {
 // Has the next cascade clear the whole board for no credit, which deals it again.
 pub inline fn Game.deal_again<n>(edit self, rules: Rules) {
   @unsettled = rules.shape
-  @scoring = 0
+  @progress |= 1
 }
 
 // Returns the gems that the next step of the cascade clears for credit.
-pub inline fn Game.scored<n>(self) -> Cells { @cleared() & @scoring }
+pub inline fn Game.scored<n>(self) -> Cells {
+  if @is_dealing() { 0 } else { @cleared() }
+}
 
 inline fn Game.cleared<n>(self) -> Cells {
   if fills_at_once(n) { @unsettled } else { @unsettled & @board.occupied() }

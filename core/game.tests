@@ -33,7 +33,7 @@ fn play_alone<n>(rules: Rules, seed: Int) -> Outcome {
     before = copy game
     choice = game.choose(game.legal_swaps(rules), rules, outcome.is_won)
     game.swap(choice.pair(), rules)
-    if game.moves != before.moves {
+    if game.moves() != before.moves() {
       expect before.is_settled() and game.board.runs(rules.shape) != 0 and not game.is_settled()
       continue
     }
@@ -41,12 +41,12 @@ fn play_alone<n>(rules: Rules, seed: Int) -> Outcome {
     expect game == before
     if game.is_over(rules, outcome.is_won) { break }
     if game.is_settled() {
-      outcome.reshuffles += Int(game.scoring != 0)
+      outcome.reshuffles += Int(not game.is_dealing())
       game.deal_again(rules)
     }
   }
 
-  outcome.moves = Int(game.moves)
+  outcome.moves = Int(game.moves())
   for color in 0..n { outcome.gems[color] = game.board.gems[color] }
   outcome
 }

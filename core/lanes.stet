@@ -7,24 +7,10 @@ import ./rows { Lane, Row, lane_count, lanes_where, zeros, row_of }
 import ./rules { Rules }
 
 // A row for each field of a Game.
-pub data Lanes<n> {
-  gems: [Row; n],
-  dice_low: Row,
-  dice_high: Row,
-  unsettled: Row,
-  moves: Row,
-  scoring: Row,
-}
+pub data Lanes<n> { gems: [Row; n], dice_low: Row, dice_high: Row, unsettled: Row, progress: Row }
 
 pub inline fn Lanes.new<n>() -> Lanes<n> {
-  Lanes {
-    gems: [zeros; n],
-    dice_low: zeros,
-    dice_high: zeros,
-    unsettled: zeros,
-    moves: zeros,
-    scoring: zeros,
-  }
+  Lanes { gems: [zeros; n], dice_low: zeros, dice_high: zeros, unsettled: zeros, progress: zeros }
 }
 
 // A row for each word of a Falling.
@@ -66,8 +52,7 @@ pub inline fn Lanes.get<n>(self, lane: Lane) -> Game<n> {
     board: Board { gems },
     dice: Dice { low: @dice_low[lane], high: @dice_high[lane] },
     unsettled: @unsettled[lane],
-    moves: @moves[lane],
-    scoring: @scoring[lane],
+    progress: @progress[lane],
   }
 }
 
@@ -76,6 +61,5 @@ pub inline fn Lanes.put<n>(edit self, lane: Lane, game: Game<n>) {
   @dice_low[lane] = game.dice.low
   @dice_high[lane] = game.dice.high
   @unsettled[lane] = game.unsettled
-  @moves[lane] = game.moves
-  @scoring[lane] = game.scoring
+  @progress[lane] = game.progress
 }

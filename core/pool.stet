@@ -29,12 +29,11 @@ pub type Pool<n> {
   dice_low: Column = [0; capacity],
   dice_high: Column = [0; capacity],
   unsettled: Column = [0; capacity],
-  moves: Column = [0; capacity],
-  scoring: Column = [0; capacity],
+  progress: Column = [0; capacity],
   // What each of the level's targets still asks for. There can be one for each color, and two more.
   wanted: [Column; n + 2] = [[0; capacity]; n + 2],
-  // A number that stays with each game, so that the caller can tell which it is.
-  tickets: Column = [0; capacity],
+  // Which of its series each game is. They're only kept up to date if the caller asks for that.
+  positions: Column = [0; capacity],
   pub readonly size: Count = 0,
   settled: Count = 0,
 }
@@ -56,15 +55,15 @@ pub inline fn Turn.stalled_places(self) -> [u8] { @stalled[..@stalled_count] }
 
 pub inline fn Pool.new<n>() -> Pool<n> { Pool {} }
 
-pub inline fn Pool.add<n>(edit self, rules: Rules, dice: Dice) {
-  place = @size
-  @tickets[place] = u64(place)
+// Adds a place at the end, for `start` to fill.
+pub inline fn Pool.grow<n>(edit self) -> Place {
   @size += 1
-  @start(place, rules, dice)
+  @size - 1
 }
 
-// Puts a new game in this place. It takes over the ticket.
-pub inline fn Pool.start<n>(edit self, place: Place, rules: Rules, dice: Dice) {
+// Puts a new game in this place.
+pub inline fn Pool.start<n>(edit self, place: Place, rules: Rules, dice: Dice, position: Size) {
+  @positions[place] = u64(position)
   @put(place, Game<n>.new(rules, dice))
   for i, target in rules.targets { @wanted[i][place] = target.wanted }
 }
@@ -75,10 +74,10 @@ pub inline fn Pool.remove<n>(edit self, place: Place, rules: Rules) {
   last = @size
   @put(place, @game(last))
   for i in 0..rules.targets.size { @wanted[i][place] = @wanted[i][last] }
-  @tickets[place] = @tickets[last]
+  @positions[place] = @positions[last]
 }
 
-pub inline fn Pool.ticket<n>(self, place: Place) -> Place { Int(@tickets[place]) }
+pub inline fn Pool.position<n>(self, place: Place) -> Size { Int(@positions[place]) }
 
 pub inline fn Pool.has_met_goals<n>(self, place: Place, rules: Rules) -> Bool {
   var wanted: u64 = 0
@@ -146,15 +145,14 @@ inline fn Pool.choose<n>(edit self, start: RowStart, rules: Rules, edit turn: Tu
 
   store(lanes.dice_low, edit @dice_low, start)
   store(lanes.dice_high, edit @dice_high, start)
-  store(lanes.moves, edit @moves, start)
-  store(lanes.scoring, edit @scoring, start)
+  store(lanes.progress, edit @progress, start)
   store(among, edit turn.among, start)
   store(ranks, edit turn.ranks, start)
   store(patterns, edit turn.pairs, start)
 }
 
 // Takes a step of every game's cascade, and writes the games to another pool, settled ones first.
-pub simd fn Pool.cascade_into<n>(self, edit next: Pool<n>, rules: Rules) {
+pub simd fn Pool.cascade_into<n>(self, edit next: Pool<n>, rules: Rules, keeps_positions: Bool) {
   // The settled games are written up from the bottom, and the others down from the top, until they
   // meet. The last row goes first, so that its unused lanes end up last again.
   row_count = @size.ceil_div(lane_count)
@@ -179,9 +177,8 @@ pub simd fn Pool.cascade_into<n>(self, edit next: Pool<n>, rules: Rules) {
     split.store(lanes.dice_low, edit next.dice_low)
     split.store(lanes.dice_high, edit next.dice_high)
     split.store(lanes.unsettled, edit next.unsettled)
-    split.store(lanes.moves, edit next.moves)
-    split.store(lanes.scoring, edit next.scoring)
-    split.store(load(@tickets, start), edit next.tickets)
+    split.store(lanes.progress, edit next.progress)
+    if keeps_positions { split.store(load(@positions, start), edit next.positions) }
     for i, target in rules.targets {
       split.store(@still_wanted(i, target.kind, start, scored), edit next.wanted[i])
     }
@@ -246,8 +243,7 @@ inline fn Pool.load<n>(self, start: RowStart) -> Lanes<n> {
     dice_low: load(@dice_low, start),
     dice_high: load(@dice_high, start),
     unsettled: load(@unsettled, start),
-    moves: load(@moves, start),
-    scoring: load(@scoring, start),
+    progress: load(@progress, start),
   }
 }
 
@@ -264,8 +260,7 @@ pub inline fn Pool.game<n>(self, place: Place) -> Game<n> {
     board: Board { gems },
     dice: Dice { low: @dice_low[place], high: @dice_high[place] },
     unsettled: @unsettled[place],
-    moves: @moves[place],
-    scoring: @scoring[place],
+    progress: @progress[place],
   }
 }
 
@@ -274,6 +269,5 @@ pub inline fn Pool.put<n>(edit self, place: Place, game: Game<n>) {
   @dice_low[place] = game.dice.low
   @dice_high[place] = game.dice.high
   @unsettled[place] = game.unsettled
-  @moves[place] = game.moves
-  @scoring[place] = game.scoring
+  @progress[place] = game.progress
 }

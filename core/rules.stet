@@ -8,7 +8,7 @@ pub type Rules {
   pub readonly shape: Cells,
   pub readonly holes: Holes,
   pub readonly color_count: ColorCount,
-  pub readonly move_limit: u64,
+  pub readonly move_limit: u64 where it < 1 << 63,
   pub readonly targets: List<Target>,
 }
 

@@ -4,89 +4,102 @@ import ./dice { Dice }
 import ./outcome { Outcome }
 import ./pool { Place, Pool, Turn, capacity }
 import ./rules { Rules }
+import ./tally { Tally }
 
-// Plays `count` games from number `first` on, and passes each one's outcome to `finish`, with its
-// position in the series. They finish in no particular order.
-pub fn play(rules: Rules, seed: Int, first: Size, count: Size, finish: fn(Size, Outcome)) {
-  var series = Series { seed, first, count }
+// `count` of a seed's games, from number `first` on.
+pub data Series { seed: Int, first: Size, count: Size }
 
+pub fn Series.outcomes(self, rules: Rules) -> List<Outcome> {
+  var outcomes = List.filled(@count, Outcome {})
+  @play(rules, keeps_positions: true, (position, event) => match event {
+    :reshuffled => outcomes[position].reshuffles += 1
+    :ended(outcome) => {
+      outcomes[position] = Outcome { ..outcome, reshuffles: outcomes[position].reshuffles }
+    }
+  })
+
+  outcomes
+}
+
+// A tally needn't know which game is which, and that saves sorting a word in every step.
+pub fn Series.add_to(self, edit tally: Tally, rules: Rules) {
+  @play(rules, keeps_positions: false, (_, event) => match event {
+    :reshuffled => tally.count_reshuffle()
+    :ended(outcome) => tally.record(outcome)
+  })
+}
+
+// The outcome of a game that has ended leaves out its reshuffles, which were reported as they came.
+type Event = reshuffled | ended(Outcome)
+
+// Reports each event with its game's position in the series, which means nothing unless it's kept.
+// The games end in no particular order.
+fn Series.play(self, rules: Rules, keeps_positions: Bool, report: fn(Size, Event)) {
   // Each number of colors gets its own code, in which the loops over them are unrolled.
   match rules.color_count {
-    3 => series.play<3>(rules, finish)
-    4 => series.play<4>(rules, finish)
-    5 => series.play<5>(rules, finish)
-    6 => series.play<6>(rules, finish)
-    7 => series.play<7>(rules, finish)
-    else => series.play<8>(rules, finish)
+    3 => @play_with<3>(rules, keeps_positions, report)
+    4 => @play_with<4>(rules, keeps_positions, report)
+    5 => @play_with<5>(rules, keeps_positions, report)
+    6 => @play_with<6>(rules, keeps_positions, report)
+    7 => @play_with<7>(rules, keeps_positions, report)
+    else => @play_with<8>(rules, keeps_positions, report)
   }
 }
 
-type Series {
-  seed: Int,
-  first: Size,
-  count: Size,
-  started: Size = 0,
-  // What a game in the pool doesn't carry with it, by its ticket.
-  entries: [Entry; capacity] = [Entry {}; capacity],
-}
+// This has no vector loop of its own, but `simd` aligns the pools to whole vectors.
+simd fn Series.play_with<n>(self, rules: Rules, keeps_positions: Bool, report: fn(Size, Event)) {
+  var pool = Pool<n>.new(), spare = Pool<n>.new(), turn = Turn.new(), queue = Queue { series: self }
+  for _ in 0..min(@count, capacity) {
+    place = pool.grow()
+    queue.start_next(edit pool, place, rules)
+  }
 
-type Entry { position: Size = 0, reshuffles: Size = 0 }
-
-simd fn Series.play<n>(edit self, rules: Rules, finish: fn(Size, Outcome)) {
-  var pool = Pool<n>.new(), spare = Pool<n>.new(), turn = Turn.new()
-  for ticket in 0..min(@count, capacity) { pool.add(rules, @begin_next(ticket)) }
   while pool.size > 0 {
-    pool.cascade_into(edit spare, rules)
+    pool.cascade_into(edit spare, rules, keeps_positions)
     spare.make_moves(rules, edit turn)
-    @attend_to(turn.stalled_places(), edit spare, rules, finish)
+    queue.attend_to(turn.stalled_places(), edit spare, rules, report)
     if spare.size == 0 { return }
-    spare.cascade_into(edit pool, rules)
+    spare.cascade_into(edit pool, rules, keeps_positions)
     pool.make_moves(rules, edit turn)
-    @attend_to(turn.stalled_places(), edit pool, rules, finish)
+    queue.attend_to(turn.stalled_places(), edit pool, rules, report)
   }
 }
+
+// The games that are waiting for a place.
+type Queue { series: Series, started: Size = 0 }
 
 // Ends each of these games that's over, and deals the others again, since they have no legal move.
-inline fn Series.attend_to<n>(
+inline fn Queue.attend_to<n>(
   edit self,
   stalled: [u8],
   edit pool: Pool<n>,
   rules: Rules,
-  finish: fn(Size, Outcome),
+  report: fn(Size, Event),
 ) {
   // Removing a game moves the last one, which has been attended to by then.
   for i in reverse 0..stalled.size {
     place: Place = Int(stalled[i])
-    ticket = pool.ticket(place)
     is_won = pool.has_met_goals(place, rules)
     var game = pool.game(place)
     if not game.is_over(rules, is_won) {
-      @entries[ticket].reshuffles += Int(game.scoring != 0)
+      if not game.is_dealing() { report(pool.position(place), :reshuffled) }
       game.deal_again(rules)
       pool.put(place, game)
       continue
     }
 
-    var outcome = Outcome {
-      is_won,
-      moves: Int(game.moves),
-      reshuffles: @entries[ticket].reshuffles,
-    }
-
+    var outcome = Outcome { is_won, moves: Int(game.moves()) }
     each_color<n>(color => { outcome.gems[color] = game.board.gems[color] })
-    finish(@entries[ticket].position, outcome)
-    if @started < @count {
-      pool.start(place, rules, @begin_next(ticket))
+    report(pool.position(place), :ended(outcome))
+    if @started < @series.count {
+      @start_next(edit pool, place, rules)
     } else {
       pool.remove(place, rules)
     }
   }
 }
 
-// Gives this ticket to the next game, and returns that game's dice.
-inline fn Series.begin_next(edit self, ticket: Place) -> Dice {
-  position = @started
+inline fn Queue.start_next<n>(edit self, edit pool: Pool<n>, place: Place, rules: Rules) {
+  pool.start(place, rules, Dice.new(@series.seed, @series.first + @started), @started)
   @started += 1
-  @entries[ticket] = Entry { position }
-  Dice.new(@seed, @first + position)
 }

@@ -18,9 +18,10 @@ pub fn Tally.record(edit self, outcome: Outcome) {
   claim @wins_by_moves.sum() == (old @wins_by_moves).sum() + Int(outcome.is_won)
 
   @games += 1
-  @reshuffles += outcome.reshuffles
   if outcome.is_won { add_wins(edit @wins_by_moves, outcome.moves, 1) }
 }
+
+pub fn Tally.count_reshuffle(edit self) { @reshuffles += 1 }
 
 pub fn Tally.merge(edit self, other: Tally) {
   claim @games == old @games + other.games

@@ -1,6 +1,11 @@
 fn tally_of(endings: [(Bool, u8)]) -> Tally {
   var tally = Tally.new()
-  for (is_won, moves) in endings { tally.record(Outcome { is_won, moves, reshuffles: 2 }) }
+  for (is_won, moves) in endings {
+    tally.count_reshuffle()
+    tally.count_reshuffle()
+    tally.record(Outcome { is_won, moves })
+  }
+
   tally
 }
 
