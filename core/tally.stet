@@ -33,6 +33,9 @@ pub fn Tally.merge(edit self, other: Tally) {
 }
 
 fn add_wins(edit wins_by_moves: List<Size>, moves: Size, wins: Size) {
+  // Growing from nothing would pass through many sizes of block, and each size keeps some memory on
+  // each core. This is room enough for most levels.
+  if wins_by_moves.is_empty() { wins_by_moves.reserve(64) }
   if moves >= wins_by_moves.size { wins_by_moves.grow_to(moves + 1, 0) }
   wins_by_moves[moves] += wins
 }
