@@ -11,6 +11,10 @@ pub data Board<n> { gems: [Cells; n] }
 
 // Returns the board that has a gem in each of these cells, whose digits have to name a color.
 pub inline fn Board.of<n>(digits: Digits<n>, occupied: Cells) -> Board<n> {
+  claim if digits.past_last_color(occupied) == 0 {
+    result.has_likenesses_of(digits, occupied)
+  } by bits
+
   Digits { ones, twos, fours } = digits
   low = if n > 4 { occupied & ~fours } else { occupied }
   var gems = [u64(0); n]
@@ -31,6 +35,8 @@ pub inline fn Board.occupied<n>(self) -> Cells {
 }
 
 pub inline fn Board.digits<n>(self) -> Digits<n> {
+  claim if @fills(@occupied()) { @has_likenesses_of(result, @occupied()) } by bits
+
   var digits = Digits<n> { ones: 0, twos: 0, fours: 0 }
   each_color<n>(color => {
     if color & 1 != 0 { digits.ones |= @gems[color] }
@@ -43,7 +49,7 @@ pub inline fn Board.digits<n>(self) -> Digits<n> {
 
 // Returns the gems that are in a line of three or more of one color, on a board that fills a shape.
 pub inline fn Board.runs<n>(self, shape: Cells) -> Cells {
-  tested claim if @fills(shape) {
+  claim if @fills(shape) {
     every row in 0..8 {
       every column in 0..8 { has(result, row, column) == @is_in_run(row, column) }
     }
@@ -67,8 +73,18 @@ pub spec fn Board.fills<n>(self, shape: Cells) -> Bool {
   }
 }
 
+// Says whether neighbors have the same color just where they have the same digits.
+pub spec fn Board.has_likenesses_of<n>(self, digits: Digits<n>, gems: Cells) -> Bool {
+  every row in 0..8 {
+    every column in 0..8 {
+      @is_like(row, column, 0, 1) == digits.is_like(gems, row, column, 0, 1)
+        and @is_like(row, column, 1, 0) == digits.is_like(gems, row, column, 1, 0)
+    }
+  }
+}
+
 // The rule of the game, a cell at a time: the cell is the first, second or third of a line.
-spec fn Board.is_in_run<n>(self, row: Int, column: Int) -> Bool {
+pub spec fn Board.is_in_run<n>(self, row: Int, column: Int) -> Bool {
   @starts_line(row, column, 0, 1)
     or @starts_line(row, column - 1, 0, 1)
     or @starts_line(row, column - 2, 0, 1)

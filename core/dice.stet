@@ -5,7 +5,7 @@
 // game needs says whether this one did. If not, its dice stay as they were, and so never depend on
 // its neighbors.
 import random
-import ./cells { Cells, select }
+import ./cells { Cells }
 import ./digits { Digits }
 
 pub data Dice { low: u64, high: u64 }
@@ -33,18 +33,19 @@ pub inline fn Dice.pick(edit self, choices: u64) -> u64 {
 // cells whose face isn't one of the n colors. Those have to roll again, which keeps the colors
 // exactly equally likely.
 pub inline fn Dice.roll_colors<n>(edit self, empty: Cells, edit digits: Digits<n>) -> Cells {
+  claim digits.past_last_color(u64.max_value()) == ((old digits).past_last_color(~empty) | result)
+
   // Each word has one binary digit of every cell's face.
   ones = @next()
   twos = @next()
   fours = if n > 4 { @next() } else { 0 }
-  digits.ones = select(empty, ones, digits.ones)
-  digits.twos = select(empty, twos, digits.twos)
-  if n > 4 { digits.fours = select(empty, fours, digits.fours) }
-  Digits<n> { ones, twos, fours }.past_last_color(empty)
+  digits.fill(empty, Digits { ones, twos, fours })
 }
 
 // The same, but with no empty cells it doesn't count as a roll.
 pub inline fn Dice.roll_again<n>(edit self, empty: Cells, edit digits: Digits<n>) -> Cells {
+  claim digits.past_last_color(u64.max_value()) == ((old digits).past_last_color(~empty) | result)
+
   var rolled = copy self
   still_empty = rolled.roll_colors(empty, edit digits)
   @keep_if(empty != 0, rolled)

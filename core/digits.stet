@@ -30,9 +30,23 @@ pub inline fn Digits.past_last_color<n>(self, among: Cells) -> Cells {
   }
 }
 
+// Gives the empty cells these faces, and returns those whose face is no color.
+pub inline fn Digits.fill<n>(edit self, empty: Cells, faces: Digits<n>) -> Cells {
+  claim @past_last_color(u64.max_value()) == ((old self).past_last_color(~empty) | result) by bits
+
+  @ones = select(empty, faces.ones, @ones)
+  @twos = select(empty, faces.twos, @twos)
+  if n > 4 { @fours = select(empty, faces.fours, @fours) }
+  faces.past_last_color(empty)
+}
+
 // Returns the gems that are in a line of three or more of one color, if `gems` are the cells that
 // have one.
 pub inline fn Digits.runs<n>(self, gems: Cells) -> Cells {
+  claim every row in 0..8 {
+    every column in 0..8 { has(result, row, column) == @is_in_run(gems, row, column) }
+  }
+
   lines_of_three(@alike(gems, here, right), @alike(gems, here, up))
 }
 
@@ -102,6 +116,16 @@ inline fn makes_run(side: Line, other_side: Line, ahead: Line) -> Cells {
 
 // Returns the cells that have gems of one color at both of these offsets.
 inline fn Digits.alike<n>(self, gems: Cells, a: Offset, b: Offset) -> Cells {
+  claim if a == here and (b == right or b == up) {
+    every row in 0..8 {
+      every column in 0..8 {
+        has(result, row, column) == @is_like(gems, row, column, b.up, b.right)
+      }
+    }
+  } by bits
+
+  claim if b == right { result & cells.right_column == 0 } by bits
+
   // Starting from these drops the pairs that wrap around an edge.
   var found = having(gems, a.up, a.right) & having(gems, b.up, b.right)
   found &= agrees(@ones, a, b)
@@ -113,4 +137,43 @@ inline fn Digits.alike<n>(self, gems: Cells, a: Offset, b: Offset) -> Cells {
 // With the `~` outside, the compiler would need more instructions.
 inline fn agrees(digit: Cells, a: Offset, b: Offset) -> Cells {
   ~shifted(digit, cells.side * a.up + a.right) ^ shifted(digit, cells.side * b.up + b.right)
+}
+
+// The rule of the game, a cell at a time: the cell is the first, second or third of a line.
+pub spec fn Digits.is_in_run<n>(self, gems: Cells, row: Int, column: Int) -> Bool {
+  @starts_line(gems, row, column, 0, 1)
+    or @starts_line(gems, row, column - 1, 0, 1)
+    or @starts_line(gems, row, column - 2, 0, 1)
+    or @starts_line(gems, row, column, 1, 0)
+    or @starts_line(gems, row - 1, column, 1, 0)
+    or @starts_line(gems, row - 2, column, 1, 0)
+}
+
+pub spec fn Digits.starts_line<n>(
+  self,
+  gems: Cells,
+  row: Int,
+  column: Int,
+  rows: Int,
+  columns: Int,
+) -> Bool {
+  @is_like(gems, row, column, rows, columns)
+    and @is_like(gems, row + rows, column + columns, rows, columns)
+}
+
+// Says whether this cell has a gem with the same digits as the one `rows` higher and `columns` to
+// the right.
+pub spec fn Digits.is_like<n>(
+  self,
+  gems: Cells,
+  row: Int,
+  column: Int,
+  rows: Int,
+  columns: Int,
+) -> Bool {
+  has(gems, row, column)
+    and has(gems, row + rows, column + columns)
+    and has(@ones, row, column) == has(@ones, row + rows, column + columns)
+    and has(@twos, row, column) == has(@twos, row + rows, column + columns)
+    and (n <= 4 or has(@fours, row, column) == has(@fours, row + rows, column + columns))
 }

@@ -7,9 +7,9 @@ import ./board { Board }
 import ./cells { Cells }
 import ./dice { Dice }
 import ./digits { Digits }
-import ./swaps { Choice, Swaps }
 import ./gravity { Fall }
 import ./rules { Rules }
+import ./swaps { Choice, Swaps }
 
 // A game with n colors. Call `drop` and `refill` until it has settled, then `choose` and `swap`,
 // and repeat.
@@ -37,6 +37,8 @@ pub inline fn Game.is_dealing<n>(self) -> Bool { @progress & 1 != 0 }
 pub inline fn Game.is_settled<n>(self) -> Bool { @unsettled == 0 }
 
 pub inline fn Game.is_over<n>(self, rules: Rules, has_met_goals: Bool) -> Bool {
+  claim if not @is_settled() { not result }
+
   @is_settled() & (has_met_goals | (@moves() == rules.move_limit))
 }
 
@@ -47,10 +49,12 @@ pub inline fn Game.legal_swaps<n>(self, rules: Rules) -> Swaps {
 // Begins a move by choosing one of the legal swaps, if the board has settled and the game isn't
 // over. Otherwise, or if there's no swap, it changes nothing and chooses no cells.
 pub inline fn Game.choose<n>(edit self, legal: Swaps, rules: Rules, has_met_goals: Bool) -> Choice {
-  tested claim if not (old self).is_settled() { @moves() == (old self).moves() }
+  claim if not (old self).is_settled() or (old self).is_over(rules, has_met_goals) {
+    @moves() == (old self).moves() and result.pattern == 0
+  }
 
   // It never makes more moves than the level allows.
-  tested claim if (old self).moves() <= rules.move_limit {
+  claim if (old self).moves() <= rules.move_limit {
     (old self).moves() <= @moves() <= rules.move_limit
   }
 
@@ -62,6 +66,12 @@ pub inline fn Game.choose<n>(edit self, legal: Swaps, rules: Rules, has_met_goal
 
 // Ends the move. A game that's still settled afterward is over, or has no legal move.
 pub inline fn Game.swap<n>(edit self, pair: Cells, rules: Rules) {
+  claim if pair != 0 and @is_settled() and @board.fills(rules.shape) {
+    every row in 0..8 {
+      every column in 0..8 { not @board.is_in_run(row, column) }
+    }
+  }
+
   @board.exchange(pair)
   @unsettled = if pair != 0 { @board.runs(rules.shape) } else { @unsettled }
 }
@@ -106,8 +116,10 @@ pub inline fn Game.drop<n>(self, rules: Rules) -> Falling {
 // empty cells. Any that are still empty get more rolls in the next step, and only a full board is
 // searched for runs.
 pub inline fn Game.refill<n>(edit self, fallen: Falling, rules: Rules) {
-  tested claim if @is_settled() and digits_of<n>(fallen).past_last_color(fallen[3]) == 0 {
-    @board.runs(rules.shape) == 0
+  claim if @is_settled() and digits_of<n>(fallen).past_last_color(fallen[3]) == 0 {
+    every row in 0..8 {
+      every column in 0..8 { not @board.is_in_run(row, column) }
+    }
   }
 
   var digits = digits_of<n>(fallen)
@@ -117,6 +129,10 @@ pub inline fn Game.refill<n>(edit self, fallen: Falling, rules: Rules) {
   empty = @dice.roll_colors(empty, edit digits)
   if not fills_at_once(n) { empty = @dice.roll_again(empty, edit digits) }
   if n == 3 or n == 5 { empty = @dice.roll_again(empty, edit digits) }
+
+  prove if digits_of<n>(fallen).past_last_color(fallen[3]) == 0 {
+    digits.past_last_color(rules.shape & ~empty) == 0
+  } by bits
 
   @board = Board.of(digits, rules.shape & ~empty)
   @unsettled = if empty != 0 { empty } else { digits.runs(rules.shape) }
