@@ -94,6 +94,18 @@ test "jelly that no run can reach is never cleared" {
   expect report.wins == 0 and report.wins_by_moves.is_empty() and report.margin_of_error() > 0.0
 }
 
+test "an estimate of any level agrees with the games that `play` gives" (
+  seed: Int,
+  colors: ColorCount,
+  count: FewGames,
+) {
+  level = made_up.random_level(seed, colors)
+  outcomes = play(level, count + 1, seed)
+  report = estimate(level, count + 1, seed)
+  expect report.wins == outcomes.count(ended => ended.is_won)
+  expect report.reshuffles == outcomes.sum(ended => ended.reshuffles)
+}
+
 test "a huge move limit or goal costs nothing by itself" {
   expect estimate(Level { ..small, move_limit: Int.max_value() }, 20, 1).wins == 20
   expect estimate(Level { ..small, goals: [:clear_gems(Int.max_value())] }, 20, 1).wins == 0

@@ -1,5 +1,5 @@
 // Compares the package with the plain version at full size, and prints how long each took.
-import matchthree { Color, Estimate, Level, Outcome }
+import matchthree { Color, Estimate, Goal, Level, Outcome }
 import parallel
 import ./levels { random_level }
 import ./plain
@@ -10,6 +10,13 @@ const small = Level {
   move_limit: 15,
   goals: [:collect(:red, 10), :clear_jelly],
 }
+
+// A strip that's often dealt again, a single column, and holes that need each size of shift.
+const odd_shapes: List<Text> = [
+  "....",
+  ".\n".repeat(8),
+  "........\n#####...\n####....\n###.....\n##....#.\n#.......\n#....#..\n........",
+]
 
 fn main() {
   start = Clock.monotonic()
@@ -37,6 +44,15 @@ fn main() {
 
     _ = compare(largest, 50, 1)
     for seed in 0..100 { _ = compare(random_level(seed, colors), 21, seed) }
+
+    // These have more games than the pool has places, and an estimate plays them its own way.
+    for seed in 100..120 { compare_with_estimate(random_level(seed, colors), 700, seed) }
+    goals = largest.colors.map(color => Goal.collect(color, 2)) + [Goal.clear_gems(25)]
+    var odd = Level { ..largest, move_limit: 10, goals }
+    for shape in odd_shapes {
+      odd.shape = shape
+      compare_with_estimate(odd, 700, 1)
+    }
   }
 }
 
@@ -49,6 +65,10 @@ fn compare(level: Level, games: Size, seed: Int) -> List<Outcome> {
   }
 
   expected
+}
+
+fn compare_with_estimate(level: Level, games: Size, seed: Int) {
+  check_counts(matchthree.estimate(level, games, seed), compare(level, games, seed))
 }
 
 fn check_counts(estimate: Estimate, outcomes: [Outcome]) {
