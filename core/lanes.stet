@@ -3,7 +3,7 @@ import ./board { Board }
 import ./colors { each_color }
 import ./dice { Dice }
 import ./game { Game }
-import ./rows { Lane, Row, lane_count, lanes_where, zeros, row_of }
+import ./rows { Lane, Row, lane_count, lanes_where, row_of, zeros }
 import ./rules { Rules }
 
 // A row for each field of a Game.

@@ -9,7 +9,7 @@ import ./colors { each_color }
 import ./dice { Dice }
 import ./game { Game }
 import ./lanes { Lanes }
-import ./rows { Order, Row, chosen_first, lane_count, zeros, row_of }
+import ./rows { Order, Row, chosen_first, lane_count, row_of, zeros }
 import ./rules { Rules, TargetKind }
 import ./swaps { Choice, Swaps }
 
@@ -35,6 +35,7 @@ pub type Pool<n> {
   // Which of its series each game is. They're only kept up to date if the caller asks for that.
   positions: Column = [0; capacity],
   pub readonly size: Count = 0,
+  // How many games the last step settled, and so put first.
   settled: Count = 0,
 }
 
@@ -91,34 +92,11 @@ pub inline fn Pool.has_met_goals<n>(self, place: Place, rules: Rules) -> Bool {
 // processor work on several rows at once.
 pub simd fn Pool.make_moves<n>(edit self, rules: Rules, edit turn: Turn) {
   for start in 0..@settled by lane_count { @choose(start, rules, edit turn) }
-
-  for start in 0..@settled by lane_count {
-    pairs = row_of(lane => {
-      place = start + lane
-      Choice {
-        among: turn.among[place],
-        rank: turn.ranks[place],
-        pattern: turn.pairs[place],
-      }.pair()
-    })
-
-    store(pairs, edit turn.pairs, start)
-  }
+  for start in 0..@settled by lane_count { turn.find_pairs(start) }
 
   var count: Count = 0
   for start in 0..@settled by lane_count {
-    before = @load(start)
-    var lanes = Lanes<n>.new()
-    for lane in 0..lane_count {
-      var game = before.get(lane)
-      game.swap(turn.pairs[start + lane], rules)
-      lanes.put(lane, game)
-    }
-
-    each_color<n>(color => store(lanes.gems[color], edit @gems[color], start))
-    store(lanes.unsettled, edit @unsettled, start)
-
-    stalled = lanes.settled() & @lanes_in_use(start)
+    stalled = @swap(start, load(turn.pairs, start), rules) & @lanes_in_use(start)
     order = chosen_first(stalled)
     for lane in 0..lane_count { turn.stalled[count + lane] = u8(start) + order[lane] }
     count += stalled.count_ones()
@@ -151,7 +129,33 @@ inline fn Pool.choose<n>(edit self, start: RowStart, rules: Rules, edit turn: Tu
   store(patterns, edit turn.pairs, start)
 }
 
+inline fn Turn.find_pairs(edit self, start: RowStart) {
+  pairs = row_of(lane => {
+    place = start + lane
+    Choice { among: @among[place], rank: @ranks[place], pattern: @pairs[place] }.pair()
+  })
+
+  store(pairs, edit @pairs, start)
+}
+
+// Returns a bit for each game that's still settled.
+inline fn Pool.swap<n>(edit self, start: RowStart, pairs: Row, rules: Rules) -> u8 {
+  // Putting the games back in the lanes that they came from would cost a blend for each color.
+  before = @load(start)
+  var after = Lanes<n>.new()
+  for lane in 0..lane_count {
+    var game = before.get(lane)
+    game.swap(pairs[lane], rules)
+    after.put(lane, game)
+  }
+
+  each_color<n>(color => store(after.gems[color], edit @gems[color], start))
+  store(after.unsettled, edit @unsettled, start)
+  after.settled()
+}
+
 // Takes a step of every game's cascade, and writes the games to another pool, settled ones first.
+// None of them may have settled, since its dice would be rolled for nothing.
 pub simd fn Pool.cascade_into<n>(self, edit next: Pool<n>, rules: Rules, keeps_positions: Bool) {
   // The settled games are written up from the bottom, and the others down from the top, until they
   // meet. The last row goes first, so that its unused lanes end up last again.
