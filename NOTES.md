@@ -3,6 +3,8 @@
 ## Open questions
 - SPEC.md gives the margin of error no confidence level. It is 95%.
 - SPEC.md doesn't say whether a designer may place the first gems. They are always dealt at random.
+- SPEC.md has boards held as one bit per cell for each color. That's taken to mean how they're kept
+  between steps. Within a step, runs are found and gems dropped on unions of those bitboards.
 
 ## Rules that must always hold
 1. For a given seed, every game ends exactly as it does in the plain version, which plays alone and

@@ -61,18 +61,28 @@ A random player is worse than a person, so use the rate to rank levels, and not 
 - **The deal** fills the board and lets it settle, which counts toward no goal. If no legal move remains, then or later, the board is dealt again, and that costs no move.
 
 ## Speed
-A board is one 64-bit word for each color. Eight games run side by side in the lanes of a vector, each with its own random numbers, and a game that ends hands its lane to the next.
+A board is held as one 64-bit word for each color. Within a step, those are merged into the two or three binary digits of the colors, so that finding runs and dropping gems shift fewer words.
 
-On a 2 GHz Xeon with four cores, the 20,000 games above take about 5 ms with AVX-512, and 9 ms with AVX2. The plain version takes 700 ms. Time grows with the moves that are played. A game that can't be won, as when no run can reach some jelly, plays all of its moves.
+Each core keeps a pool of 120 games, which run eight at a time in the lanes of a vector, each with its own random numbers. Every step of a cascade also sorts the pool, so that only the games that have settled look for a move. A game that ends hands its place to the next.
+
+These times are from a 2.1 GHz Xeon with four cores, when it's otherwise quiet.
+
+| | With AVX-512 | With AVX2 |
+|-|-|-|
+| The 20,000 games above, which take the plain version 400 ms | 1.5 ms | 4.6 ms |
+| 200 levels of 6 by 6 to 8 by 8, with 20,000 games each | 0.4 s | 1.4 s |
+
+The second is bench/main.stet, which needs under 2 MB. Run it with `stet build bench/main.stet -o tmp/bench && tmp/bench`. Time grows with the moves that are played. A game that can't be won, as when no run can reach some jelly, plays all of its moves.
 
 ## What's proved, and what's tested
 Proved, for 3 to 8 colors:
-- On every board, the shifts and masks find exactly the gems that are in a line of three alike. No run wraps around an edge or crosses a cell with no gem. That a hole never holds a gem, and a cell never two, is only tested.
-- A game's step counts no move, and doesn't end the game, while the board has a run. It never counts a move past the limit. That the board is refilled before each step is only tested.
+- On every board that has exactly one gem in each cell of its shape, the shifts and masks find exactly the gems that are in a line of three alike. No run wraps around an edge or crosses a hole. That a hole never holds a gem, and a cell never two, is only tested.
+- A swap that leaves such a board with a run doesn't mark it as settled. Nor does a step of a cascade, as long as the gems that fell still have real colors. That they do, and that a settled board is full, is only tested.
+- A game that isn't marked as settled makes no move, and isn't over. A game never counts a move past the limit. That sorting the pool keeps each game whole is only tested.
 - Recording a game, or merging two tallies, adds exactly its games and its wins. That each game is played and recorded once is only tested.
 
 Only tested:
-- Every game ends exactly as it does in the plain version (test/support/plain.stet), however the games are grouped. test/vectors.sh checks that on the real vector instructions, with and without AVX-512, for over 30,000 games on about 600 levels.
+- Every game ends exactly as it does in the plain version (test/support/plain.stet), however the games are grouped. test/vectors.sh checks that on the real vector instructions, with and without AVX-512, for over 125,000 games on about 750 levels.
 - Finding and picking legal moves, dropping gems (for every possible column), the evenness of the colors, the goals, and which levels are refused.
 - The statistics, against published values and exact binomial chances.
 
