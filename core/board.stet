@@ -3,8 +3,9 @@
 // Nothing here branches on the gems, so a loop that calls these functions for several boards
 // becomes vector instructions.
 import ./cells { Cells, has }
-import ./colors { each_color }
+import ./colors { each_color, max_colors }
 import ./digits { Digits }
+import ./layout { Layout }
 
 // No cell is in two of the bitboards. A hole or an empty cell is in none.
 pub data Board<n> { gems: [Cells; n] }
@@ -12,7 +13,7 @@ pub data Board<n> { gems: [Cells; n] }
 // Returns the board that has a gem in each of these cells, whose digits have to name a color.
 pub inline fn Board.of<n>(digits: Digits<n>, occupied: Cells) -> Board<n> {
   claim if digits.past_last_color(occupied) == 0 {
-    result.has_likenesses_of(digits, occupied)
+    result.has_no_overlap() and result.layout() == digits.layout(occupied)
   } by bits
 
   Digits { ones, twos, fours } = digits
@@ -29,13 +30,15 @@ pub inline fn Board.of<n>(digits: Digits<n>, occupied: Cells) -> Board<n> {
 }
 
 pub inline fn Board.occupied<n>(self) -> Cells {
+  claim result == @layout().gems by bits
+
   var found: Cells = 0
   each_color<n>(color => { found |= @gems[color] })
   found
 }
 
 pub inline fn Board.digits<n>(self) -> Digits<n> {
-  claim if @fills(@occupied()) { @has_likenesses_of(result, @occupied()) } by bits
+  claim result.layout(@layout().gems) == @layout() by bits
 
   var digits = Digits<n> { ones: 0, twos: 0, fours: 0 }
   each_color<n>(color => {
@@ -49,11 +52,7 @@ pub inline fn Board.digits<n>(self) -> Digits<n> {
 
 // Returns the gems that are in a line of three or more of one color, on a board that fills a shape.
 pub inline fn Board.runs<n>(self, shape: Cells) -> Cells {
-  claim if @fills(shape) {
-    every row in 0..8 {
-      every column in 0..8 { has(result, row, column) == @is_in_run(row, column) }
-    }
-  }
+  claim if @fills(shape) { @layout().has_runs_at(result) }
 
   @digits().runs(shape)
 }
@@ -68,39 +67,38 @@ pub inline fn Board.exchange<n>(edit self, pair: Cells) {
 
 // Says whether each of these cells has exactly one gem, and no other cell has any.
 pub spec fn Board.fills<n>(self, shape: Cells) -> Bool {
-  @occupied() == shape and every a in 0..n {
+  @layout().gems == shape and @has_no_overlap()
+}
+
+pub spec fn Board.has_no_overlap<n>(self) -> Bool {
+  opaque
+
+  every a in 0..n {
     every b in 0..n { a == b or @gems[a] & @gems[b] == 0 }
   }
 }
 
-// Says whether neighbors have the same color just where they have the same digits.
-pub spec fn Board.has_likenesses_of<n>(self, digits: Digits<n>, gems: Cells) -> Bool {
-  every row in 0..8 {
-    every column in 0..8 {
-      @is_like(row, column, 0, 1) == digits.is_like(gems, row, column, 0, 1)
-        and @is_like(row, column, 1, 0) == digits.is_like(gems, row, column, 1, 0)
+// Returns the board in the form that the rules are stated in.
+pub spec fn Board.layout<n>(self) -> Layout {
+  opaque
+
+  // Each cell has the color of the bitboard that it's in.
+  claim every color in 0..n {
+    every row in 0..8 {
+      every column in 0..8 {
+        if n <= max_colors and @has_no_overlap() {
+          has(@gems[color], row, column) == (result.color_at(row, column) == color)
+        }
+      }
     }
-  }
+  } by bits
+
+  ones = @of_color(1) | @of_color(3) | @of_color(5) | @of_color(7)
+  twos = @of_color(2) | @of_color(3) | @of_color(6) | @of_color(7)
+  fours = @of_color(4) | @of_color(5) | @of_color(6) | @of_color(7)
+  Layout { gems: @of_color(0) | ones | twos | fours, ones, twos, fours }
 }
 
-// The rule of the game, a cell at a time: the cell is the first, second or third of a line.
-pub spec fn Board.is_in_run<n>(self, row: Int, column: Int) -> Bool {
-  @starts_line(row, column, 0, 1)
-    or @starts_line(row, column - 1, 0, 1)
-    or @starts_line(row, column - 2, 0, 1)
-    or @starts_line(row, column, 1, 0)
-    or @starts_line(row - 1, column, 1, 0)
-    or @starts_line(row - 2, column, 1, 0)
-}
-
-spec fn Board.starts_line<n>(self, row: Int, column: Int, up: Int, right: Int) -> Bool {
-  @is_like(row, column, up, right) and @is_like(row + up, column + right, up, right)
-}
-
-// Says whether this cell has the color of the one `up` rows higher and `right` columns to the
-// right.
-spec fn Board.is_like<n>(self, row: Int, column: Int, up: Int, right: Int) -> Bool {
-  any color in 0..n {
-    has(@gems[color], row, column) and has(@gems[color], row + up, column + right)
-  }
+spec fn Board.of_color<n>(self, color: Int) -> Cells {
+  if 0 <= color < n { @gems[color] } else { 0 }
 }

@@ -4,6 +4,7 @@
 // Nothing here branches on the gems, so a loop that calls these functions for several boards
 // becomes vector instructions.
 import ./cells { Cells, has, having, select, shifted }
+import ./layout { Layout }
 import ./swaps { Swaps }
 
 // The cells whose color, of n, has each digit. Digits mean nothing in a cell that has no gem.
@@ -43,29 +44,13 @@ pub inline fn Digits.fill<n>(edit self, empty: Cells, faces: Digits<n>) -> Cells
 // Returns the gems that are in a line of three or more of one color, if `gems` are the cells that
 // have one.
 pub inline fn Digits.runs<n>(self, gems: Cells) -> Cells {
-  claim every row in 0..8 {
-    every column in 0..8 { has(result, row, column) == @is_in_run(gems, row, column) }
-  }
+  claim @layout(gems).has_runs_at(result) by bits
 
   lines_of_three(@alike(gems, here, right), @alike(gems, here, up))
 }
 
 // Takes the gems that match the one to their right, and those that match the one above.
 inline fn lines_of_three(beside: Cells, above: Cells) -> Cells {
-  claim if beside & cells.right_column == 0 {
-    every row in 0..8 {
-      every column in 0..8 {
-        has(result, row, column)
-          == ((has(beside, row, column) and has(beside, row, column + 1))
-            or (has(beside, row, column - 1) and has(beside, row, column))
-            or (has(beside, row, column - 2) and has(beside, row, column - 1))
-            or (has(above, row, column) and has(above, row + 1, column))
-            or (has(above, row - 1, column) and has(above, row, column))
-            or (has(above, row - 2, column) and has(above, row - 1, column)))
-      }
-    }
-  } by bits
-
   // These are the pairs that share a gem with another pair in their line.
   in_rows = beside & ((beside >> 1) | (beside <<% 1))
   in_columns = above & ((above >> 8) | (above <<% 8))
@@ -116,16 +101,6 @@ inline fn makes_run(side: Line, other_side: Line, ahead: Line) -> Cells {
 
 // Returns the cells that have gems of one color at both of these offsets.
 inline fn Digits.alike<n>(self, gems: Cells, a: Offset, b: Offset) -> Cells {
-  claim if a == here and (b == right or b == up) {
-    every row in 0..8 {
-      every column in 0..8 {
-        has(result, row, column) == @is_like(gems, row, column, b.up, b.right)
-      }
-    }
-  } by bits
-
-  claim if b == right { result & cells.right_column == 0 } by bits
-
   // Starting from these drops the pairs that wrap around an edge.
   var found = having(gems, a.up, a.right) & having(gems, b.up, b.right)
   found &= agrees(@ones, a, b)
@@ -139,41 +114,12 @@ inline fn agrees(digit: Cells, a: Offset, b: Offset) -> Cells {
   ~shifted(digit, cells.side * a.up + a.right) ^ shifted(digit, cells.side * b.up + b.right)
 }
 
-// The rule of the game, a cell at a time: the cell is the first, second or third of a line.
-pub spec fn Digits.is_in_run<n>(self, gems: Cells, row: Int, column: Int) -> Bool {
-  @starts_line(gems, row, column, 0, 1)
-    or @starts_line(gems, row, column - 1, 0, 1)
-    or @starts_line(gems, row, column - 2, 0, 1)
-    or @starts_line(gems, row, column, 1, 0)
-    or @starts_line(gems, row - 1, column, 1, 0)
-    or @starts_line(gems, row - 2, column, 1, 0)
-}
-
-pub spec fn Digits.starts_line<n>(
-  self,
-  gems: Cells,
-  row: Int,
-  column: Int,
-  rows: Int,
-  columns: Int,
-) -> Bool {
-  @is_like(gems, row, column, rows, columns)
-    and @is_like(gems, row + rows, column + columns, rows, columns)
-}
-
-// Says whether this cell has a gem with the same digits as the one `rows` higher and `columns` to
-// the right.
-pub spec fn Digits.is_like<n>(
-  self,
-  gems: Cells,
-  row: Int,
-  column: Int,
-  rows: Int,
-  columns: Int,
-) -> Bool {
-  has(gems, row, column)
-    and has(gems, row + rows, column + columns)
-    and has(@ones, row, column) == has(@ones, row + rows, column + columns)
-    and has(@twos, row, column) == has(@twos, row + rows, column + columns)
-    and (n <= 4 or has(@fours, row, column) == has(@fours, row + rows, column + columns))
+// Returns what these digits show, if `gems` are the cells that have a gem.
+pub spec fn Digits.layout<n>(self, gems: Cells) -> Layout {
+  Layout {
+    gems,
+    ones: @ones & gems,
+    twos: @twos & gems,
+    fours: if n > 4 { @fours & gems } else { 0 },
+  }
 }

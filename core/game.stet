@@ -66,11 +66,7 @@ pub inline fn Game.choose<n>(edit self, legal: Swaps, rules: Rules, has_met_goal
 
 // Ends the move. A game that's still settled afterward is over, or has no legal move.
 pub inline fn Game.swap<n>(edit self, pair: Cells, rules: Rules) {
-  claim if pair != 0 and @is_settled() and @board.fills(rules.shape) {
-    every row in 0..8 {
-      every column in 0..8 { not @board.is_in_run(row, column) }
-    }
-  }
+  claim if pair != 0 and @board.fills(rules.shape) { @board.layout().has_runs_at(@unsettled) }
 
   @board.exchange(pair)
   @unsettled = if pair != 0 { @board.runs(rules.shape) } else { @unsettled }
@@ -117,9 +113,7 @@ pub inline fn Game.drop<n>(self, rules: Rules) -> Falling {
 // searched for runs.
 pub inline fn Game.refill<n>(edit self, fallen: Falling, rules: Rules) {
   claim if @is_settled() and digits_of<n>(fallen).past_last_color(fallen[3]) == 0 {
-    every row in 0..8 {
-      every column in 0..8 { not @board.is_in_run(row, column) }
-    }
+    @board.layout().has_no_run()
   }
 
   var digits = digits_of<n>(fallen)
