@@ -6,6 +6,7 @@ import ./cells { Cells, has }
 import ./colors { each_color, max_colors }
 import ./digits { Digits }
 import ./layout { Layout }
+import ./swaps { Swaps }
 
 // No cell is in two of the bitboards. A hole or an empty cell is in none.
 pub data Board<n> { gems: [Cells; n] }
@@ -55,6 +56,13 @@ pub inline fn Board.runs<n>(self, shape: Cells) -> Cells {
   claim if @fills(shape) { @layout().has_runs_at(result) }
 
   @digits().runs(shape)
+}
+
+// Returns the swaps that make a run, on a board that fills a shape and has no run yet.
+pub inline fn Board.legal_swaps<n>(self, shape: Cells) -> Swaps {
+  claim if @fills(shape) and @layout().has_no_run() { result.are_legal_on(@layout()) }
+
+  @digits().legal_swaps(shape)
 }
 
 // Exchanges the gems in a pair of cells, whose colors differ. With no cells, it does nothing.

@@ -59,6 +59,8 @@ inline fn lines_of_three(beside: Cells, above: Cells) -> Cells {
 
 // Returns the swaps that make a run. The answer only means that on a board that has no run yet.
 pub inline fn Digits.legal_swaps<n>(self, gems: Cells) -> Swaps {
+  claim if @layout(gems).has_no_run() { result.are_legal_on(@layout(gems)) }
+
   // Each of these sets has the cells where a gem might land. Six say that two of the cell's four
   // neighbors are alike, and the last two of those are the first two, seen from the other side.
   left_right = @alike(gems, left, right)
@@ -81,10 +83,14 @@ pub inline fn Digits.legal_swaps<n>(self, gems: Cells) -> Swaps {
   from_below = makes_run((down_left, two_left), (down_right, two_right), (up_down, two_up))
   from_above = makes_run((up_left, two_left), (up_right, two_right), (up_down, two_down))
 
-  Swaps {
-    across: ((from_left >> 1) | from_right) & (gems & having(gems, 0, 1)),
-    up: ((from_below >> 8) | from_above) & (gems & having(gems, 1, 0)),
-  }
+  spec shown = @layout(gems)
+  prove shown.has_landings_at(from_left, 0, 1) by bits
+  prove shown.has_landings_at(from_right, 0, -1) by bits
+  prove shown.has_landings_at(from_below, 1, 0) by bits
+  prove shown.has_landings_at(from_above, -1, 0) by bits
+  proof swaps.landings_are_legal(shown, from_left, from_right, from_below, from_above)
+
+  Swaps.of_landings(gems, from_left, from_right, from_below, from_above)
 }
 
 // Where the gem that moves is like a neighbor of its new cell, and where that neighbor is like the

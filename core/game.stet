@@ -42,9 +42,7 @@ pub inline fn Game.is_over<n>(self, rules: Rules, has_met_goals: Bool) -> Bool {
   @is_settled() & (has_met_goals | (@moves() == rules.move_limit))
 }
 
-pub inline fn Game.legal_swaps<n>(self, rules: Rules) -> Swaps {
-  @board.digits().legal_swaps(rules.shape)
-}
+pub inline fn Game.legal_swaps<n>(self, rules: Rules) -> Swaps { @board.legal_swaps(rules.shape) }
 
 // Begins a move by choosing one of the legal swaps, if the board has settled and the game isn't
 // over. Otherwise, or if there's no swap, it changes nothing and chooses no cells.

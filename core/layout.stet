@@ -1,4 +1,6 @@
 // The rules of the game, a cell at a time, for claims. Nothing here is built.
+part proofs/layout
+
 import ./cells { Cells, has }
 
 // Where the gems are, and the binary digits of their colors. The rules read it only by `color_at`.
@@ -46,3 +48,89 @@ pub spec fn Layout.has_runs_at(self, runs: Cells) -> Bool {
 }
 
 pub spec fn Layout.has_no_run(self) -> Bool { @has_runs_at(0) }
+
+// A swap of a cell with the one above it, or else with the one to its right.
+pub spec data Swap { row: Int, column: Int, is_up: Bool }
+
+pub spec fn Swap.other_row(self) -> Int { @row + Int(@is_up) }
+pub spec fn Swap.other_column(self) -> Int { @column + Int(not @is_up) }
+
+pub spec fn Swap.is_on_board(self) -> Bool {
+  0 <= @row and @other_row() < 8 and 0 <= @column and @other_column() < 8
+}
+
+// Says whether the swap is of two gems, and puts one of them in a run.
+pub spec fn Layout.is_legal(self, swap: Swap) -> Bool {
+  opaque
+
+  @color_at(swap.row, swap.column) != no_gem
+    and @color_at(swap.other_row(), swap.other_column()) != no_gem
+    and (@swapped(swap).is_in_run(swap.row, swap.column)
+      or @swapped(swap).is_in_run(swap.other_row(), swap.other_column()))
+}
+
+pub spec fn Layout.swapped(self, swap: Swap) -> Layout {
+  opaque
+
+  // The two cells trade colors, and no other cell changes.
+  claim every row in -2..10 {
+    every column in -2..10 {
+      if swap.is_on_board() {
+        result.color_at(row, column)
+          == if row == swap.row and column == swap.column {
+            @color_at(swap.other_row(), swap.other_column())
+          } else if row == swap.other_row() and column == swap.other_column() {
+            @color_at(swap.row, swap.column)
+          } else {
+            @color_at(row, column)
+          }
+      }
+    }
+  }
+
+  Layout {
+    gems: swap.applied_to(@gems),
+    ones: swap.applied_to(@ones),
+    twos: swap.applied_to(@twos),
+    fours: swap.applied_to(@fours),
+  }
+}
+
+spec fn Swap.applied_to(self, cells: Cells) -> Cells {
+  opaque
+
+  claim every row in 0..8 {
+    every column in 0..8 {
+      if @is_on_board() {
+        has(result, row, column)
+          == if row == @row and column == @column {
+            has(cells, @other_row(), @other_column())
+          } else if row == @other_row() and column == @other_column() {
+            has(cells, @row, @column)
+          } else {
+            has(cells, row, column)
+          }
+      }
+    }
+  }
+
+  is_alike = has(cells, @row, @column) == has(cells, @other_row(), @other_column())
+  if is_alike { cells } else { cells ^ @pair() }
+}
+
+pub spec fn Swap.pair(self) -> Cells {
+  opaque
+
+  claim every row in 0..8 {
+    every column in 0..8 {
+      if @is_on_board() {
+        has(result, row, column)
+          == ((row == @row and column == @column)
+            or (row == @other_row() and column == @other_column()))
+      }
+    }
+  } by bits
+
+  if not @is_on_board() { return 0 }
+  (if @is_up { u64(0x01_01) } else { 0b11 }) <<% (8 * @row + @column)
+}

@@ -1,5 +1,8 @@
 // Sets of swaps, and how to find one by its number without a loop.
-import ./cells { Cells }
+part proofs/swaps
+
+import ./cells { Cells, has, having }
+import ./layout { Layout, Swap }
 
 // Swaps of two neighbors. Each is named by its left cell in `across`, or its lower cell in `up`.
 pub data Swaps { across: Cells, up: Cells }
@@ -7,6 +10,34 @@ pub data Swaps { across: Cells, up: Cells }
 // A swap that's been chosen and not yet found. Its first cell is `rank` from the end of `among`,
 // and `pattern` has its two cells as if that one were bit 0.
 pub data Choice { among: Cells, rank: u64, pattern: Cells }
+
+// Takes the cells where a gem that comes from each side would make a run, and returns the swaps
+// that bring one there.
+pub inline fn Swaps.of_landings(
+  gems: Cells,
+  from_left: Cells,
+  from_right: Cells,
+  from_below: Cells,
+  from_above: Cells,
+) -> Swaps {
+  claim every row in 0..8 {
+    every column in 0..8 {
+      has(result.across, row, column)
+          == (has(gems, row, column)
+            and has(gems, row, column + 1)
+            and (has(from_left, row, column + 1) or has(from_right, row, column)))
+        and has(result.up, row, column)
+          == (has(gems, row, column)
+            and has(gems, row + 1, column)
+            and (has(from_below, row + 1, column) or has(from_above, row, column)))
+    }
+  } by bits
+
+  Swaps {
+    across: ((from_left >> 1) | from_right) & (gems & having(gems, 0, 1)),
+    up: ((from_below >> 8) | from_above) & (gems & having(gems, 1, 0)),
+  }
+}
 
 pub inline fn Swaps.count(self) -> u64 { cells.count(@across) + cells.count(@up) }
 
@@ -23,3 +54,14 @@ pub inline fn Swaps.choice(self, index: u64, count: u64) -> Choice {
 }
 
 pub inline fn Choice.pair(self) -> Cells { @pattern <<% Int(cells.nth_last(@among, @rank) & 63) }
+
+pub spec fn Swaps.has(self, swap: Swap) -> Bool {
+  has(if swap.is_up { @up } else { @across }, swap.row, swap.column)
+}
+
+// Says whether these are all of the legal swaps, and no others.
+pub spec fn Swaps.are_legal_on(self, shown: Layout) -> Bool {
+  opaque
+
+  every swap: Swap { @has(swap) == shown.is_legal(swap) }
+}

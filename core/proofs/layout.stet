@@ -1,0 +1,44 @@
+// A legal swap in the terms that the shifts work in.
+part of layout
+
+// Says whether this gem, once it has moved one step, is in a line with two gems that haven't moved.
+pub spec fn Layout.completes_line(self, row: Int, column: Int, up: Int, right: Int) -> Bool {
+  opaque
+
+  side = @is_like(row, column, up + right, right + up)
+  other_side = @is_like(row, column, up - right, right - up)
+  @color_at(row + up, column + right) != no_gem
+    and ((side and other_side)
+      or (side and @is_like(row, column, up + 2 * right, right + 2 * up))
+      or (other_side and @is_like(row, column, up - 2 * right, right - 2 * up))
+      or (@is_like(row, column, 2 * up, 2 * right) and @is_like(row, column, 3 * up, 3 * right)))
+}
+
+// Says whether these are the gems' cells where a gem that takes this step would complete a line.
+pub spec fn Layout.has_landings_at(self, landings: Cells, up: Int, right: Int) -> Bool {
+  opaque
+
+  every row in 0..8 {
+    every column in 0..8 {
+      (has(landings, row, column) and has(@gems, row, column))
+        == @completes_line(row - up, column - right, up, right)
+    }
+  }
+}
+
+// With no run on the board, the gems of a legal swap differ, so neither is in the other's line.
+pub proof fn legal_if_a_line_is_completed(shown: Layout, swap: Swap) {
+  require shown.has_no_run()
+
+  spec (up, right) = (Int(swap.is_up), Int(not swap.is_up))
+  claim shown.is_legal(swap)
+    == (shown.completes_line(swap.row, swap.column, up, right)
+      or shown.completes_line(swap.other_row(), swap.other_column(), -up, -right))
+  claim if shown.is_legal(swap) {
+    has(shown.gems, swap.row, swap.column)
+      and has(shown.gems, swap.other_row(), swap.other_column())
+      and not shown.is_like(swap.row, swap.column, up, right)
+  }
+
+  cases swap.is_up
+}
