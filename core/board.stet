@@ -2,6 +2,8 @@
 //
 // Nothing here branches on the gems, so a loop that calls these functions for several boards
 // becomes vector instructions.
+part proofs/board
+
 import ./cells { Cells, has }
 import ./colors { each_color, max_colors }
 import ./digits { Digits }
@@ -60,7 +62,7 @@ pub inline fn Board.runs<n>(self, shape: Cells) -> Cells {
 
 // Returns the swaps that make a run, on a board that fills a shape and has no run yet.
 pub inline fn Board.legal_swaps<n>(self, shape: Cells) -> Swaps {
-  claim if @fills(shape) and @layout().has_no_run() { result.are_legal_on(@layout()) }
+  claim if @is_at_rest(shape) { result.are_legal_on(@layout()) }
 
   @digits().legal_swaps(shape)
 }
@@ -76,6 +78,11 @@ pub inline fn Board.exchange<n>(edit self, pair: Cells) {
 // Says whether each of these cells has exactly one gem, and no other cell has any.
 pub spec fn Board.fills<n>(self, shape: Cells) -> Bool {
   @layout().gems == shape and @has_no_overlap()
+}
+
+// Says whether a cascade has nothing left to do.
+pub spec fn Board.is_at_rest<n>(self, shape: Cells) -> Bool {
+  @fills(shape) and @layout().has_no_run()
 }
 
 pub spec fn Board.has_no_overlap<n>(self) -> Bool {
@@ -109,4 +116,10 @@ pub spec fn Board.layout<n>(self) -> Layout {
 
 spec fn Board.of_color<n>(self, color: Int) -> Cells {
   if 0 <= color < n { @gems[color] } else { 0 }
+}
+
+pub spec fn Board.exchanged<n>(self, pair: Cells) -> Board<n> {
+  var board = self
+  board.exchange(pair)
+  board
 }

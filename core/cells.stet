@@ -2,6 +2,8 @@
 //
 // These functions run inside loops over vector lanes, so they have no loops of unknown length.
 
+part proofs/cells
+
 pub const side = 8
 
 // The cell at a row and a column is bit 8 * row + column. Row 0 is the bottom, and column 0 is the
@@ -48,12 +50,29 @@ pub inline fn count(cells: Cells) -> u64 { u64(cells.count_ones()) }
 // Returns the bit of the cell that's `rank` from the end of the set, where the last cell's rank is
 // 1. For a rank that the set lacks, the answer means nothing.
 pub inline fn nth_last(cells: Cells, rank: u64) -> u64 {
+  claim if 1 <= rank <= count(cells) {
+    result < 64
+      and (cells >> Int(result & 63)) & 1 == 1
+      and count(cells >> Int(result & 63)) == rank
+  }
+
   // A binary search shifts out every cell before that one.
   var rest = cells
-  for width in [32, 16, 8, 4, 2, 1] {
+  spec var skipped = 0
+  for step, width in [32, 16, 8, 4, 2, 1] {
+    spec span = [64, 32, 16, 8, 4, 2, 1][step]
+
+    invariant 0 <= skipped <= 64 - span and rest == from(cells, skipped)
+    invariant if 1 <= rank <= count(cells) {
+      count(from(cells, skipped + span)) < rank <= count(rest)
+    }
+
     fewer = rest >> width
+    proof shifts_add_up(cells, skipped, width)
+    spec skipped += if count(fewer) >= rank { width } else { 0 }
     rest = if count(fewer) >= rank { fewer } else { rest }
   }
 
+  proof first_cell_counts(cells, skipped)
   u64(rest.leading_zeros()) -% u64(cells.leading_zeros())
 }

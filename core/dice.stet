@@ -22,6 +22,7 @@ pub fn Dice.new(seed: Int, game_number: Int) -> Dice {
 // returns 0, and doesn't count as a roll.
 pub inline fn Dice.pick(edit self, choices: u64) -> u64 {
   require choices < 1 << 32
+  claim if choices == 0 { result == 0 and self == old self } else { result < choices }
 
   var rolled = copy self
   picked = ((rolled.next() >> 32) * choices) >> 32

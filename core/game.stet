@@ -8,6 +8,7 @@ import ./cells { Cells }
 import ./dice { Dice }
 import ./digits { Digits }
 import ./gravity { Fall }
+import ./layout { Swap }
 import ./rules { Rules }
 import ./swaps { Choice, Swaps }
 
@@ -51,6 +52,16 @@ pub inline fn Game.choose<n>(edit self, legal: Swaps, rules: Rules, has_met_goal
     @moves() == (old self).moves() and result.pattern == 0
   }
 
+  // If it can move, it does, by one of these swaps.
+  claim if (old self).is_settled()
+      and not (old self).is_over(rules, has_met_goals)
+      and legal.count() != 0 {
+    legal.has(result.swap())
+      and if result.swap().is_on_board() { result.pair() == result.swap().pair() }
+  } else {
+    self == old self and result.pair() == 0
+  }
+
   // It never makes more moves than the level allows.
   claim if (old self).moves() <= rules.move_limit {
     (old self).moves() <= @moves() <= rules.move_limit
@@ -65,6 +76,19 @@ pub inline fn Game.choose<n>(edit self, legal: Swaps, rules: Rules, has_met_goal
 // Ends the move. A game that's still settled afterward is over, or has no legal move.
 pub inline fn Game.swap<n>(edit self, pair: Cells, rules: Rules) {
   claim if pair != 0 and @board.fills(rules.shape) { @board.layout().has_runs_at(@unsettled) }
+  claim if pair == 0 { self == old self }
+
+  // A legal swap trades its two gems, leaves the rest, and starts a cascade.
+  spec before = old @board
+  claim every swap: Swap {
+    if before.is_at_rest(rules.shape) and before.layout().is_legal(swap) and pair == swap.pair() {
+      @board.fills(rules.shape)
+        and @board.layout() == before.layout().swapped(swap)
+        and not @is_settled()
+    }
+  } by {
+    board.legal_swap_makes_a_run(before, rules.shape, swap)
+  }
 
   @board.exchange(pair)
   @unsettled = if pair != 0 { @board.runs(rules.shape) } else { @unsettled }

@@ -96,7 +96,7 @@ pub spec fn Layout.swapped(self, swap: Swap) -> Layout {
   }
 }
 
-spec fn Swap.applied_to(self, cells: Cells) -> Cells {
+pub spec fn Swap.applied_to(self, cells: Cells) -> Cells {
   opaque
 
   claim every row in 0..8 {

@@ -39,11 +39,22 @@ pub inline fn Swaps.of_landings(
   }
 }
 
-pub inline fn Swaps.count(self) -> u64 { cells.count(@across) + cells.count(@up) }
+pub inline fn Swaps.count(self) -> u64 {
+  claim every swap: Swap {
+    if @has(swap) { result != 0 }
+  }
+
+  cells.count(@across) + cells.count(@up)
+}
 
 // Chooses the swap that has `index` others before it, with those across first. `count` is the
 // number of swaps, or 0 to choose none.
 pub inline fn Swaps.choice(self, index: u64, count: u64) -> Choice {
+  claim if count == 0 { result.pair() == 0 }
+  claim if count == @count() and index < count {
+    @has(result.swap()) and @count_before(result.swap()) == index
+  }
+
   across_count = cells.count(@across)
   is_across = index < across_count
   Choice {
@@ -53,7 +64,28 @@ pub inline fn Swaps.choice(self, index: u64, count: u64) -> Choice {
   }
 }
 
-pub inline fn Choice.pair(self) -> Cells { @pattern <<% Int(cells.nth_last(@among, @rank) & 63) }
+pub inline fn Choice.pair(self) -> Cells {
+  claim if @pattern is 0b11 | 0x01_01 and @swap().is_on_board() { result == @swap().pair() }
+
+  @pattern <<% @first_cell()
+}
+
+inline fn Choice.first_cell(self) -> Int { Int(cells.nth_last(@among, @rank) & 63) }
+
+pub spec fn Choice.swap(self) -> Swap {
+  Swap { row: @first_cell() / 8, column: @first_cell() % 8, is_up: @pattern != 0b11 }
+}
+
+// Counts the swaps that come before this one. Those across come first, and then those of lower
+// bits.
+pub spec fn Swaps.count_before(self, swap: Swap) -> Int {
+  bit = (8 * swap.row + swap.column).clamp(0, 63)
+  if swap.is_up {
+    @count() - cells.count(@up >> bit)
+  } else {
+    cells.count(@across) - cells.count(@across >> bit)
+  }
+}
 
 pub spec fn Swaps.has(self, swap: Swap) -> Bool {
   has(if swap.is_up { @up } else { @across }, swap.row, swap.column)

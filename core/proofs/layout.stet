@@ -42,3 +42,33 @@ pub proof fn legal_if_a_line_is_completed(shown: Layout, swap: Swap) {
 
   cases swap.is_up
 }
+
+// A set that has only one of a swap's cells is swapped by flipping both.
+pub proof fn flipping_swaps(cells: Cells, swap: Swap) {
+  require swap.is_on_board()
+  require not (has(cells, swap.row, swap.column)
+    and has(cells, swap.other_row(), swap.other_column()))
+  claim swap.applied_to(cells) == if cells & swap.pair() != 0 { cells ^ swap.pair() } else { cells }
+
+  prove (cells & swap.pair() != 0)
+    == (has(cells, swap.row, swap.column)
+      or has(cells, swap.other_row(), swap.other_column())) by bits
+}
+
+pub proof fn swapping_distributes(swap: Swap) {
+  require swap.is_on_board()
+  claim swap.applied_to(0) == 0
+  claim every a: Cells {
+    every b: Cells {
+      swap.applied_to(a | b) == swap.applied_to(a) | swap.applied_to(b)
+    }
+  } by {
+    swapping_two(swap, a, b)
+  }
+}
+
+pub proof fn swapping_two(swap: Swap, a: Cells, b: Cells) {
+  require swap.is_on_board()
+  claim swap.applied_to(a | b) == swap.applied_to(a) | swap.applied_to(b) by bits
+  claim if a & b == 0 { swap.applied_to(a) & swap.applied_to(b) == 0 } by bits
+}

@@ -21,3 +21,25 @@ pub proof fn landings_are_legal(
     }
   }
 }
+
+// No legal move is overlooked: each has a number that chooses it. It has only one, by the claim on
+// `choice`.
+pub proof fn every_swap_can_be_chosen(legal: Swaps, swap: Swap) {
+  require legal.has(swap)
+
+  spec index = legal.count_before(swap)
+  claim 0 <= index < legal.count() and legal.choice(u64(index), legal.count()).swap() == swap
+
+  among = if swap.is_up { legal.up } else { legal.across }
+  bit = 8 * swap.row + swap.column
+  cells.later_cells_are_fewer(among, 0, bit)
+  cells.first_cell_counts(among, bit)
+  prove 0 <= index < legal.count()
+  choice = legal.choice(u64(index), legal.count())
+  prove choice.among == among and choice.rank == cells.count(cells.from(among, bit))
+  found = choice.first_cell()
+  cells.first_cell_counts(among, found)
+  if found < bit { cells.later_cells_are_fewer(among, found + 1, bit) }
+  if bit < found { cells.later_cells_are_fewer(among, bit + 1, found) }
+  prove found == bit
+}

@@ -1,0 +1,46 @@
+part of board
+
+proof fn exchange_swaps<n>(board: Board<n>, swap: layout.Swap) {
+  require board.has_no_overlap(), swap.is_on_board()
+  require has(board.layout().gems, swap.row, swap.column),
+    has(board.layout().gems, swap.other_row(), swap.other_column())
+  require board.layout().color_at(swap.row, swap.column)
+    != board.layout().color_at(swap.other_row(), swap.other_column())
+  claim board.exchanged(swap.pair()).has_no_overlap()
+  claim board.exchanged(swap.pair()).layout() == board.layout().swapped(swap)
+
+  after = board.exchanged(swap.pair())
+  prove every color in 0..n { after.gems[color] == swap.applied_to(board.gems[color]) } by {
+    layout.flipping_swaps(board.gems[color], swap)
+  }
+
+  prove every a in 0..n {
+    every b in 0..n { a == b or after.gems[a] & after.gems[b] == 0 }
+  } by {
+    layout.swapping_two(swap, board.gems[a], board.gems[b])
+  }
+
+  layout.swapping_distributes(swap)
+  prove every color in 0..8 {
+    after.of_color(color) == swap.applied_to(board.of_color(color))
+  }
+
+  unfold after.layout()
+  unfold board.layout()
+  prove after.layout().ones == swap.applied_to(board.layout().ones)
+  prove after.layout().twos == swap.applied_to(board.layout().twos)
+  prove after.layout().fours == swap.applied_to(board.layout().fours)
+  prove after.layout().gems == swap.applied_to(board.layout().gems)
+}
+
+pub proof fn legal_swap_makes_a_run<n>(board: Board<n>, shape: Cells, swap: layout.Swap) {
+  require board.is_at_rest(shape), board.layout().is_legal(swap)
+
+  spec after = board.exchanged(swap.pair())
+  claim swap.is_on_board() and swap.pair() != 0
+  claim after.fills(shape) and after.layout() == board.layout().swapped(swap)
+  claim not after.layout().has_no_run()
+
+  layout.legal_if_a_line_is_completed(board.layout(), swap)
+  exchange_swaps(board, swap)
+}
