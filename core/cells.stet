@@ -24,6 +24,36 @@ pub spec fn has(cells: Cells, row: Int, column: Int) -> Bool {
   0 <= row < 8 and 0 <= column < 8 and (cells >> (8 * row + column)) & 1 == 1
 }
 
+// Counts those of the cells that are lower in this one's column. Row 8 has them all below it.
+pub spec fn count_below(cells: Cells, row: Int, column: Int) -> Int {
+  opaque
+
+  Int(0 < row and has(cells, 0, column))
+    + Int(1 < row and has(cells, 1, column))
+    + Int(2 < row and has(cells, 2, column))
+    + Int(3 < row and has(cells, 3, column))
+    + Int(4 < row and has(cells, 4, column))
+    + Int(5 < row and has(cells, 5, column))
+    + Int(6 < row and has(cells, 6, column))
+    + Int(7 < row and has(cells, 7, column))
+}
+
+// Says whether `a` and `b` have cells at these rows of a column, with equally many below them.
+pub spec fn has_same_rank(a: Cells, a_row: Int, b: Cells, b_row: Int, column: Int) -> Bool {
+  has(a, a_row, column)
+    and has(b, b_row, column)
+    and count_below(a, a_row, column) == count_below(b, b_row, column)
+}
+
+// Says whether, in one column, these are the shape's lowest `count` cells.
+pub spec fn fills_from_the_bottom(cells: Cells, shape: Cells, count: Int, column: Int) -> Bool {
+  opaque
+
+  every row in 0..8 {
+    has(cells, row, column) == (has(shape, row, column) and count_below(shape, row, column) < count)
+  }
+}
+
 // Returns the cells whose neighbor, `up` rows higher and `right` columns to the right, is in the
 // set. Both may be negative. Nothing has a neighbor beyond an edge.
 pub inline fn having(cells: Cells, up: Int, right: Int) -> Cells {

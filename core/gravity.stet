@@ -4,7 +4,10 @@
 // passes. The first packs each column down as if its holes were gaps, and the second spreads it
 // back up over the cells that the shape has. These are the "compress" and "expand" of Hacker's
 // Delight, with rows in place of bits.
-import ./cells { Cells, select }
+part proofs/gravity
+
+import ./cells { Cells, count_below, fills_from_the_bottom, has, has_same_rank, select }
+import ./layout { Layout }
 
 // How to close some gaps. Each cell falls by the number of gaps below it, a binary digit at a time.
 // `by_1` has the cells that take what's one row above them, `by_2` those that then take what's two
@@ -45,25 +48,56 @@ pub type Holes { pub readonly cells: Cells, pub readonly rises: List<Rise> }
 pub type Rise { cells: Cells, distance: Int where 0 <= it < 64 }
 
 pub fn Holes.of(shape: Cells) -> Holes {
-  // A hole at the top or the bottom of its column is in no gem's way.
+  claim result.are_those_of(shape)
+
+  inner = inner_holes(shape)
+  Rises { by_4, by_2, by_1 } = Rises.of(shape, inner)
+  in_order = [by_4, by_2, by_1]
+  rises = in_order.filter(rise => rise.cells != 0)
+  prove every bits: Cells { lifted(rises, bits) == spread(shape, bits) } by {
+    idle_rises_do_nothing(in_order, bits)
+    three_rises(in_order, bits)
+  }
+
+  Holes { cells: inner, rises }
+}
+
+// A hole at the top or the bottom of its column is in no gem's way.
+inline fn inner_holes(shape: Cells) -> Cells {
   var above_a_cell: Cells = 0, below_a_cell: Cells = 0
   for rows in 1..8 {
     above_a_cell |= shape <<% (8 * rows)
     below_a_cell |= shape >> (8 * rows)
   }
 
-  inner = ~shape & above_a_cell & below_a_cell
-  fall = Fall.of(inner)
+  ~shape & above_a_cell & below_a_cell
+}
+
+type Rises { by_4: Rise, by_2: Rise, by_1: Rise }
+
+inline fn Rises.of(shape: Cells, holes: Cells) -> Rises {
+  fall = Fall.of(holes)
   after_1 = select(fall.by_1, shape >> 8, shape)
   after_2 = select(fall.by_2, after_1 >> 16, after_1)
-  rises = [
-    Rise { cells: after_2 & (fall.by_4 <<% 32), distance: 32 },
-    Rise { cells: after_1 & (fall.by_2 <<% 16), distance: 16 },
-    Rise { cells: shape & (fall.by_1 <<% 8), distance: 8 },
-  ]
-
-  Holes { cells: inner, rises: rises.filter(rise => rise.cells != 0) }
+  Rises {
+    by_4: Rise { cells: after_2 & (fall.by_4 <<% 32), distance: 32 },
+    by_2: Rise { cells: after_1 & (fall.by_2 <<% 16), distance: 16 },
+    by_1: Rise { cells: shape & (fall.by_1 <<% 8), distance: 8 },
+  }
 }
 
 // Moves packed bits up toward the shape's cells. What it leaves in the holes means nothing.
 pub inline fn Rise.lift(self, bits: Cells) -> Cells { select(@cells, bits <<% @distance, bits) }
+
+// Returns the bits after each of these rises in turn.
+pub spec fn lifted(rises: [Rise], bits: Cells) -> Cells {
+  last = rises.last() else return bits
+  last.lift(lifted(rises[..rises.size - 1], bits))
+}
+
+// The rises that were left out would have moved nothing.
+pub spec fn Holes.are_those_of(self, shape: Cells) -> Bool {
+  opaque
+
+  @cells == inner_holes(shape) and every bits: Cells { lifted(@rises, bits) == spread(shape, bits) }
+}

@@ -1,7 +1,7 @@
 // The rules of the game, a cell at a time, for claims. Nothing here is built.
 part proofs/layout
 
-import ./cells { Cells, has }
+import ./cells { Cells, count_below, fills_from_the_bottom, has, has_same_rank }
 
 // Where the gems are, and the binary digits of their colors. The rules read it only by `color_at`.
 pub spec data Layout { gems: Cells, ones: Cells, twos: Cells, fours: Cells }
@@ -48,6 +48,33 @@ pub spec fn Layout.has_runs_at(self, runs: Cells) -> Bool {
 }
 
 pub spec fn Layout.has_no_run(self) -> Bool { @has_runs_at(0) }
+
+// Says whether a full board becomes `after` when these cells are cleared and the other gems fall.
+pub spec fn Layout.falls_to(self, after: Layout, cleared: Cells) -> Bool {
+  opaque
+
+  // Each column has as many gems as it kept, in its lowest cells and in the same order.
+  kept = @gems & ~cleared
+  every column in 0..8 {
+    fills_from_the_bottom(after.gems, @gems, count_below(kept, 8, column), column)
+      and every from in 0..8 {
+        every to in 0..8 {
+          if has_same_rank(kept, from, after.gems, to, column) {
+            after.color_at(to, column) == @color_at(from, column)
+          }
+        }
+      }
+  }
+}
+
+// Says whether every gem has one of the first `count` colors.
+pub spec fn Layout.has_colors_below(self, count: Int) -> Bool {
+  opaque
+
+  every row in 0..8 {
+    every column in 0..8 { @color_at(row, column) < count }
+  }
+}
 
 // A swap of a cell with the one above it, or else with the one to its right.
 pub spec data Swap { row: Int, column: Int, is_up: Bool }

@@ -33,3 +33,38 @@ pub proof fn later_cells_are_fewer(cells: Cells, bit: Int, later: Int) {
     first_cell_counts(cells, later - 1)
   }
 }
+
+pub proof fn is_in_both(a: Cells, b: Cells, row: Int, column: Int) {
+  claim has(a & b, row, column) == (has(a, row, column) and has(b, row, column))
+}
+
+pub proof fn same_cells_are_equal(a: Cells, b: Cells) {
+  claim if every row in 0..8 {
+    every column in 0..8 { has(a, row, column) == has(b, row, column) }
+  } {
+    a == b
+  } by bits
+}
+
+// Each cell of a stack has the same rank in its shape, and one of the kept cells has that rank too.
+pub proof fn stacks_keep_ranks(kept: Cells, stack: Cells, shape: Cells) {
+  claim every column in 0..8 {
+    every row in 0..8 {
+      if fills_from_the_bottom(stack, shape, count_below(kept, 8, column), column)
+          and has(stack, row, column) {
+        has_same_rank(stack, row, shape, row, column)
+          and any from in 0..8 { has_same_rank(kept, from, stack, row, column) }
+      }
+    }
+  } by bits
+}
+
+pub proof fn ranks_have_no_gaps(kept: Cells, shape: Cells) {
+  claim every column in 0..8 {
+    every row in 0..8 {
+      (any from in 0..8 { has_same_rank(kept, from, shape, row, column) })
+        == (has(shape, row, column)
+          and count_below(shape, row, column) < count_below(kept, 8, column))
+    }
+  } by bits
+}

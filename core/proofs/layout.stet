@@ -72,3 +72,17 @@ pub proof fn swapping_two(swap: Swap, a: Cells, b: Cells) {
   claim swap.applied_to(a | b) == swap.applied_to(a) | swap.applied_to(b) by bits
   claim if a & b == 0 { swap.applied_to(a) & swap.applied_to(b) == 0 } by bits
 }
+
+pub proof fn falling_makes_no_color(before: Layout, after: Layout, cleared: Cells, colors: Int) {
+  require before.falls_to(after, cleared), before.has_colors_below(colors), colors >= 0
+  claim after.has_colors_below(colors)
+
+  cells.stacks_keep_ranks(before.gems & ~cleared, after.gems, before.gems)
+  unfold before.falls_to(after, cleared)
+  unfold before.has_colors_below(colors)
+  prove every row in 0..8 {
+    every column in 0..8 { after.color_at(row, column) < colors }
+  } by {
+    cases has(after.gems, row, column)
+  }
+}
