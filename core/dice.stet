@@ -34,7 +34,7 @@ pub inline fn Dice.pick(edit self, choices: u64) -> u64 {
 // cells whose face isn't one of the n colors. Those have to roll again, which keeps the colors
 // exactly equally likely.
 pub inline fn Dice.roll_colors<n>(edit self, empty: Cells, edit digits: Digits<n>) -> Cells {
-  claim digits.past_last_color(u64.max_value()) == ((old digits).past_last_color(~empty) | result)
+  claim digits.fills_in(old digits, empty, result)
 
   // Each word has one binary digit of every cell's face.
   ones = @next()
@@ -45,7 +45,7 @@ pub inline fn Dice.roll_colors<n>(edit self, empty: Cells, edit digits: Digits<n
 
 // The same, but with no empty cells it doesn't count as a roll.
 pub inline fn Dice.roll_again<n>(edit self, empty: Cells, edit digits: Digits<n>) -> Cells {
-  claim digits.past_last_color(u64.max_value()) == ((old digits).past_last_color(~empty) | result)
+  claim digits.fills_in(old digits, empty, result)
 
   var rolled = copy self
   still_empty = rolled.roll_colors(empty, edit digits)

@@ -33,7 +33,7 @@ pub inline fn Digits.past_last_color<n>(self, among: Cells) -> Cells {
 
 // Gives the empty cells these faces, and returns those whose face is no color.
 pub inline fn Digits.fill<n>(edit self, empty: Cells, faces: Digits<n>) -> Cells {
-  claim @past_last_color(u64.max_value()) == ((old self).past_last_color(~empty) | result) by bits
+  claim @fills_in(old self, empty, result) by bits
 
   @ones = select(empty, faces.ones, @ones)
   @twos = select(empty, faces.twos, @twos)
@@ -128,4 +128,12 @@ pub spec fn Digits.layout<n>(self, gems: Cells) -> Layout {
     twos: @twos & gems,
     fours: if n > 4 { @fours & gems } else { 0 },
   }
+}
+
+// Says whether these digits differ from the earlier ones only in cells that were empty, and
+// `still_empty` are those of them that have no color yet.
+pub spec fn Digits.fills_in<n>(self, earlier: Digits<n>, empty: Cells, still_empty: Cells) -> Bool {
+  opaque
+
+  @layout(~empty) == earlier.layout(~empty) and still_empty == @past_last_color(empty)
 }

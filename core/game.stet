@@ -3,12 +3,14 @@
 //
 // So an `if` here only chooses between values, and `&` and `|` stand for `and` and `or`. The count
 // of moves uses a wrapping operator, since a guard would be a branch. It can't pass the move limit.
+part proofs/game
+
 import ./board { Board }
 import ./cells { Cells }
 import ./dice { Dice }
 import ./digits { Digits }
-import ./gravity { Fall }
-import ./layout { Swap }
+import ./gravity { Fall, lifted }
+import ./layout { Layout, Swap }
 import ./rules { Rules }
 import ./swaps { Choice, Swaps }
 
@@ -27,6 +29,8 @@ pub data Game<n> {
 
 // Returns a game whose board is empty, so that its first cascade deals it.
 pub inline fn Game.new<n>(rules: Rules, dice: Dice) -> Game<n> {
+  claim result.is_sound(rules) and not result.is_settled() and result.moves() == 0
+
   Game { board: Board { gems: [0; n] }, dice, unsettled: rules.shape, progress: 1 }
 }
 
@@ -38,7 +42,7 @@ pub inline fn Game.is_dealing<n>(self) -> Bool { @progress & 1 != 0 }
 pub inline fn Game.is_settled<n>(self) -> Bool { @unsettled == 0 }
 
 pub inline fn Game.is_over<n>(self, rules: Rules, has_met_goals: Bool) -> Bool {
-  claim if not @is_settled() { not result }
+  claim result == (@is_settled() and (has_met_goals or @moves() == rules.move_limit))
 
   @is_settled() & (has_met_goals | (@moves() == rules.move_limit))
 }
@@ -60,6 +64,10 @@ pub inline fn Game.choose<n>(edit self, legal: Swaps, rules: Rules, has_met_goal
       and if result.swap().is_on_board() { result.pair() == result.swap().pair() }
   } else {
     self == old self and result.pair() == 0
+  }
+
+  claim if result.pattern != 0 and (old self).moves() <= rules.move_limit {
+    @moves() == (old self).moves() + 1 and not @is_dealing()
   }
 
   // It never makes more moves than the level allows.
@@ -96,6 +104,9 @@ pub inline fn Game.swap<n>(edit self, pair: Cells, rules: Rules) {
 
 // Has the next cascade clear the whole board for no credit, which deals it again.
 pub inline fn Game.deal_again<n>(edit self, rules: Rules) {
+  claim if (old self).is_sound(rules) and (old self).is_settled() { @is_sound(rules) }
+  claim @moves() == (old self).moves() and not @is_settled() and @scored() == 0
+
   @unsettled = rules.shape
   @progress |= 1
 }
@@ -134,26 +145,207 @@ pub inline fn Game.drop<n>(self, rules: Rules) -> Falling {
 // empty cells. Any that are still empty get more rolls in the next step, and only a full board is
 // searched for runs.
 pub inline fn Game.refill<n>(edit self, fallen: Falling, rules: Rules) {
-  claim if @is_settled() and digits_of<n>(fallen).past_last_color(fallen[3]) == 0 {
-    @board.layout().has_no_run()
+  // It leaves the fallen gems alone, and adds at most one gem to each of the shape's other cells.
+  spec landed = layout_of<n>(fallen, rules)
+  claim if landed.has_colors_below(n) {
+    @board.has_no_overlap()
+      and @board.layout().only(landed.gems) == landed
+      and (@marks_runs(rules) or @marks_empty_cells(rules))
   }
 
   var digits = digits_of<n>(fallen)
-  var empty = rules.shape & ~fallen[3]
+  empty = roll_for(rules.shape & ~fallen[3], edit @dice, edit digits)
 
-  // Five colors waste the most faces of the die, and three have the most cells to fill.
-  empty = @dice.roll_colors(empty, edit digits)
-  if not fills_at_once(n) { empty = @dice.roll_again(empty, edit digits) }
-  if n == 3 or n == 5 { empty = @dice.roll_again(empty, edit digits) }
-
-  prove if digits_of<n>(fallen).past_last_color(fallen[3]) == 0 {
-    digits.past_last_color(rules.shape & ~empty) == 0
-  } by bits
-
+  proof rolling_completes_the_board(digits_of<n>(fallen), digits, rules.shape, fallen[3], empty)
   @board = Board.of(digits, rules.shape & ~empty)
   @unsettled = if empty != 0 { empty } else { digits.runs(rules.shape) }
 }
 
+// Returns the cells that are still empty.
+inline fn roll_for<n>(cells: Cells, edit dice: Dice, edit digits: Digits<n>) -> Cells {
+  claim digits.fills_in(old digits, cells, result)
+
+  // Five colors waste the most faces of the die, and three have the most cells to fill.
+  var empty = dice.roll_colors(cells, edit digits)
+  proof rolls_add_up(old digits, cells)
+  if not fills_at_once(n) { empty = dice.roll_again(empty, edit digits) }
+  if n == 3 or n == 5 { empty = dice.roll_again(empty, edit digits) }
+  empty
+}
+
 inline fn digits_of<n>(falling: Falling) -> Digits<n> {
   Digits { ones: falling[0], twos: falling[1], fours: falling[2] }
+}
+
+// Says what's true of a game between any two steps. No cell has two gems and no hole has one, and
+// `unsettled` is right about the board.
+pub spec fn Game.is_sound<n>(self, rules: Rules) -> Bool {
+  opaque
+
+  @board.has_no_overlap()
+    and @moves() <= rules.move_limit
+    and (@marks_runs(rules) or @marks_empty_cells(rules) or @awaits_a_deal(rules))
+}
+
+spec fn Game.marks_runs<n>(self, rules: Rules) -> Bool {
+  @board.layout().gems == rules.shape and @board.layout().has_runs_at(@unsettled)
+}
+
+spec fn Game.marks_empty_cells<n>(self, rules: Rules) -> Bool {
+  gems = @board.layout().gems
+  gems & ~rules.shape == 0
+    and @unsettled == rules.shape & ~gems
+    and @unsettled != 0
+    and (gems == 0 or not fills_at_once(n))
+}
+
+// Says whether the board had no legal move, and is about to be cleared.
+pub spec fn Game.awaits_a_deal<n>(self, rules: Rules) -> Bool {
+  @board.layout().gems == rules.shape and @unsettled == rules.shape and @is_dealing()
+}
+
+// These three give each step's result as a value, for claims.
+pub spec fn Game.after_fall<n>(self, rules: Rules) -> Game<n> {
+  opaque
+
+  var game = self
+  game.refill(@fallen(rules), rules)
+  game
+}
+
+pub spec fn Game.after_move<n>(self, rules: Rules, has_met_goals: Bool) -> Game<n> {
+  opaque
+
+  var game = self
+  choice = game.choose(@legal_swaps(rules), rules, has_met_goals)
+  game.swap(choice.pair(), rules)
+  game
+}
+
+pub spec fn Game.dealt_again<n>(self, rules: Rules) -> Game<n> {
+  var game = self
+  game.deal_again(rules)
+  game
+}
+
+// Returns what `drop` does, once it has been lifted back over the holes.
+pub spec fn Game.fallen<n>(self, rules: Rules) -> Falling {
+  opaque
+
+  packed = @drop(rules)
+  rises = rules.holes.rises
+  [
+    lifted(rises, packed[0]),
+    lifted(rises, packed[1]),
+    lifted(rises, packed[2]),
+    lifted(rises, packed[3]),
+  ]
+}
+
+spec fn layout_of<n>(fallen: Falling, rules: Rules) -> Layout {
+  digits_of<n>(fallen).layout(fallen[3] & rules.shape)
+}
+
+// A game is marked as settled exactly when its board is full and has no run.
+pub proof fn settled_means_at_rest<n>(game: Game<n>, rules: Rules) {
+  require game.is_sound(rules)
+  claim game.is_settled() == (game.board.is_at_rest(rules.shape) and not game.awaits_a_deal(rules))
+
+  layout.runs_are_unique(game.board.layout(), game.unsettled, 0)
+}
+
+// A step of a cascade clears the marked cells of a full board, and the other gems fall. If the last
+// step left cells empty, no gem moves.
+pub proof fn a_fall_is_sound<n>(game: Game<n>, rules: Rules) {
+  require game.is_sound(rules)
+
+  spec before = game.board.layout()
+  spec after = game.after_fall(rules)
+  spec landed = layout_of<n>(game.fallen(rules), rules)
+  claim if before.gems == rules.shape {
+    before.falls_to(landed, game.unsettled)
+  } else {
+    landed == before
+  }
+
+  claim after.board.layout().only(landed.gems) == landed
+  claim after.is_sound(rules) and after.progress == game.progress
+
+  unfold game.is_sound(rules)
+  board.colors_are_real(game.board)
+  if before.gems == rules.shape {
+    a_full_board_lands(game, rules)
+    gravity.gems_fall(before, game.unsettled)
+    layout.falling_makes_no_color(before, landed, game.unsettled, n)
+  } else {
+    a_part_of_a_board_stays(game, rules)
+  }
+
+  prove landed.has_colors_below(n)
+  unfold game.after_fall(rules)
+}
+
+// A game moves exactly if it has settled, isn't over and has a legal swap. Its move is one of
+// those.
+pub proof fn a_move_is_sound<n>(game: Game<n>, rules: Rules, has_met_goals: Bool) {
+  require game.is_sound(rules)
+
+  spec before = game.board.layout()
+  spec after = game.after_move(rules, has_met_goals)
+  spec is_turn = game.is_settled() and not game.is_over(rules, has_met_goals)
+  claim after.is_sound(rules)
+  claim if is_turn and before.has_a_legal_swap() {
+    after.moves() == game.moves() + 1
+      and not after.is_settled()
+      and not after.is_dealing()
+      and any swap: Swap {
+        before.is_legal(swap) and after.board.layout() == before.swapped(swap)
+      }
+  } else {
+    after == game
+  }
+
+  settled_means_at_rest(game, rules)
+  legal = game.legal_swaps(rules)
+  unfold game.after_move(rules, has_met_goals)
+  if is_turn {
+    swaps.counting_finds_any(legal, before)
+    unfold legal.are_legal_on(before)
+  }
+}
+
+// A generic lemma is only proved for the numbers of colors that something cites it with.
+pub proof fn games_stay_sound(rules: Rules) {
+  claim stays_sound<3>(rules) and stays_sound<4>(rules) and stays_sound<5>(rules)
+  claim stays_sound<6>(rules) and stays_sound<7>(rules) and stays_sound<8>(rules)
+
+  steps_are_sound<3>(rules)
+  steps_are_sound<4>(rules)
+  steps_are_sound<5>(rules)
+  steps_are_sound<6>(rules)
+  steps_are_sound<7>(rules)
+  steps_are_sound<8>(rules)
+}
+
+spec fn stays_sound<n>(rules: Rules) -> Bool {
+  every game: Game<n> {
+    every is_won: Bool {
+      if game.is_sound(rules) {
+        game.after_fall(rules).is_sound(rules) and game.after_move(rules, is_won).is_sound(rules)
+      }
+    }
+  }
+}
+
+proof fn steps_are_sound<n>(rules: Rules) {
+  claim every game: Game<n> {
+    every is_won: Bool {
+      if game.is_sound(rules) {
+        game.after_fall(rules).is_sound(rules) and game.after_move(rules, is_won).is_sound(rules)
+      }
+    }
+  } by {
+    a_fall_is_sound(game, rules)
+    a_move_is_sound(game, rules, is_won)
+  }
 }

@@ -18,6 +18,11 @@ pub spec fn Layout.color_at(self, row: Int, column: Int) -> Int {
     + 4 * Int(has(@fours, row, column))
 }
 
+// Returns the layout without the gems that are outside these cells.
+pub spec fn Layout.only(self, cells: Cells) -> Layout {
+  Layout { gems: @gems & cells, ones: @ones & cells, twos: @twos & cells, fours: @fours & cells }
+}
+
 // Says whether this cell has a gem of the same color as the one `up` rows higher and `right`
 // columns to the right.
 pub spec fn Layout.is_like(self, row: Int, column: Int, up: Int, right: Int) -> Bool {
@@ -94,6 +99,12 @@ pub spec fn Layout.is_legal(self, swap: Swap) -> Bool {
     and @color_at(swap.other_row(), swap.other_column()) != no_gem
     and (@swapped(swap).is_in_run(swap.row, swap.column)
       or @swapped(swap).is_in_run(swap.other_row(), swap.other_column()))
+}
+
+pub spec fn Layout.has_a_legal_swap(self) -> Bool {
+  opaque
+
+  any swap: Swap { @is_legal(swap) }
 }
 
 pub spec fn Layout.swapped(self, swap: Swap) -> Layout {

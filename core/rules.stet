@@ -11,6 +11,7 @@ pub type Rules {
   pub readonly move_limit: u64 where it < 1 << 63,
   pub readonly targets: List<Target>,
 }
+  claim @shape != 0 and @holes.are_those_of(@shape)
 
 // What a goal asks for: a number of gems, or for jelly a set of cells. It's met when that
 // reaches 0. No two of a level's targets are of the same kind.
@@ -64,6 +65,8 @@ fn Drawing.parse(text: Str) -> Drawing fails LevelError {
 
 // Says whether three cells are in a line, with a fourth beside one of them for a gem to come from.
 fn has_room_to_move(shape: Cells) -> Bool {
+  claim if result { shape != 0 }
+
   // Each line is named by its middle cell.
   rows = having(shape, 0, -1) & shape & having(shape, 0, 1)
   columns = having(shape, -1, 0) & shape & having(shape, 1, 0)

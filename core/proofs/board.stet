@@ -44,3 +44,16 @@ pub proof fn legal_swap_makes_a_run<n>(board: Board<n>, shape: Cells, swap: layo
   layout.legal_if_a_line_is_completed(board.layout(), swap)
   exchange_swaps(board, swap)
 }
+
+pub proof fn colors_are_real<n>(board: Board<n>) {
+  require board.has_no_overlap()
+  claim board.layout().has_colors_below(n) by bits
+}
+
+pub proof fn digits_are_the_layout<n>(board: Board<n>) {
+  spec (digits, shown) = (board.digits(), board.layout())
+  claim digits.ones == shown.ones
+    and digits.twos == shown.twos
+    and digits.fours == shown.fours by bits
+  claim if n <= 4 { shown.fours == 0 }
+}

@@ -86,3 +86,25 @@ pub proof fn falling_makes_no_color(before: Layout, after: Layout, cleared: Cell
     cases has(after.gems, row, column)
   }
 }
+
+pub proof fn runs_are_unique(shown: Layout, a: Cells, b: Cells) {
+  claim if shown.has_runs_at(a) and shown.has_runs_at(b) { a == b }
+
+  cells.same_cells_are_equal(a, b)
+}
+
+pub proof fn runs_are_gems(shown: Layout, runs: Cells) {
+  claim if shown.has_runs_at(runs) { runs & shown.gems == runs }
+
+  if shown.has_runs_at(runs) {
+    prove every row in 0..8 {
+      every column in 0..8 {
+        has(runs & shown.gems, row, column) == has(runs, row, column)
+      }
+    } by {
+      cells.is_in_both(runs, shown.gems, row, column)
+    }
+
+    cells.same_cells_are_equal(runs & shown.gems, runs)
+  }
+}

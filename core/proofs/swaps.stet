@@ -43,3 +43,10 @@ pub proof fn every_swap_can_be_chosen(legal: Swaps, swap: Swap) {
   if bit < found { cells.later_cells_are_fewer(among, bit + 1, found) }
   prove found == bit
 }
+
+pub proof fn counting_finds_any(legal: Swaps, shown: Layout) {
+  require legal.are_legal_on(shown)
+  claim (legal.count() != 0) == shown.has_a_legal_swap()
+
+  if legal.count() != 0 { prove shown.is_legal(legal.choice(0, legal.count()).swap()) }
+}
