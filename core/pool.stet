@@ -3,10 +3,13 @@
 // Games don't wait for each other. In each round, those that have settled make a move, and then
 // they all take one step of a cascade. That step also sorts them, with the settled ones first, so
 // that the next round's moves fill whole rows.
+part proofs/pool
+
 import ./board { Board }
 import ./cells { Cells }
 import ./colors { each_color }
 import ./dice { Dice }
+import ./entry { Entry }
 import ./game { Game }
 import ./lanes { Lanes }
 import ./rows { Order, Row, chosen_first, lane_count, row_of, zeros }
@@ -58,31 +61,65 @@ pub inline fn Pool.new<n>() -> Pool<n> { Pool {} }
 
 // Adds a place at the end, for `start` to fill.
 pub inline fn Pool.grow<n>(edit self) -> Place {
+  claim result == old @size and self == Pool { ..old self, size: result + 1 }
+
   @size += 1
   @size - 1
 }
 
 // Puts a new game in this place.
 pub inline fn Pool.start<n>(edit self, place: Place, rules: Rules, dice: Dice, position: Size) {
+  proved require has_room_for<n>(rules)
+  claim @entry(place, rules) == Entry<n>.new(rules, dice) and @position_at(place) == position
+  claim @size == old @size and @keeps_others(old self, place, rules)
+
   @positions[place] = u64(position)
   @put(place, Game<n>.new(rules, dice))
-  for i, target in rules.targets { @wanted[i][place] = target.wanted }
+  for i, target in rules.targets {
+    invariant every done in 0..i { @wanted[done][place] == rules.targets[done].wanted }
+    invariant @keeps_other_goals(old self, place)
+
+    @wanted[i][place] = target.wanted
+  }
+
+  proof others_are_kept(self, old self, place, rules)
 }
 
 // Moves the last game to this place.
 pub inline fn Pool.remove<n>(edit self, place: Place, rules: Rules) {
+  proved require has_room_for<n>(rules)
+  claim @size == old @size - 1 and @keeps_others(old self, place, rules)
+  claim @entry(place, rules) == (old self).entry(@size, rules)
+  claim @position_at(place) == (old self).position_at(@size)
+
   @size -= 1
   last = @size
   @put(place, @game(last))
-  for i in 0..rules.targets.size { @wanted[i][place] = @wanted[i][last] }
+  for i in 0..rules.targets.size {
+    invariant every done in 0..i { @wanted[done][place] == (old @wanted)[done][last] }
+    invariant every later in i..n + 2 { @wanted[later] == (old @wanted)[later] }
+    invariant @keeps_other_goals(old self, place)
+
+    @wanted[i][place] = @wanted[i][last]
+  }
+
   @positions[place] = @positions[last]
+  proof others_are_kept(self, old self, place, rules)
 }
 
 pub inline fn Pool.position<n>(self, place: Place) -> Size { Int(@positions[place]) }
 
 pub inline fn Pool.has_met_goals<n>(self, place: Place, rules: Rules) -> Bool {
+  proved require has_room_for<n>(rules)
+  claim result == @entry(place, rules).has_met_goals()
+
   var wanted: u64 = 0
-  for i in 0..rules.targets.size { wanted |= @wanted[i][place] }
+  for i in 0..rules.targets.size {
+    invariant (wanted == 0) == every done in 0..i { @wanted_at(place, rules)[done] == 0 }
+
+    wanted |= @wanted[i][place]
+  }
+
   wanted == 0
 }
 
@@ -258,6 +295,8 @@ inline fn store(row: Row, edit column: Column, start: RowStart) {
 }
 
 pub inline fn Pool.game<n>(self, place: Place) -> Game<n> {
+  claim result == @game_at(place)
+
   var gems = [u64(0); n]
   each_color<n>(color => { gems[color] = @gems[color][place] })
   Game {
@@ -269,9 +308,33 @@ pub inline fn Pool.game<n>(self, place: Place) -> Game<n> {
 }
 
 pub inline fn Pool.put<n>(edit self, place: Place, game: Game<n>) {
+  claim @game_at(place) == game
+  claim every other in 0..capacity {
+    other == place or @game_at(other) == (old self).game_at(other)
+  }
+
   each_color<n>(color => { @gems[color][place] = game.board.gems[color] })
   @dice_low[place] = game.dice.low
   @dice_high[place] = game.dice.high
   @unsettled[place] = game.unsettled
   @progress[place] = game.progress
+}
+
+// Says whether a pool has a column for each of the level's targets.
+pub spec fn has_room_for<n>(rules: Rules) -> Bool { 1 <= rules.targets.size <= n + 2 }
+
+// Returns the whole of the game that's in this place.
+pub spec fn Pool.entry<n>(self, place: Int, rules: Rules) -> Entry<n> {
+  Entry { game: @game_at(place), wanted: @wanted_at(place, rules) }
+}
+
+pub spec fn Pool.position_at<n>(self, place: Int) -> Int { item(@positions, place) }
+
+// Says whether every place but this one holds what it did before.
+pub spec fn Pool.keeps_others<n>(self, before: Pool<n>, place: Int, rules: Rules) -> Bool {
+  every other in 0..capacity {
+    other == place
+      or (@entry(other, rules) == before.entry(other, rules)
+        and @position_at(other) == before.position_at(other))
+  }
 }

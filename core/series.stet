@@ -2,7 +2,7 @@
 import ./colors { each_color }
 import ./dice { Dice }
 import ./outcome { Outcome }
-import ./pool { Place, Pool, Turn, capacity }
+import ./pool { Place, Pool, Turn, capacity, has_room_for }
 import ./rules { Rules }
 import ./tally { Tally }
 
@@ -48,6 +48,8 @@ fn Series.play(self, rules: Rules, keeps_positions: Bool, report: fn(Size, Event
 
 // This has no vector loop of its own, but `simd` aligns the pools to whole vectors.
 simd fn Series.play_with<n>(self, rules: Rules, keeps_positions: Bool, report: fn(Size, Event)) {
+  require 1 <= rules.targets.size <= n + 2
+
   var pool = Pool<n>.new(), spare = Pool<n>.new(), turn = Turn.new(), queue = Queue { series: self }
   for _ in 0..min(@count, capacity) {
     place = pool.grow()
@@ -76,6 +78,8 @@ inline fn Queue.attend_to<n>(
   rules: Rules,
   report: fn(Size, Event),
 ) {
+  proved require has_room_for<n>(rules)
+
   // Removing a game moves the last one, which has been attended to by then.
   for i in reverse 0..stalled.size {
     place: Place = Int(stalled[i])
@@ -100,6 +104,8 @@ inline fn Queue.attend_to<n>(
 }
 
 inline fn Queue.start_next<n>(edit self, edit pool: Pool<n>, place: Place, rules: Rules) {
+  proved require has_room_for<n>(rules)
+
   pool.start(place, rules, Dice.new(@series.seed, @series.first + @started), @started)
   @started += 1
 }
