@@ -204,12 +204,14 @@ pub spec fn Game.awaits_a_deal<n>(self, rules: Rules) -> Bool {
   @board.layout().gems == rules.shape and @unsettled == rules.shape and @is_dealing()
 }
 
-// These three give each step's result as a value, for claims.
-pub spec fn Game.after_fall<n>(self, rules: Rules) -> Game<n> {
+// These give each step's result as a value, for claims.
+pub spec fn Game.after_fall<n>(self, rules: Rules) -> Game<n> { @refilled(@fallen(rules), rules) }
+
+pub spec fn Game.refilled<n>(self, fallen: Falling, rules: Rules) -> Game<n> {
   opaque
 
   var game = self
-  game.refill(@fallen(rules), rules)
+  game.refill(fallen, rules)
   game
 }
 
@@ -282,7 +284,7 @@ pub proof fn a_fall_is_sound<n>(game: Game<n>, rules: Rules) {
   }
 
   prove landed.has_colors_below(n)
-  unfold game.after_fall(rules)
+  unfold game.refilled(game.fallen(rules), rules)
 }
 
 // A game moves exactly if it has settled, isn't over and has a legal swap. Its move is one of

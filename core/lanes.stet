@@ -2,8 +2,9 @@
 import ./board { Board }
 import ./colors { each_color }
 import ./dice { Dice }
-import ./game { Game }
-import ./rows { Lane, Row, lane_count, lanes_where, row_of, zeros }
+import ./game { Falling, Game }
+import ./gravity { Rise, lifted }
+import ./rows { Lane, Row, has_lane, lane_count, lanes_where, row_of, zeros }
 import ./rules { Rules }
 
 // A row for each field of a Game.
@@ -18,32 +19,76 @@ pub type Fallen = [Row; 4]
 
 // Begins a step of each game's cascade.
 pub inline fn Lanes.drop<n>(self, rules: Rules) -> Fallen {
+  claim every lane in 0..lane_count { falling_in(result, lane) == @get(lane).fallen(rules) }
+
   var words = [zeros; 4]
   for lane in 0..lane_count {
+    invariant every done in 0..lane { falling_in(words, done) == @get(done).drop(rules) }
+
     packed = @get(lane).drop(rules)
     (words[0][lane], words[1][lane]) = (packed[0], packed[1])
     (words[2][lane], words[3][lane]) = (packed[2], packed[3])
   }
 
   // This loop is outside the lanes, so that a level pays only for the rises that it needs.
-  for rise in rules.holes.rises {
-    for word in 0..4 { words[word] = row_of(lane => rise.lift(words[word][lane])) }
+  spec packed = words
+  for i, rise in rules.holes.rises {
+    invariant every word in 0..4 {
+      every lane in 0..lane_count {
+        words[word][lane] == lifted(rules.holes.rises[..i], packed[word][lane])
+      }
+    }
+
+    lift(edit words, rise)
   }
 
   words
 }
 
+inline fn lift(edit words: Fallen, rise: Rise) {
+  claim every word in 0..4 {
+    every lane in 0..lane_count { words[word][lane] == rise.lift((old words)[word][lane]) }
+  }
+
+  for word in 0..4 { words[word] = row_of(lane => rise.lift(words[word][lane])) }
+}
+
+pub inline fn falling_in(words: Fallen, lane: Lane) -> Falling {
+  [words[0][lane], words[1][lane], words[2][lane], words[3][lane]]
+}
+
 // Ends that step.
 pub inline fn Lanes.refill<n>(edit self, words: Fallen, rules: Rules) {
+  claim every lane in 0..lane_count {
+    @get(lane) == (old self).get(lane).refilled(falling_in(words, lane), rules)
+  }
+
   for lane in 0..lane_count {
+    invariant every done in 0..lane {
+      @get(done) == (old self).get(done).refilled(falling_in(words, done), rules)
+    }
+
+    invariant every later in lane..lane_count { @get(later) == (old self).get(later) }
+
     var game = @get(lane)
-    game.refill([words[0][lane], words[1][lane], words[2][lane], words[3][lane]], rules)
+    game.refill(falling_in(words, lane), rules)
     @put(lane, game)
   }
 }
 
+// Returns the gems that each game's next step clears for credit.
+pub inline fn Lanes.scored<n>(self) -> Row {
+  claim every lane in 0..lane_count { result[lane] == @get(lane).scored() }
+
+  row_of(lane => @get(lane).scored())
+}
+
 // Returns a bit for each game that has settled.
-pub inline fn Lanes.settled<n>(self) -> u8 { lanes_where(lane => @get(lane).is_settled()) }
+pub inline fn Lanes.settled<n>(self) -> u8 {
+  claim every lane in 0..lane_count { has_lane(result, lane) == @get(lane).is_settled() }
+
+  lanes_where(lane => @get(lane).is_settled())
+}
 
 pub inline fn Lanes.get<n>(self, lane: Lane) -> Game<n> {
   var gems = [u64(0); n]
@@ -57,6 +102,9 @@ pub inline fn Lanes.get<n>(self, lane: Lane) -> Game<n> {
 }
 
 pub inline fn Lanes.put<n>(edit self, lane: Lane, game: Game<n>) {
+  claim @get(lane) == game
+  claim every other in 0..lane_count { other == lane or @get(other) == (old self).get(other) }
+
   each_color<n>(color => { @gems[color][lane] = game.board.gems[color] })
   @dice_low[lane] = game.dice.low
   @dice_high[lane] = game.dice.high

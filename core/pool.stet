@@ -3,7 +3,7 @@
 // Games don't wait for each other. In each round, those that have settled make a move, and then
 // they all take one step of a cascade. That step also sorts them, with the settled ones first, so
 // that the next round's moves fill whole rows.
-part proofs/pool
+part proofs/pool, proofs/sorting
 
 import ./board { Board }
 import ./cells { Cells }
@@ -12,7 +12,7 @@ import ./dice { Dice }
 import ./entry { Entry }
 import ./game { Game }
 import ./lanes { Lanes }
-import ./rows { Order, Row, chosen_first, lane_count, row_of, zeros }
+import ./rows { Order, Row, chosen_first, has_lane, lane_count, puts_first, row_of, zeros }
 import ./rules { Rules, TargetKind }
 import ./swaps { Choice, Swaps }
 
@@ -193,19 +193,42 @@ inline fn Pool.swap<n>(edit self, start: RowStart, pairs: Row, rules: Rules) -> 
 
 // Takes a step of every game's cascade, and writes the games to another pool, settled ones first.
 // None of them may have settled, since its dice would be rolled for nothing.
-pub simd fn Pool.cascade_into<n>(self, edit next: Pool<n>, rules: Rules, keeps_positions: Bool) {
+// For proofs, it returns the place that each game came from.
+pub simd fn Pool.cascade_into<n>(
+  self,
+  edit next: Pool<n>,
+  rules: Rules,
+  keeps_positions: Bool,
+) -> ProofOnly<List<Int>> {
+  proved require has_room_for<n>(rules)
+  claim next.size == @size and next.is_sorted() and is_a_reordering(result, @size)
+  claim every place in 0..@size {
+    next.has_fallen_from(self, result[place], place, rules, keeps_positions)
+  }
+
   // The settled games are written up from the bottom, and the others down from the top, until they
   // meet. The last row goes first, so that its unused lanes end up last again.
   row_count = @size.ceil_div(lane_count)
   var low = 0, high = row_count * lane_count, in_use = @lanes_in_use(high - lane_count)
   var fallen = @load(high - lane_count).drop(rules)
+  spec var sort = Sort { size: @size, end: high, low, high, sources: range_list(0, high) }
   for row in reverse 0..row_count {
+    invariant sort.size == @size and sort.end == row_count * lane_count and sort.is_valid()
+    invariant sort.low == low and sort.high == high and high - low == row * lane_count
+    invariant next.is_filled_by(sort, self, rules, keeps_positions)
+    invariant if row > 0 { @is_dropped_in(fallen, (row - 1) * lane_count, rules) }
+    invariant if row > 0 { are_lanes_in_use(in_use, (row - 1) * lane_count, @size) }
+
     start: RowStart = row * lane_count
     var lanes = @load(start)
-    scored = row_of(lane => lanes.get(lane).scored())
+    scored = lanes.scored()
     lanes.refill(fallen, rules)
+    prove every lane in 0..lane_count {
+      lanes.get(lane) == @game_at(start + lane).after_fall(rules)
+    }
 
     settled = lanes.settled() & in_use
+    proof rows.lanes_in_both(lanes.settled(), in_use)
     in_use = 0xff
 
     // Dropping the next row here gives the processor work while it looks up this row's order.
@@ -214,19 +237,41 @@ pub simd fn Pool.cascade_into<n>(self, edit next: Pool<n>, rules: Rules, keeps_p
     low += settled.count_ones()
     high -= lane_count - settled.count_ones()
 
-    each_color<n>(color => split.store(lanes.gems[color], edit next.gems[color]))
-    split.store(lanes.dice_low, edit next.dice_low)
-    split.store(lanes.dice_high, edit next.dice_high)
-    split.store(lanes.unsettled, edit next.unsettled)
-    split.store(lanes.progress, edit next.progress)
-    if keeps_positions { split.store(load(@positions, start), edit next.positions) }
-    for i, target in rules.targets {
-      split.store(@still_wanted(i, target.kind, start, scored), edit next.wanted[i])
-    }
+    spec before = next
+    @store_row(start, lanes, scored, split, edit next, rules, keeps_positions)
+    proof a_row_is_sorted(self, before, next, sort, split, settled, rules, keeps_positions)
+    spec sort = sort.after(split, settled)
   }
 
+  spec filled = next
   next.size = @size
   next.settled = low
+  proof sorting_ends(self, filled, next, sort, rules, keeps_positions)
+  proof_only(sort.sources[..@size])
+}
+
+// Writes all of a row's games to the next pool, given their lanes after the step and what it
+// scored.
+inline fn Pool.store_row<n>(
+  self,
+  start: RowStart,
+  lanes: Lanes<n>,
+  scored: Row,
+  split: Split,
+  edit next: Pool<n>,
+  rules: Rules,
+  keeps_positions: Bool,
+) {
+  proved require has_room_for<n>(rules), @scores(scored, start)
+  proved require every lane in 0..lane_count {
+    lanes.get(lane) == @game_at(start + lane).after_fall(rules)
+  }
+
+  claim next.has_taken_a_row(old next, self, start, split, rules, keeps_positions)
+
+  split.store_games(lanes, edit next)
+  if keeps_positions { split.store(load(@positions, start), edit next.positions) }
+  @store_goals(start, scored, split, edit next.wanted, rules)
 }
 
 // Where a row's games go. The whole row is stored at both places, and later rows overwrite the
@@ -234,9 +279,62 @@ pub simd fn Pool.cascade_into<n>(self, edit next: Pool<n>, rules: Rules, keeps_p
 type Split { order: Order, low: RowStart, high: RowStart }
 
 inline fn Split.store(self, row: Row, edit column: Column) {
+  claim every place in 0..capacity {
+    column[place] == if @covers(place) { row[@lane_at(place)] } else { (old column)[place] }
+  }
+
   sorted = row_of(lane => row[Int(@order[lane])])
   store(sorted, edit column, @low)
   store(sorted, edit column, @high)
+}
+
+inline fn Split.store_games<n>(self, lanes: Lanes<n>, edit pool: Pool<n>) {
+  claim every place in 0..capacity {
+    pool.game_at(place)
+      == if @covers(place) { lanes.get(@lane_at(place)) } else { (old pool).game_at(place) }
+  }
+
+  each_color<n>(color => @store(lanes.gems[color], edit pool.gems[color]))
+  @store(lanes.dice_low, edit pool.dice_low)
+  @store(lanes.dice_high, edit pool.dice_high)
+  @store(lanes.unsettled, edit pool.unsettled)
+  @store(lanes.progress, edit pool.progress)
+}
+
+// Counts the gems that a row's games have scored, and writes what they still want in `wanted`.
+inline fn Pool.store_goals<n>(
+  self,
+  start: RowStart,
+  scored: Row,
+  split: Split,
+  edit wanted: [Column; n + 2],
+  rules: Rules,
+) {
+  proved require has_room_for<n>(rules), @scores(scored, start)
+  claim every place in 0..capacity {
+    items_at(wanted, rules.targets.size, place)
+      == if split.covers(place) {
+        @entry(start + split.lane_at(place), rules).wanted_after_fall(rules)
+      } else {
+        items_at(old wanted, rules.targets.size, place)
+      }
+  }
+
+  for i, target in rules.targets {
+    invariant every later in i..n + 2 { wanted[later] == (old wanted)[later] }
+    invariant every done in 0..i {
+      every place in 0..capacity {
+        wanted[done][place]
+          == if split.covers(place) {
+            @entry(start + split.lane_at(place), rules).wanted_after_fall(rules)[done]
+          } else {
+            (old wanted)[done][place]
+          }
+      }
+    }
+
+    split.store(@still_wanted(i, target.kind, start, scored), edit wanted[i])
+  }
 }
 
 // Returns what a target asks for once these cells have been cleared.
@@ -247,6 +345,11 @@ inline fn Pool.still_wanted<n>(
   start: RowStart,
   cleared: Row,
 ) -> Row {
+  proved require target < n + 2, @scores(cleared, start)
+  claim every lane in 0..lane_count {
+    result[lane] == entry.still_wanted(kind, @wanted[target][start + lane], @game_at(start + lane))
+  }
+
   wanted = load(@wanted[target], start)
   match kind {
     :jelly => row_of(lane => wanted[lane] & ~cleared[lane])
@@ -273,10 +376,14 @@ inline fn Pool.any_wanted<n>(self, start: RowStart, rules: Rules) -> Row {
 }
 
 inline fn Pool.lanes_in_use<n>(self, start: RowStart) -> u8 {
+  claim if start % lane_count == 0 and start < @size { are_lanes_in_use(result, start, @size) }
+
   if start + lane_count <= @size { 0xff } else { u8((1 << (@size % lane_count)) - 1) }
 }
 
 inline fn Pool.load<n>(self, start: RowStart) -> Lanes<n> {
+  claim every lane in 0..lane_count { result.get(lane) == @game_at(start + lane) }
+
   var gems = [zeros; n]
   each_color<n>(color => { gems[color] = load(@gems[color], start) })
   Lanes {
@@ -288,9 +395,18 @@ inline fn Pool.load<n>(self, start: RowStart) -> Lanes<n> {
   }
 }
 
-inline fn load(column: Column, start: RowStart) -> Row { row_of(lane => column[start + lane]) }
+inline fn load(column: Column, start: RowStart) -> Row {
+  claim every lane in 0..lane_count { result[lane] == column[start + lane] }
+
+  row_of(lane => column[start + lane])
+}
 
 inline fn store(row: Row, edit column: Column, start: RowStart) {
+  claim every place in 0..capacity {
+    column[place]
+      == if start <= place < start + lane_count { row[place - start] } else { (old column)[place] }
+  }
+
   for lane in 0..lane_count { column[start + lane] = row[lane] }
 }
 
@@ -337,4 +453,32 @@ pub spec fn Pool.keeps_others<n>(self, before: Pool<n>, place: Int, rules: Rules
       or (@entry(other, rules) == before.entry(other, rules)
         and @position_at(other) == before.position_at(other))
   }
+}
+
+// Says whether the first `settled` games have settled, and no others.
+pub spec fn Pool.is_sorted<n>(self) -> Bool {
+  opaque
+
+  @settled <= @size
+    and every place in 0..@size { @game_at(place).is_settled() == (place < @settled) }
+}
+
+// Says whether these are all of the first `size` places, once each.
+pub spec fn is_a_reordering(places: [Int], size: Int) -> Bool {
+  places.size == size and (every i in 0..size { 0 <= places[i] < size }) and every i in 0..size {
+    every j in 0..size { i == j or places[i] != places[j] }
+  }
+}
+
+// Says whether `place` has the game that was at `source` in the other pool, one step later.
+pub spec fn Pool.has_fallen_from<n>(
+  self,
+  before: Pool<n>,
+  source: Int,
+  place: Int,
+  rules: Rules,
+  keeps_positions: Bool,
+) -> Bool {
+  @entry(place, rules) == before.entry(source, rules).after_fall(rules)
+    and if keeps_positions { @position_at(place) == before.position_at(source) }
 }

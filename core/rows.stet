@@ -14,8 +14,17 @@ pub type LaneNumber = u8 where it < lane_count
 
 const orders = List.filled_by(256, chosen => order_of(u8(chosen)))
 
+// The build works this out, so that a proof can rely on the table.
+const are_orders_right: Bool = are_all_right(orders)
+
 // Returns the lanes whose bits are set, and then the others. Each group keeps its order.
-pub inline fn chosen_first(chosen: u8) -> Order { orders[Int(chosen)] }
+pub inline fn chosen_first(chosen: u8) -> Order {
+  claim puts_first(result, chosen)
+
+  prove are_orders_right
+  prove is_right(orders[Int(chosen)], chosen)
+  orders[Int(chosen)]
+}
 
 fn order_of(chosen: u8) -> Order {
   var order: Order = [0; lane_count], placed = 0
@@ -45,4 +54,70 @@ pub inline fn lanes_where(test: fn(Lane) -> Bool) -> u8 {
   }
 
   u8.wrap(found)
+}
+
+pub spec fn has_lane(lanes: u8, lane: Int) -> Bool {
+  opaque
+
+  0 <= lane < lane_count and (lanes >> lane) & 1 == 1
+}
+
+// Says whether the order has each lane once, with the chosen ones first. The lanes after the last
+// chosen one stay where they are.
+pub spec fn puts_first(order: Order, chosen: u8) -> Bool {
+  opaque
+
+  every i in 0..lane_count {
+    has_lane(chosen, order[i]) == (i < chosen.count_ones())
+      and (every earlier in 0..i { order[earlier] != order[i] })
+      and if chosen >> i == 0 { order[i] == i }
+  }
+}
+
+fn are_all_right(table: [Order]) -> Bool {
+  require table.size == 256
+  claim if result {
+    every chosen in 0..256 { puts_first(table[chosen], u8(chosen)) }
+  }
+
+  every chosen in 0..256 { is_right(table[chosen], u8(chosen)) }
+}
+
+fn is_right(order: Order, chosen: u8) -> Bool {
+  claim result == puts_first(order, chosen)
+
+  every i in 0..lane_count {
+    ((chosen >> order[i]) & 1 == 1) == (i < chosen.count_ones())
+      and (every earlier in 0..i { order[earlier] != order[i] })
+      and (chosen >> i != 0 or order[i] == i)
+  }
+}
+
+pub proof fn lanes_in_both(a: u8, b: u8) {
+  claim every lane in 0..8 {
+    has_lane(a & b, lane) == (has_lane(a, lane) and has_lane(b, lane))
+  } by bits
+}
+
+pub proof fn unused_lanes_stay_last(order: Order, chosen: u8, used: Int) {
+  require puts_first(order, chosen), used >= 0
+  require every lane in 0..lane_count {
+    if has_lane(chosen, lane) { lane < used }
+  }
+
+  claim chosen.count_ones() <= min(used, lane_count)
+  claim every i in 0..lane_count { (order[i] < used) == (i < used) }
+
+  prove every i in 0..8 {
+    if every lane in 0..8 {
+      if has_lane(chosen, lane) { lane < i }
+    } {
+      chosen >> i == 0 and chosen.count_ones() <= i
+    }
+  } by bits
+
+  prove every i in used..lane_count { order[i] == i and chosen.count_ones() <= i }
+  prove every i in 0..lane_count {
+    if order[i] >= used { order[Int(order[i])] == order[i] }
+  }
 }

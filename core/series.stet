@@ -57,11 +57,11 @@ simd fn Series.play_with<n>(self, rules: Rules, keeps_positions: Bool, report: f
   }
 
   while pool.size > 0 {
-    pool.cascade_into(edit spare, rules, keeps_positions)
+    _ = pool.cascade_into(edit spare, rules, keeps_positions)
     spare.make_moves(rules, edit turn)
     queue.attend_to(turn.stalled_places(), edit spare, rules, report)
     if spare.size == 0 { return }
-    spare.cascade_into(edit pool, rules, keeps_positions)
+    _ = spare.cascade_into(edit pool, rules, keeps_positions)
     pool.make_moves(rules, edit turn)
     queue.attend_to(turn.stalled_places(), edit pool, rules, report)
   }
