@@ -17,6 +17,10 @@ pub spec fn Entry.has_met_goals<n>(self) -> Bool {
   every i in 0..@wanted.size { @wanted[i] == 0 }
 }
 
+pub spec fn Entry.after_move<n>(self, rules: Rules) -> Entry<n> {
+  Entry { game: @game.after_move(rules, @has_met_goals()), wanted: @wanted }
+}
+
 // Returns the game after a step of its cascade, which counts the gems that it clears.
 pub spec fn Entry.after_fall<n>(self, rules: Rules) -> Entry<n> {
   opaque

@@ -218,9 +218,34 @@ pub spec fn Game.refilled<n>(self, fallen: Falling, rules: Rules) -> Game<n> {
 pub spec fn Game.after_move<n>(self, rules: Rules, has_met_goals: Bool) -> Game<n> {
   opaque
 
+  claim if not @is_settled() { result == self }
+
+  (game, choice) = @chosen(@legal_swaps(rules), rules, has_met_goals)
+  game.swapped(choice.pair(), rules)
+}
+
+pub spec fn Game.chosen<n>(
+  self,
+  legal: Swaps,
+  rules: Rules,
+  has_met_goals: Bool,
+) -> (Game<n>, Choice) {
+  opaque
+
+  claim result.0.board == @board and result.0.unsettled == @unsettled
+
   var game = self
-  choice = game.choose(@legal_swaps(rules), rules, has_met_goals)
-  game.swap(choice.pair(), rules)
+  choice = game.choose(legal, rules, has_met_goals)
+  (game, choice)
+}
+
+pub spec fn Game.swapped<n>(self, pair: Cells, rules: Rules) -> Game<n> {
+  opaque
+
+  claim result.dice == @dice and result.progress == @progress
+
+  var game = self
+  game.swap(pair, rules)
   game
 }
 
@@ -310,6 +335,9 @@ pub proof fn a_move_is_sound<n>(game: Game<n>, rules: Rules, has_met_goals: Bool
   settled_means_at_rest(game, rules)
   legal = game.legal_swaps(rules)
   unfold game.after_move(rules, has_met_goals)
+  unfold game.chosen(legal, rules, has_met_goals)
+  (chosen, choice) = game.chosen(legal, rules, has_met_goals)
+  unfold chosen.swapped(choice.pair(), rules)
   if is_turn {
     swaps.counting_finds_any(legal, before)
     unfold legal.are_legal_on(before)

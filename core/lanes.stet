@@ -6,6 +6,7 @@ import ./game { Falling, Game }
 import ./gravity { Rise, lifted }
 import ./rows { Lane, Row, has_lane, lane_count, lanes_where, row_of, zeros }
 import ./rules { Rules }
+import ./swaps { Choice, Swaps }
 
 // A row for each field of a Game.
 pub data Lanes<n> { gems: [Row; n], dice_low: Row, dice_high: Row, unsettled: Row, progress: Row }
@@ -74,6 +75,68 @@ pub inline fn Lanes.refill<n>(edit self, words: Fallen, rules: Rules) {
     game.refill(falling_in(words, lane), rules)
     @put(lane, game)
   }
+}
+
+// A row for each field of a Choice.
+pub data Choices { among: Row, ranks: Row, patterns: Row }
+
+pub spec fn Choices.get(self, lane: Lane) -> Choice {
+  Choice { among: @among[lane], rank: @ranks[lane], pattern: @patterns[lane] }
+}
+
+// Begins each game's move. `wanted` is 0 for a game that has met its goals.
+pub inline fn Lanes.choose<n>(edit self, wanted: Row, rules: Rules) -> Choices {
+  claim every lane in 0..lane_count {
+    (@get(lane), result.get(lane)) == (old self).chosen(lane, wanted, rules)
+  }
+
+  var across = zeros, up = zeros
+  for lane in 0..lane_count {
+    invariant every done in 0..lane {
+      Swaps { across: across[done], up: up[done] } == @get(done).legal_swaps(rules)
+    }
+
+    legal = @get(lane).legal_swaps(rules)
+    (across[lane], up[lane]) = (legal.across, legal.up)
+  }
+
+  var among = zeros, ranks = zeros, patterns = zeros
+  for lane in 0..lane_count {
+    invariant every done in 0..lane {
+      (@get(done), Choices { among, ranks, patterns }.get(done))
+        == (old self).chosen(done, wanted, rules)
+    }
+
+    invariant every later in lane..lane_count { @get(later) == (old self).get(later) }
+
+    var game = @get(lane)
+    choice = game.choose(Swaps { across: across[lane], up: up[lane] }, rules, wanted[lane] == 0)
+    (among[lane], ranks[lane], patterns[lane]) = (choice.among, choice.rank, choice.pattern)
+    @put(lane, game)
+  }
+
+  Choices { among, ranks, patterns }
+}
+
+pub spec fn Lanes.chosen<n>(self, lane: Lane, wanted: Row, rules: Rules) -> (Game<n>, Choice) {
+  @get(lane).chosen(@get(lane).legal_swaps(rules), rules, wanted[lane] == 0)
+}
+
+// Returns the games once their moves have ended. Putting them back in the lanes that they came from
+// would cost a blend for each color.
+pub inline fn Lanes.swapped<n>(self, pairs: Row, rules: Rules) -> Lanes<n> {
+  claim every lane in 0..lane_count { result.get(lane) == @get(lane).swapped(pairs[lane], rules) }
+
+  var after = Lanes<n>.new()
+  for lane in 0..lane_count {
+    invariant every done in 0..lane { after.get(done) == @get(done).swapped(pairs[done], rules) }
+
+    var game = @get(lane)
+    game.swap(pairs[lane], rules)
+    after.put(lane, game)
+  }
+
+  after
 }
 
 // Returns the gems that each game's next step clears for credit.

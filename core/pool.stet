@@ -3,7 +3,7 @@
 // Games don't wait for each other. In each round, those that have settled make a move, and then
 // they all take one step of a cascade. That step also sorts them, with the settled ones first, so
 // that the next round's moves fill whole rows.
-part proofs/pool, proofs/sorting
+part proofs/moves, proofs/pool, proofs/sorting
 
 import ./board { Board }
 import ./cells { Cells }
@@ -14,7 +14,7 @@ import ./game { Game }
 import ./lanes { Lanes }
 import ./rows { Order, Row, chosen_first, has_lane, lane_count, puts_first, row_of, zeros }
 import ./rules { Rules, TargetKind }
-import ./swaps { Choice, Swaps }
+import ./swaps { Choice }
 
 // Enough games to spread the cost of a round's branches, and few enough to fit in the first cache.
 pub const capacity = 120
@@ -128,45 +128,75 @@ pub inline fn Pool.has_met_goals<n>(self, place: Place, rules: Rules) -> Bool {
 // Each part of a move waits for the last, so each has its own loop over the pool. That lets the
 // processor work on several rows at once.
 pub simd fn Pool.make_moves<n>(edit self, rules: Rules, edit turn: Turn) {
-  for start in 0..@settled by lane_count { @choose(start, rules, edit turn) }
-  for start in 0..@settled by lane_count { turn.find_pairs(start) }
+  proved require has_room_for<n>(rules), @is_sorted()
+  claim @size == old @size and @has_settled_at(turn.stalled_places(), @size)
+  claim every place in 0..@size {
+    @entry(place, rules) == (old self).entry(place, rules).after_move(rules)
+      and @position_at(place) == (old self).position_at(place)
+  }
 
+  row_count = @settled.ceil_div(lane_count)
+  for row in 0..row_count {
+    invariant @has_chosen(old self, turn, row * lane_count, rules)
+
+    @choose(row * lane_count, rules, edit turn)
+  }
+
+  spec choices = turn
+  for row in 0..row_count {
+    invariant turn.has_found_pairs(choices, row * lane_count)
+
+    turn.find_pairs(row * lane_count)
+  }
+
+  spec chosen = self
   var count: Count = 0
-  for start in 0..@settled by lane_count {
-    stalled = @swap(start, load(turn.pairs, start), rules) & @lanes_in_use(start)
-    order = chosen_first(stalled)
-    for lane in 0..lane_count { turn.stalled[count + lane] = u8(start) + order[lane] }
-    count += stalled.count_ones()
+  for row in 0..row_count {
+    invariant @has_swapped(chosen, turn.pairs, row * lane_count, rules)
+    invariant @has_settled_at(turn.stalled[..count], min(row * lane_count, @size))
+
+    start: RowStart = row * lane_count
+    spec before = self
+    spec listed = turn.stalled[..count]
+    settled = @swap(start, load(turn.pairs, start), rules)
+    stalled = settled & @lanes_in_use(start)
+    proof rows.lanes_in_both(settled, @lanes_in_use(start))
+    turn.list(edit count, start, stalled)
+    proof a_row_is_listed(before, self, listed, turn.stalled[..count], start, stalled)
   }
 
   turn.stalled_count = count
+  proof moves_end(old self, chosen, self, choices, turn, row_count * lane_count, rules)
 }
 
 inline fn Pool.choose<n>(edit self, start: RowStart, rules: Rules, edit turn: Turn) {
+  proved require has_room_for<n>(rules)
+  claim every place in 0..capacity {
+    (@game_at(place), turn.choice_at(place))
+      == if is_in_row(place, start) {
+        (old self).chosen_at(place, rules)
+      } else {
+        ((old self).game_at(place), (old turn).choice_at(place))
+      }
+  }
+
   wanted = @any_wanted(start, rules)
-  var lanes = @load(start), across = zeros, up = zeros
-  for lane in 0..lane_count {
-    legal = lanes.get(lane).legal_swaps(rules)
-    (across[lane], up[lane]) = (legal.across, legal.up)
-  }
-
-  var among = zeros, ranks = zeros, patterns = zeros
-  for lane in 0..lane_count {
-    var game = lanes.get(lane)
-    choice = game.choose(Swaps { across: across[lane], up: up[lane] }, rules, wanted[lane] == 0)
-    (among[lane], ranks[lane], patterns[lane]) = (choice.among, choice.rank, choice.pattern)
-    lanes.put(lane, game)
-  }
-
+  var lanes = @load(start)
+  choices = lanes.choose(wanted, rules)
   store(lanes.dice_low, edit @dice_low, start)
   store(lanes.dice_high, edit @dice_high, start)
   store(lanes.progress, edit @progress, start)
-  store(among, edit turn.among, start)
-  store(ranks, edit turn.ranks, start)
-  store(patterns, edit turn.pairs, start)
+  store(choices.among, edit turn.among, start)
+  store(choices.ranks, edit turn.ranks, start)
+  store(choices.patterns, edit turn.pairs, start)
 }
 
 inline fn Turn.find_pairs(edit self, start: RowStart) {
+  claim every place in 0..capacity {
+    @pairs[place]
+      == if is_in_row(place, start) { (old self).pair_at(place) } else { (old @pairs)[place] }
+  }
+
   pairs = row_of(lane => {
     place = start + lane
     Choice { among: @among[place], rank: @ranks[place], pattern: @pairs[place] }.pair()
@@ -177,18 +207,32 @@ inline fn Turn.find_pairs(edit self, start: RowStart) {
 
 // Returns a bit for each game that's still settled.
 inline fn Pool.swap<n>(edit self, start: RowStart, pairs: Row, rules: Rules) -> u8 {
-  // Putting the games back in the lanes that they came from would cost a blend for each color.
-  before = @load(start)
-  var after = Lanes<n>.new()
-  for lane in 0..lane_count {
-    var game = before.get(lane)
-    game.swap(pairs[lane], rules)
-    after.put(lane, game)
+  claim every lane in 0..lane_count {
+    has_lane(result, lane) == @game_at(start + lane).is_settled()
   }
 
+  claim every place in 0..capacity {
+    @game_at(place)
+      == if is_in_row(place, start) {
+        (old self).game_at(place).swapped(pairs[place - start], rules)
+      } else {
+        (old self).game_at(place)
+      }
+  }
+
+  after = @load(start).swapped(pairs, rules)
   each_color<n>(color => store(after.gems[color], edit @gems[color], start))
   store(after.unsettled, edit @unsettled, start)
   after.settled()
+}
+
+// Adds the places of these lanes to the first `count` in the list.
+inline fn Turn.list(edit self, edit count: Count, start: RowStart, stalled: u8) {
+  claim adds_lanes(@stalled[..count], (old @stalled)[..old count], start, stalled)
+
+  order = chosen_first(stalled)
+  for lane in 0..lane_count { @stalled[count + lane] = u8(start) + order[lane] }
+  count += stalled.count_ones()
 }
 
 // Takes a step of every game's cascade, and writes the games to another pool, settled ones first.
@@ -367,8 +411,17 @@ inline fn less_gems(wanted: u64, cleared: Cells) -> u64 {
 
 // Returns a row that's 0 for each game that has met its goals.
 inline fn Pool.any_wanted<n>(self, start: RowStart, rules: Rules) -> Row {
+  proved require has_room_for<n>(rules)
+  claim every lane in 0..lane_count {
+    (result[lane] == 0) == @entry(start + lane, rules).has_met_goals()
+  }
+
   var wanted = load(@wanted[0], start)
-  for column in @wanted[1..rules.targets.size] {
+  for i, column in @wanted[1..rules.targets.size] {
+    invariant every lane in 0..lane_count {
+      (wanted[lane] == 0) == every done in 0..i + 1 { @wanted_at(start + lane, rules)[done] == 0 }
+    }
+
     wanted = row_of(lane => wanted[lane] | column[start + lane])
   }
 
@@ -481,4 +534,19 @@ pub spec fn Pool.has_fallen_from<n>(
 ) -> Bool {
   @entry(place, rules) == before.entry(source, rules).after_fall(rules)
     and if keeps_positions { @position_at(place) == before.position_at(source) }
+}
+
+// Says whether these are the places below `end` whose games have settled, in rising order.
+pub spec fn Pool.has_settled_at<n>(self, places: [u8], end: Int) -> Bool {
+  opaque
+
+  (every i in 0..places.size { places[i] < end and @game_at(places[i]).is_settled() })
+    and (every i in 0..places.size {
+      every earlier in 0..i { places[earlier] < places[i] }
+    })
+    and every place in 0..end {
+      if @game_at(place).is_settled() {
+        any i in 0..places.size { places[i] == place }
+      }
+    }
 }

@@ -62,14 +62,16 @@ pub spec fn has_lane(lanes: u8, lane: Int) -> Bool {
   0 <= lane < lane_count and (lanes >> lane) & 1 == 1
 }
 
-// Says whether the order has each lane once, with the chosen ones first. The lanes after the last
-// chosen one stay where they are.
+// Says whether the order has each lane once, with the chosen ones first and rising. The lanes after
+// the last chosen one stay where they are.
 pub spec fn puts_first(order: Order, chosen: u8) -> Bool {
   opaque
 
   every i in 0..lane_count {
     has_lane(chosen, order[i]) == (i < chosen.count_ones())
       and (every earlier in 0..i { order[earlier] != order[i] })
+      and (every earlier in 0..i { i >= chosen.count_ones() or order[earlier] < order[i] })
+      and (any at in 0..lane_count { order[at] == i })
       and if chosen >> i == 0 { order[i] == i }
   }
 }
@@ -89,6 +91,8 @@ fn is_right(order: Order, chosen: u8) -> Bool {
   every i in 0..lane_count {
     ((chosen >> order[i]) & 1 == 1) == (i < chosen.count_ones())
       and (every earlier in 0..i { order[earlier] != order[i] })
+      and (every earlier in 0..i { i >= chosen.count_ones() or order[earlier] < order[i] })
+      and (any at in 0..lane_count { order[at] == i })
       and (chosen >> i != 0 or order[i] == i)
   }
 }

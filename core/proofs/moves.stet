@@ -1,0 +1,123 @@
+// Why a round of moves gives each game the move that it would make alone, and lists the rest.
+part of pool
+
+spec fn is_in_row(place: Int, start: Int) -> Bool { start <= place < start + lane_count }
+
+spec fn Pool.chosen_at<n>(self, place: Int, rules: Rules) -> (Game<n>, Choice) {
+  @game_at(place)
+    .chosen(@game_at(place).legal_swaps(rules), rules, @entry(place, rules).has_met_goals())
+}
+
+spec fn Turn.choice_at(self, place: Int) -> Choice {
+  Choice { among: item(@among, place), rank: item(@ranks, place), pattern: item(@pairs, place) }
+}
+
+spec fn Turn.pair_at(self, place: Int) -> Cells { pair_of(@choice_at(place)) }
+
+spec fn pair_of(choice: Choice) -> Cells {
+  opaque
+
+  choice.pair()
+}
+
+// Each of these three says that one of a move's loops has reached the place `end`.
+spec fn Pool.has_chosen<n>(self, before: Pool<n>, turn: Turn, end: Int, rules: Rules) -> Bool {
+  every place in 0..capacity {
+    if place < end {
+      (@game_at(place), turn.choice_at(place)) == before.chosen_at(place, rules)
+    } else {
+      @game_at(place) == before.game_at(place)
+    }
+  }
+}
+
+spec fn Turn.has_found_pairs(self, before: Turn, end: Int) -> Bool {
+  every place in 0..capacity {
+    @pairs[place] == if place < end { before.pair_at(place) } else { before.pairs[place] }
+  }
+}
+
+spec fn Pool.has_swapped<n>(self, before: Pool<n>, pairs: Column, end: Int, rules: Rules) -> Bool {
+  every place in 0..capacity {
+    @game_at(place)
+      == if place < end {
+        before.game_at(place).swapped(pairs[place], rules)
+      } else {
+        before.game_at(place)
+      }
+  }
+}
+
+// Says whether the longer list goes on with the places of these lanes, in rising order.
+spec fn adds_lanes(longer: [u8], shorter: [u8], start: Int, lanes: u8) -> Bool {
+  opaque
+
+  longer.size >= shorter.size
+    and (every i in 0..shorter.size { longer[i] == shorter[i] })
+    and (every i in shorter.size..longer.size {
+      is_in_row(longer[i], start)
+        and has_lane(lanes, longer[i] - start)
+        and every earlier in shorter.size..i { longer[earlier] < longer[i] }
+    })
+    and every lane in 0..lane_count {
+      if has_lane(lanes, lane) {
+        any i in 0..longer.size { longer[i] == start + lane }
+      }
+    }
+}
+
+proof fn a_row_is_listed<n>(
+  before: Pool<n>,
+  after: Pool<n>,
+  shorter: [u8],
+  longer: [u8],
+  start: Int,
+  lanes: u8,
+) {
+  require 0 <= start < after.size,
+    before.has_settled_at(shorter, start),
+    adds_lanes(longer, shorter, start, lanes)
+  require every place in 0..start { after.game_at(place) == before.game_at(place) }
+  require every lane in 0..lane_count {
+    has_lane(lanes, lane)
+      == (start + lane < after.size and after.game_at(start + lane).is_settled())
+  }
+
+  claim after.has_settled_at(longer, min(start + lane_count, after.size))
+
+  unfold before.has_settled_at(shorter, start)
+  unfold adds_lanes(longer, shorter, start, lanes)
+}
+
+proof fn moves_end<n>(
+  before: Pool<n>,
+  chosen: Pool<n>,
+  after: Pool<n>,
+  choices: Turn,
+  turn: Turn,
+  end: Int,
+  rules: Rules,
+) {
+  require before.is_sorted(),
+    before.settled <= end,
+    after.size == before.size,
+    after.wanted == before.wanted
+  require chosen.has_chosen(before, choices, end, rules), turn.has_found_pairs(choices, end)
+  require after.has_swapped(chosen, turn.pairs, end, rules)
+  require after.has_settled_at(turn.stalled_places(), min(end, after.size))
+  claim after.has_settled_at(turn.stalled_places(), after.size)
+  claim every place in 0..after.size {
+    after.entry(place, rules) == before.entry(place, rules).after_move(rules)
+  }
+
+  unfold before.is_sorted()
+  unfold after.has_settled_at(turn.stalled_places(), min(end, after.size))
+  prove every place in 0..after.size {
+    after.game_at(place) == before.entry(place, rules).after_move(rules).game
+  } by {
+    if place < end {
+      unfold before.game_at(place).after_move(rules, before.entry(place, rules).has_met_goals())
+      unfold pair_of(choices.choice_at(place))
+    }
+  }
+}
