@@ -343,39 +343,3 @@ pub proof fn a_move_is_sound<n>(game: Game<n>, rules: Rules, has_met_goals: Bool
     unfold legal.are_legal_on(before)
   }
 }
-
-// A generic lemma is only proved for the numbers of colors that something cites it with.
-pub proof fn games_stay_sound(rules: Rules) {
-  claim stays_sound<3>(rules) and stays_sound<4>(rules) and stays_sound<5>(rules)
-  claim stays_sound<6>(rules) and stays_sound<7>(rules) and stays_sound<8>(rules)
-
-  steps_are_sound<3>(rules)
-  steps_are_sound<4>(rules)
-  steps_are_sound<5>(rules)
-  steps_are_sound<6>(rules)
-  steps_are_sound<7>(rules)
-  steps_are_sound<8>(rules)
-}
-
-spec fn stays_sound<n>(rules: Rules) -> Bool {
-  every game: Game<n> {
-    every is_won: Bool {
-      if game.is_sound(rules) {
-        game.after_fall(rules).is_sound(rules) and game.after_move(rules, is_won).is_sound(rules)
-      }
-    }
-  }
-}
-
-proof fn steps_are_sound<n>(rules: Rules) {
-  claim every game: Game<n> {
-    every is_won: Bool {
-      if game.is_sound(rules) {
-        game.after_fall(rules).is_sound(rules) and game.after_move(rules, is_won).is_sound(rules)
-      }
-    }
-  } by {
-    a_fall_is_sound(game, rules)
-    a_move_is_sound(game, rules, is_won)
-  }
-}

@@ -1,0 +1,83 @@
+part of solo
+
+// What each step's claims assume is true from the deal on.
+proof fn games_stay_sound<n>(rules: Rules, dice: Dice, steps: Int) {
+  claim played<n>(rules, dice, steps).entry.game.is_sound(rules)
+
+  if steps > 0 {
+    games_stay_sound<n>(rules, dice, steps - 1)
+    a_step_is_sound(played<n>(rules, dice, steps - 1), rules)
+  }
+}
+
+proof fn a_step_is_sound<n>(solo: Solo<n>, rules: Rules) {
+  require solo.entry.game.is_sound(rules)
+  claim solo.next(rules).entry.game.is_sound(rules)
+
+  game.a_fall_is_sound(solo.entry.game, rules)
+  game.a_move_is_sound(solo.entry.game, rules, solo.entry.has_met_goals())
+  unfold solo.next(rules)
+  unfold solo.entry.after_fall(rules)
+}
+
+proof fn an_end_is_final<n>(rules: Rules, dice: Dice, steps: Int, more_steps: Int) {
+  require played<n>(rules, dice, steps).is_over(rules), steps <= more_steps
+  claim played<n>(rules, dice, more_steps) == played<n>(rules, dice, steps)
+  decreases more_steps - steps
+
+  if steps < more_steps {
+    an_end_is_final<n>(rules, dice, steps, more_steps - 1)
+    unfold played<n>(rules, dice, steps).next(rules)
+  }
+}
+
+proof fn outcomes_agree<n>(rules: Rules, dice: Dice, a: Outcome, b: Outcome) {
+  require ends_with<n>(rules, dice, a), ends_with<n>(rules, dice, b)
+  claim a == b
+
+  prove every first: Steps {
+    every second: Steps {
+      if played<n>(rules, dice, first.count).is_over(rules)
+          and played<n>(rules, dice, second.count).is_over(rules) {
+        played<n>(rules, dice, first.count) == played<n>(rules, dice, second.count)
+      }
+    }
+  } by {
+    an_end_is_final<n>(rules, dice, min(first.count, second.count), max(first.count, second.count))
+  }
+
+  unfold ends_with<n>(rules, dice, a)
+  unfold ends_with<n>(rules, dice, b)
+}
+
+proof fn ends_fairly<n>(rules: Rules, dice: Dice, outcome: Outcome) {
+  require ends_with<n>(rules, dice, outcome)
+  claim is_fair(outcome, rules)
+
+  prove every steps: Steps {
+    if played<n>(rules, dice, steps.count).is_over(rules)
+        and played<n>(rules, dice, steps.count).has_outcome(outcome) {
+      is_fair(outcome, rules)
+    }
+  } by {
+    games_stay_sound<n>(rules, dice, steps.count)
+    a_sound_end_is_fair(played<n>(rules, dice, steps.count), rules, outcome)
+  }
+
+  unfold ends_with<n>(rules, dice, outcome)
+}
+
+proof fn a_sound_end_is_fair<n>(solo: Solo<n>, rules: Rules, outcome: Outcome) {
+  require solo.entry.game.is_sound(rules), solo.is_over(rules), solo.has_outcome(outcome)
+  claim is_fair(outcome, rules)
+
+  game.settled_means_at_rest(solo.entry.game, rules)
+  unfold solo.entry.game.is_sound(rules)
+  last = Board<max_colors> { gems: outcome.gems }
+  prove last.layout() == solo.entry.game.board.layout() by {
+    unfold last.layout()
+    unfold solo.entry.game.board.layout()
+  }
+
+  prove last.has_no_overlap() by { unfold solo.entry.game.board.has_no_overlap() }
+}
