@@ -11,3 +11,5 @@ pub data Outcome {
   // 8 * row + column, counted from the bottom left.
   gems: [Cells; max_colors] = [0; max_colors],
 }
+
+pub spec fn Outcome.is_won_in(self, moves: Int) -> Bool { @is_won and @moves == moves }

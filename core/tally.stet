@@ -16,6 +16,11 @@ pub fn Tally.wins(self) -> Int { @wins_by_moves.sum() }
 pub fn Tally.record(edit self, outcome: Outcome) {
   claim @games == old @games + 1
   claim @wins_by_moves.sum() == (old @wins_by_moves).sum() + Int(outcome.is_won)
+  claim every moves: Size {
+    @wins_in(moves) == (old self).wins_in(moves) + Int(outcome.is_won_in(moves))
+  }
+
+  claim @reshuffles == old @reshuffles
 
   @games += 1
   if outcome.is_won { add_wins(edit @wins_by_moves, outcome.moves, 1) }
@@ -26,16 +31,51 @@ pub fn Tally.count_reshuffle(edit self) { @reshuffles += 1 }
 pub fn Tally.merge(edit self, other: Tally) {
   claim @games == old @games + other.games
   claim @wins_by_moves.sum() == (old @wins_by_moves).sum() + other.wins_by_moves.sum()
+  claim every moves: Size {
+    @wins_in(moves) == (old self).wins_in(moves) + other.wins_in(moves)
+  }
+
+  claim @reshuffles == old @reshuffles + other.reshuffles
 
   @games += other.games
   @reshuffles += other.reshuffles
-  for moves, wins in other.wins_by_moves { add_wins(edit @wins_by_moves, moves, wins) }
+  for moves, wins in other.wins_by_moves {
+    invariant @wins_by_moves.sum()
+      == (old @wins_by_moves).sum() + other.wins_by_moves[..moves].sum()
+    invariant every length: Size {
+      item(@wins_by_moves, length)
+        == (old self).wins_in(length) + if length < moves { other.wins_in(length) } else { 0 }
+    }
+
+    add_wins(edit @wins_by_moves, moves, wins)
+  }
 }
 
 fn add_wins(edit wins_by_moves: List<Size>, moves: Size, wins: Size) {
+  claim wins_by_moves.sum() == (old wins_by_moves).sum() + wins
+  claim every length: Size {
+    item(wins_by_moves, length)
+      == item(old wins_by_moves, length) + if length == moves { wins } else { 0 }
+  }
+
   // Growing from nothing would pass through many sizes of block, and each size keeps some memory on
   // each core. This is room enough for most levels.
   if wins_by_moves.is_empty() { wins_by_moves.reserve(64) }
   if moves >= wins_by_moves.size { wins_by_moves.grow_to(moves + 1, 0) }
   wins_by_moves[moves] += wins
+}
+
+pub spec fn Tally.wins_in(self, moves: Int) -> Int { item(@wins_by_moves, moves) }
+
+spec fn item(counts: [Size], at: Int) -> Int { counts.get(at) else 0 }
+
+// Says whether the tally has the wins and the reshuffles of these games, and no others.
+pub spec fn Tally.counts(self, outcomes: [Outcome]) -> Bool {
+  opaque
+
+  @wins_by_moves.sum() == outcomes.count(outcome => outcome.is_won)
+    and @reshuffles == outcomes.sum(outcome => outcome.reshuffles)
+    and every moves: Size {
+      @wins_in(moves) == outcomes.count(outcome => outcome.is_won_in(moves))
+    }
 }
