@@ -29,5 +29,5 @@ pub fn estimate(level: Level, games: GameCount, seed: Int) -> Estimate fails Lev
 // outcome depends only on the level, the seed and its number.
 pub fn play(level: Level, count: Size, seed: Int, first: Size = 0) -> List<Outcome>
     fails LevelError {
-  Series { seed, first, count }.outcomes(Rules.of(level))
+  Series { seed, first, count }.play(Rules.of(level), keeps_outcomes: true).outcomes
 }

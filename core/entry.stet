@@ -17,6 +17,14 @@ pub spec fn Entry.has_met_goals<n>(self) -> Bool {
   every i in 0..@wanted.size { @wanted[i] == 0 }
 }
 
+// Says whether the game has settled and can't move, since it's over or has no legal swap.
+pub spec fn Entry.is_stalled<n>(self, rules: Rules) -> Bool {
+  opaque
+
+  @game.is_settled()
+    and (@game.is_over(rules, @has_met_goals()) or not @game.board.layout().has_a_legal_swap())
+}
+
 pub spec fn Entry.after_move<n>(self, rules: Rules) -> Entry<n> {
   Entry { game: @game.after_move(rules, @has_met_goals()), wanted: @wanted }
 }

@@ -29,7 +29,7 @@ pub fn by_playing(rules: Rules, games: GameCount, seed: Int) -> Estimate {
     (edit part, batch) => {
       first = batch_start(batch, batches, games)
       count = batch_start(batch + 1, batches, games) - first
-      Series { seed, first, count }.add_to(edit part, rules)
+      part.merge(Series { seed, first, count }.play(rules, keeps_outcomes: false).tally)
     },
     (edit part, take later) => part.merge(later),
   )

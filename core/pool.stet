@@ -550,3 +550,12 @@ pub spec fn Pool.has_settled_at<n>(self, places: [u8], end: Int) -> Bool {
       }
     }
 }
+
+pub spec fn Pool.is_unsettled_from<n>(self, start: Int) -> Bool {
+  every place in start..@size { not @game_at(place).is_settled() }
+}
+
+// Says whether the first `end` places hold the games that they did before.
+pub spec fn Pool.agrees_below<n>(self, before: Pool<n>, end: Int, rules: Rules) -> Bool {
+  end <= @size and every place in 0..end { @entry(place, rules) == before.entry(place, rules) }
+}

@@ -13,6 +13,13 @@ pub spec data Solo<n> { entry: Entry<n>, reshuffles: Int }
 
 spec data Steps { count: Int }
 
+// Returns the dice of one of a seed's games.
+pub spec fn dice_for(seed: Int, number: Int) -> Dice {
+  opaque
+
+  Dice.new(seed.clamp(Int.min_value(), Int.max_value()), number.clamp(0, Int.max_value()))
+}
+
 pub spec fn Solo.new<n>(rules: Rules, dice: Dice) -> Solo<n> {
   Solo { entry: Entry<n>.new(rules, dice), reshuffles: 0 }
 }

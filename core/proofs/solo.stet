@@ -81,3 +81,67 @@ proof fn a_sound_end_is_fair<n>(solo: Solo<n>, rules: Rules, outcome: Outcome) {
 
   prove last.has_no_overlap() by { unfold solo.entry.game.board.has_no_overlap() }
 }
+
+// These lemmas let a caller show, a step at a time, that it plays a game as it would go alone.
+pub proof fn a_game_starts<n>(rules: Rules, dice: Dice) {
+  claim Solo<n>.new(rules, dice).is_reached(rules, dice)
+
+  prove played<n>(rules, dice, Steps { count: 0 }.count) == Solo<n>.new(rules, dice)
+}
+
+proof fn a_game_goes_on<n>(solo: Solo<n>, rules: Rules, dice: Dice) {
+  require solo.is_reached(rules, dice)
+  claim solo.entry.game.is_sound(rules) and solo.next(rules).is_reached(rules, dice)
+
+  prove every steps: Steps {
+    if played<n>(rules, dice, steps.count) == solo {
+      solo.entry.game.is_sound(rules) and solo.next(rules).is_reached(rules, dice)
+    }
+  } by {
+    games_stay_sound<n>(rules, dice, steps.count)
+    is_reached_in(solo.next(rules), rules, dice, Steps { count: max(steps.count, 0) + 1 })
+  }
+}
+
+proof fn is_reached_in<n>(solo: Solo<n>, rules: Rules, dice: Dice, steps: Steps) {
+  require played<n>(rules, dice, steps.count) == solo
+  claim solo.is_reached(rules, dice)
+}
+
+pub proof fn a_game_falls<n>(solo: Solo<n>, rules: Rules, dice: Dice) {
+  require solo.is_reached(rules, dice), not solo.entry.game.is_settled()
+  claim solo.after_fall(rules).is_reached(rules, dice)
+
+  a_game_goes_on(solo, rules, dice)
+}
+
+pub proof fn a_game_moves<n>(solo: Solo<n>, rules: Rules, dice: Dice) {
+  require solo.is_reached(rules, dice)
+
+  spec after = solo.after_move(rules)
+  claim after.is_reached(rules, dice)
+  claim if after.entry.game.is_settled() { after.entry.is_stalled(rules) }
+
+  a_game_goes_on(solo, rules, dice)
+  game.a_move_is_sound(solo.entry.game, rules, solo.entry.has_met_goals())
+  unfold solo.next(rules)
+}
+
+pub proof fn a_game_is_dealt<n>(solo: Solo<n>, rules: Rules, dice: Dice) {
+  require solo.is_reached(rules, dice), solo.entry.is_stalled(rules), not solo.is_over(rules)
+  claim solo.dealt_again(rules).is_reached(rules, dice)
+
+  a_game_goes_on(solo, rules, dice)
+  unfold solo.next(rules)
+}
+
+pub proof fn a_game_ends<n>(solo: Solo<n>, rules: Rules, dice: Dice, outcome: Outcome) {
+  require rules.color_count == n,
+    solo.is_reached(rules, dice),
+    solo.is_over(rules),
+    solo.has_outcome(outcome)
+  claim ends_as(rules, dice, outcome)
+
+  unfold solo.is_reached(rules, dice)
+  prove ends_with<n>(rules, dice, outcome)
+}
