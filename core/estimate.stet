@@ -1,6 +1,8 @@
 // Plays a level's games on all cores, and reports on them.
 import parallel
 import ./confidence { Interval, Sample }
+import ./outcome { Outcome }
+import ./results { Results }
 import ./rules { Rules }
 import ./series { Series }
 import ./tally { Tally }
@@ -21,25 +23,58 @@ pub type Estimate {
 pub type Comparison = harder | easier | too_close_to_call
 
 pub fn by_playing(rules: Rules, games: GameCount, seed: Int) -> Estimate {
-  batches = batch_count(games)
-  total = parallel.fold(
-    batches,
-    max_batches,
-    Tally.new(),
-    (edit part, batch) => {
-      first = batch_start(batch, batches, games)
-      count = batch_start(batch + 1, batches, games) - first
-      part.merge(Series { seed, first, count }.play(rules, keeps_outcomes: false).tally)
-    },
-    (edit part, take later) => part.merge(later),
-  )
+  claim is_estimate_of(result, Series { seed, first: 0, count: games }, rules)
 
+  batches = batches_of(games, seed)
+  var parts = List.filled(batches.size, Results.new(0, keeps_outcomes: false))
+  parallel.each_index(batches.size, i => {
+    invariant every done in 0..i { batches[done].has_results(parts[done], rules) }
+
+    parts[i] = batches[i].play(rules, keeps_outcomes: false)
+  })
+
+  var total = Tally.new()
+  spec var all = List<Outcome>()
+  for i, part in parts {
+    invariant total.games == if i < batches.size { batches[i].first } else { games }
+    invariant Series { seed, first: 0, count: total.games }.has_outcomes(all, rules)
+      and total.counts(all)
+
+    spec before = total
+    total.merge(part.tally)
+    proof tally.counts_add_up(before, all, part.tally, part.all, total)
+    proof series.outcomes_join(
+      Series { seed, first: 0, count: before.games },
+      all,
+      batches[i],
+      part.all,
+      rules,
+    )
+    spec all = all + part.all
+  }
+
+  prove total.counts(History { outcomes: all }.outcomes)
   Estimate {
     games: total.games,
     wins: total.wins(),
     wins_by_moves: total.wins_by_moves,
     reshuffles: total.reshuffles,
   }
+}
+
+fn batches_of(games: GameCount, seed: Int) -> List<Series> {
+  // They start at game 0, and each ends where the next starts.
+  claim result.size >= 1 and result[0].first == 0
+  claim every i, batch in result {
+    batch.seed == seed
+      and batch.first + batch.count == if i + 1 < result.size { result[i + 1].first } else { games }
+  }
+
+  batches = batch_count(games)
+  List.filled_by(batches, batch => {
+    first = batch_start(batch, batches, games)
+    Series { seed, first, count: batch_start(batch + 1, batches, games) - first }
+  })
 }
 
 // Lanes stand idle at the end of each batch, which costs as much as about 20 games. Cores stand
@@ -50,6 +85,7 @@ fn batch_count(games: GameCount) -> Int { (games / 25).isqrt().clamp(1, max_batc
 // Returns the number of a batch's first game. After the last batch, that's the number of games.
 fn batch_start(batch: Int, batches: Int, games: GameCount) -> Size {
   require 0 <= batch <= batches, 1 <= batches <= max_batches
+  claim (batch != 0 or result == 0) and (batch != batches or result == games)
 
   left = batches - batch
   games - Int(i128(games) * left * left / (batches * batches))
@@ -101,4 +137,22 @@ Estimate is Shown {
     mean = @mean_moves() else return won
     "{won}, in {mean.to_fixed(1)} moves on average"
   }
+}
+
+spec data History { outcomes: List<Outcome> }
+
+// Says whether the estimate counts each of the series' games once, as it ends if it's played alone.
+pub spec fn is_estimate_of(estimate: Estimate, series: Series, rules: Rules) -> Bool {
+  any history: History {
+    series.has_outcomes(history.outcomes, rules) and estimate.counts(history.outcomes)
+  }
+}
+
+pub spec fn Estimate.counts(self, outcomes: [Outcome]) -> Bool {
+  @games == outcomes.size
+    and @wins == outcomes.count(outcome => outcome.is_won)
+    and @reshuffles == outcomes.sum(outcome => outcome.reshuffles)
+    and every moves: Size {
+      (@wins_by_moves.get(moves) else 0) == outcomes.count(outcome => outcome.is_won_in(moves))
+    }
 }

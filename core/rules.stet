@@ -21,6 +21,10 @@ pub type TargetKind = any_gems | gems_of(ColorNumber) | jelly
 type Drawing { shape: Cells = 0, jelly: Cells = 0 }
 
 pub fn Rules.of(level: Level) -> Rules fails LevelError {
+  claim if succeeds {
+    result.move_limit == level.move_limit and result.color_count == level.colors.size
+  }
+
   drawing = Drawing.parse(level.shape)
 
   // Such a board would be dealt again and again, in search of a legal move.

@@ -15,7 +15,7 @@ pub data Series { seed: Int, first: Size, count: Size }
 // A tally needn't know which game is which, so not keeping outcomes saves sorting a word in every
 // step.
 pub fn Series.play(self, rules: Rules, keeps_outcomes: Bool) -> Results {
-  claim @has_outcomes(result.all, rules) and result.tally.games == @count
+  claim @has_results(result, rules)
   claim if keeps_outcomes { result.outcomes == result.all }
 
   // Each number of colors gets its own code, in which the loops over them are unrolled.
@@ -40,11 +40,15 @@ pub spec fn Series.has_outcomes(self, outcomes: [Outcome], rules: Rules) -> Bool
     and every i in 0..@count { ends_as(rules, dice_for(@seed, @first + i), outcomes[i]) }
 }
 
+pub spec fn Series.has_results(self, results: Results, rules: Rules) -> Bool {
+  @has_outcomes(results.all, rules) and results.tally.games == @count
+}
+
 // This has no vector loop of its own, but `simd` aligns the pools to whole vectors.
 simd fn Series.play_with<n>(self, rules: Rules, edit results: Results) {
   require 1 <= rules.targets.size <= n + 2
   proved require rules.color_count == n, results.is_new(@count)
-  claim @has_outcomes(results.all, rules) and results.tally.games == @count
+  claim @has_results(results, rules)
   claim results.outcomes.size == old results.outcomes.size
 
   var pool = Pool<n>.new(), spare = Pool<n>.new(), turn = Turn.new(), queue = Queue { series: self }

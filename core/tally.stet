@@ -29,13 +29,7 @@ pub fn Tally.record(edit self, outcome: Outcome) {
 pub fn Tally.count_reshuffle(edit self) { @reshuffles += 1 }
 
 pub fn Tally.merge(edit self, other: Tally) {
-  claim @games == old @games + other.games
-  claim @wins_by_moves.sum() == (old @wins_by_moves).sum() + other.wins_by_moves.sum()
-  claim every moves: Size {
-    @wins_in(moves) == (old self).wins_in(moves) + other.wins_in(moves)
-  }
-
-  claim @reshuffles == old @reshuffles + other.reshuffles
+  claim @is_sum_of(old self, other)
 
   @games += other.games
   @reshuffles += other.reshuffles
@@ -69,6 +63,13 @@ pub spec fn Tally.wins_in(self, moves: Int) -> Int { item(@wins_by_moves, moves)
 
 spec fn item(counts: [Size], at: Int) -> Int { counts.get(at) else 0 }
 
+pub spec fn Tally.is_sum_of(self, a: Tally, b: Tally) -> Bool {
+  @games == a.games + b.games
+    and @reshuffles == a.reshuffles + b.reshuffles
+    and @wins_by_moves.sum() == a.wins_by_moves.sum() + b.wins_by_moves.sum()
+    and every moves: Size { @wins_in(moves) == a.wins_in(moves) + b.wins_in(moves) }
+}
+
 // Says whether the tally has the wins and the reshuffles of these games, and no others.
 pub spec fn Tally.counts(self, outcomes: [Outcome]) -> Bool {
   opaque
@@ -78,4 +79,9 @@ pub spec fn Tally.counts(self, outcomes: [Outcome]) -> Bool {
     and every moves: Size {
       @wins_in(moves) == outcomes.count(outcome => outcome.is_won_in(moves))
     }
+}
+
+pub proof fn counts_add_up(a: Tally, of_a: [Outcome], b: Tally, of_b: [Outcome], merged: Tally) {
+  require a.counts(of_a), b.counts(of_b), merged.is_sum_of(a, b)
+  claim merged.counts(of_a + of_b)
 }

@@ -309,8 +309,14 @@ proof fn a_game_leaves<n>(
 
 proof fn every_game_has_ended<n>(queue: Queue, pool: Pool<n>, results: Results, rules: Rules) {
   require queue.is_between_rounds(pool, results, rules), pool.size == 0
-  claim queue.series.has_outcomes(results.all, rules) and results.tally.games == queue.series.count
+  claim queue.series.has_results(results, rules)
 
   unfold queue.accounts_for(pool, results, rules)
   prove every game in 0..queue.series.count { results.has_ended[game] }
+}
+
+pub proof fn outcomes_join(a: Series, of_a: [Outcome], b: Series, of_b: [Outcome], rules: Rules) {
+  require a.has_outcomes(of_a, rules), b.has_outcomes(of_b, rules)
+  require b.seed == a.seed, b.first == a.first + a.count, a.count + b.count <= 1 << 56
+  claim Series { ..a, count: a.count + b.count }.has_outcomes(of_a + of_b, rules)
 }
