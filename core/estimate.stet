@@ -1,4 +1,6 @@
 // Plays a level's games on all cores, and reports on them.
+part proofs/estimate
+
 import parallel
 import ./confidence { Interval, Sample }
 import ./outcome { Outcome }

@@ -117,6 +117,8 @@ pub proof fn a_game_has_one_outcome(rules: Rules, dice: Dice, a: Outcome, b: Out
 // Says that the game didn't pass the move limit, wasn't lost with moves to spare, and didn't stop
 // in the middle of a cascade.
 pub spec fn is_fair(outcome: Outcome, rules: Rules) -> Bool {
+  opaque
+
   outcome.moves <= rules.move_limit
     and (outcome.is_won or outcome.moves == rules.move_limit)
     and Board<max_colors> { gems: outcome.gems }.is_at_rest(rules.shape)

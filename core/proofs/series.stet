@@ -320,3 +320,22 @@ pub proof fn outcomes_join(a: Series, of_a: [Outcome], b: Series, of_b: [Outcome
   require b.seed == a.seed, b.first == a.first + a.count, a.count + b.count <= 1 << 56
   claim Series { ..a, count: a.count + b.count }.has_outcomes(of_a + of_b, rules)
 }
+
+pub proof fn outcomes_agree(a: Series, of_a: [Outcome], b: Series, of_b: [Outcome], rules: Rules) {
+  require a.has_outcomes(of_a, rules), b.has_outcomes(of_b, rules), a.seed == b.seed
+  claim of_a.size == a.count and of_b.size == b.count
+  claim every i in 0..a.count {
+    every j in 0..b.count {
+      if a.first + i == b.first + j { of_a[i] == of_b[j] }
+    }
+  } by {
+    solo.a_game_has_one_outcome(rules, dice_for(a.seed, a.first + i), of_a[i], of_b[j])
+  }
+}
+
+pub proof fn outcomes_are_fair(series: Series, outcomes: [Outcome], rules: Rules) {
+  require series.has_outcomes(outcomes, rules)
+  claim every i in 0..outcomes.size { solo.is_fair(outcomes[i], rules) } by {
+    solo.every_outcome_is_fair(rules, dice_for(series.seed, series.first + i), outcomes[i])
+  }
+}
