@@ -135,7 +135,8 @@ pub simd fn Pool.make_moves<n>(edit self, rules: Rules, edit turn: Turn) {
       and @position_at(place) == (old self).position_at(place)
   }
 
-  row_count = @settled.ceil_div(lane_count)
+  // With `ceil_div`, this would test the sign, which costs about 1% of the time.
+  row_count = (@settled + lane_count - 1) / lane_count
   for row in 0..row_count {
     invariant @has_chosen(old self, turn, row * lane_count, rules)
 
