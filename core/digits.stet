@@ -83,11 +83,12 @@ pub inline fn Digits.legal_swaps<n>(self, gems: Cells) -> Swaps {
   from_below = makes_run((down_left, two_left), (down_right, two_right), (up_down, two_up))
   from_above = makes_run((up_left, two_left), (up_right, two_right), (up_down, two_down))
 
+  // Each set is right by itself, and together they give the legal swaps.
   spec shown = @layout(gems)
   prove shown.has_landings_at(from_left, 0, 1) by bits
   prove shown.has_landings_at(from_right, 0, -1) by bits
   prove shown.has_landings_at(from_below, 1, 0) by bits
-  prove shown.has_landings_at(from_above, -1, 0) by bits
+  prove shown.has_landings_at(from_above, -1, 0) by bits  // This is kept to match the other three.
   proof swaps.landings_are_legal(shown, from_left, from_right, from_below, from_above)
 
   Swaps.of_landings(gems, from_left, from_right, from_below, from_above)

@@ -307,9 +307,6 @@ pub proof fn a_fall_is_sound<n>(game: Game<n>, rules: Rules) {
   } else {
     a_part_of_a_board_stays(game, rules)
   }
-
-  prove landed.has_colors_below(n)
-  unfold game.refilled(game.fallen(rules), rules)
 }
 
 // A game moves exactly if it has settled, isn't over and has a legal swap. Its move is one of
@@ -338,8 +335,5 @@ pub proof fn a_move_is_sound<n>(game: Game<n>, rules: Rules, has_met_goals: Bool
   unfold game.chosen(legal, rules, has_met_goals)
   (chosen, choice) = game.chosen(legal, rules, has_met_goals)
   unfold chosen.swapped(choice.pair(), rules)
-  if is_turn {
-    swaps.counting_finds_any(legal, before)
-    unfold legal.are_legal_on(before)
-  }
+  if is_turn { swaps.counting_finds_any(legal, before) }
 }

@@ -92,10 +92,6 @@ pub inline fn Lanes.choose<n>(edit self, wanted: Row, rules: Rules) -> Choices {
 
   var across = zeros, up = zeros
   for lane in 0..lane_count {
-    invariant every done in 0..lane {
-      Swaps { across: across[done], up: up[done] } == @get(done).legal_swaps(rules)
-    }
-
     legal = @get(lane).legal_swaps(rules)
     (across[lane], up[lane]) = (legal.across, legal.up)
   }

@@ -75,14 +75,7 @@ pub inline fn Pool.start<n>(edit self, place: Place, rules: Rules, dice: Dice, p
 
   @positions[place] = u64(position)
   @put(place, Game<n>.new(rules, dice))
-  for i, target in rules.targets {
-    invariant every done in 0..i { @wanted[done][place] == rules.targets[done].wanted }
-    invariant @keeps_other_goals(old self, place)
-
-    @wanted[i][place] = target.wanted
-  }
-
-  proof others_are_kept(self, old self, place, rules)
+  for i, target in rules.targets { @wanted[i][place] = target.wanted }
 }
 
 // Moves the last game to this place.
@@ -95,16 +88,9 @@ pub inline fn Pool.remove<n>(edit self, place: Place, rules: Rules) {
   @size -= 1
   last = @size
   @put(place, @game(last))
-  for i in 0..rules.targets.size {
-    invariant every done in 0..i { @wanted[done][place] == (old @wanted)[done][last] }
-    invariant every later in i..n + 2 { @wanted[later] == (old @wanted)[later] }
-    invariant @keeps_other_goals(old self, place)
-
-    @wanted[i][place] = @wanted[i][last]
-  }
+  for i in 0..rules.targets.size { @wanted[i][place] = @wanted[i][last] }
 
   @positions[place] = @positions[last]
-  proof others_are_kept(self, old self, place, rules)
 }
 
 pub inline fn Pool.position<n>(self, place: Place) -> Size { Int(@positions[place]) }
@@ -114,11 +100,7 @@ pub inline fn Pool.has_met_goals<n>(self, place: Place, rules: Rules) -> Bool {
   claim result == @entry(place, rules).has_met_goals()
 
   var wanted: u64 = 0
-  for i in 0..rules.targets.size {
-    invariant (wanted == 0) == every done in 0..i { @wanted_at(place, rules)[done] == 0 }
-
-    wanted |= @wanted[i][place]
-  }
+  for i in 0..rules.targets.size { wanted |= @wanted[i][place] }
 
   wanted == 0
 }
@@ -138,6 +120,7 @@ pub simd fn Pool.make_moves<n>(edit self, rules: Rules, edit turn: Turn) {
   // With `ceil_div`, this would test the sign, which costs about 1% of the time.
   row_count = (@settled + lane_count - 1) / lane_count
   for row in 0..row_count {
+    // The earlier rows have chosen their swaps, and the rest are untouched.
     invariant @has_chosen(old self, turn, row * lane_count, rules)
 
     @choose(row * lane_count, rules, edit turn)
@@ -157,13 +140,10 @@ pub simd fn Pool.make_moves<n>(edit self, rules: Rules, edit turn: Turn) {
     invariant @has_settled_at(turn.stalled[..count], min(row * lane_count, @size))
 
     start: RowStart = row * lane_count
-    spec before = self
-    spec listed = turn.stalled[..count]
     settled = @swap(start, load(turn.pairs, start), rules)
     stalled = settled & @lanes_in_use(start)
     proof rows.lanes_in_both(settled, @lanes_in_use(start))
     turn.list(edit count, start, stalled)
-    proof a_row_is_listed(before, self, listed, turn.stalled[..count], start, stalled)
   }
 
   turn.stalled_count = count
@@ -260,6 +240,8 @@ pub simd fn Pool.cascade_into<n>(
   for row in reverse 0..row_count {
     invariant sort.size == @size and sort.end == row_count * lane_count and sort.is_valid()
     invariant sort.low == low and sort.high == high and high - low == row * lane_count
+
+    // Each place that's been filled has a whole game, one step on from where it came from.
     invariant next.is_filled_by(sort, self, rules, keeps_positions)
     invariant if row > 0 { @is_dropped_in(fallen, (row - 1) * lane_count, rules) }
     invariant if row > 0 { are_lanes_in_use(in_use, (row - 1) * lane_count, @size) }
@@ -366,7 +348,6 @@ inline fn Pool.store_goals<n>(
   }
 
   for i, target in rules.targets {
-    invariant every later in i..n + 2 { wanted[later] == (old wanted)[later] }
     invariant every done in 0..i {
       every place in 0..capacity {
         wanted[done][place]

@@ -119,9 +119,4 @@ pub proof fn unused_lanes_stay_last(order: Order, chosen: u8, used: Int) {
       chosen >> i == 0 and chosen.count_ones() <= i
     }
   } by bits
-
-  prove every i in used..lane_count { order[i] == i and chosen.count_ones() <= i }
-  prove every i in 0..lane_count {
-    if order[i] >= used { order[Int(order[i])] == order[i] }
-  }
 }

@@ -52,7 +52,6 @@ simd fn Series.play_with<n>(self, rules: Rules, edit results: Results) {
   claim results.outcomes.size == old results.outcomes.size
 
   var pool = Pool<n>.new(), spare = Pool<n>.new(), turn = Turn.new(), queue = Queue { series: self }
-  proof nothing_has_started(queue, pool, results, rules)
   for i in 0..min(@count, capacity) {
     invariant queue.series == self and queue.started == i and pool.size == i
     invariant queue.accounts_for(pool, results, rules) and pool.is_unsettled_from(0)
@@ -64,8 +63,8 @@ simd fn Series.play_with<n>(self, rules: Rules, edit results: Results) {
   }
 
   while pool.size > 0 {
+    // Every game is waiting, in the pool or recorded, and none in the pool has settled.
     invariant queue.series == self and queue.is_between_rounds(pool, results, rules)
-    invariant results.outcomes.size == old results.outcomes.size
 
     queue.play_round(pool, edit spare, edit turn, edit results, rules)
     if spare.size == 0 {
@@ -76,6 +75,7 @@ simd fn Series.play_with<n>(self, rules: Rules, edit results: Results) {
     queue.play_round(spare, edit pool, edit turn, edit results, rules)
   }
 
+  // With none waiting and none in the pool, they've all been recorded.
   proof every_game_has_ended(queue, pool, results, rules)
 }
 
@@ -111,7 +111,6 @@ inline fn Queue.play_round<n>(
   for i in reverse 0..stalled.size {
     spec end = start_of_rest(stalled, i, moved.size)
 
-    invariant @series == old @series and results.outcomes.size == old results.outcomes.size
     invariant @accounts_for(next, results, rules) and @keeps_busy(next)
     invariant next.agrees_below(moved, end, rules) and next.is_unsettled_from(end)
 
@@ -137,7 +136,6 @@ inline fn Queue.attend_to<n>(
   claim @accounts_for(pool, results, rules) and @keeps_busy(pool)
   claim pool.agrees_below(old pool, place, rules) and pool.is_unsettled_from(place)
 
-  proof a_game_is_seated(self, pool, results, place, rules)
   is_won = pool.has_met_goals(place, rules)
   var game = pool.game(place)
   if not game.is_over(rules, is_won) {

@@ -36,10 +36,6 @@ pub fn Tally.merge(edit self, other: Tally) {
   for moves, wins in other.wins_by_moves {
     invariant @wins_by_moves.sum()
       == (old @wins_by_moves).sum() + other.wins_by_moves[..moves].sum()
-    invariant every length: Size {
-      item(@wins_by_moves, length)
-        == (old self).wins_in(length) + if length < moves { other.wins_in(length) } else { 0 }
-    }
 
     add_wins(edit @wins_by_moves, moves, wins)
   }

@@ -65,7 +65,6 @@ proof fn words_land<n>(game: Game<n>, rules: Rules) {
   claim fallen[2] & shape == gravity.landed(shape, cleared, digits.fours)
   claim fallen[3] & shape == gravity.landed(shape, cleared, occupied & ~game.unsettled)
 
-  unfold game.fallen(rules)
   unfold rules.holes.are_those_of(shape)
 }
 
@@ -90,7 +89,6 @@ proof fn a_full_board_lands<n>(game: Game<n>, rules: Rules) {
   words_land(game, rules)
   masking_twice<n>(game.fallen(rules), rules)
   board.digits_are_the_layout(game.board)
-  unfold gravity.landed_layout(rules.shape, game.unsettled, game.board.layout())
 }
 
 proof fn a_part_of_a_board_stays<n>(game: Game<n>, rules: Rules) {
@@ -100,7 +98,6 @@ proof fn a_part_of_a_board_stays<n>(game: Game<n>, rules: Rules) {
   before = game.board.layout()
   prove game.cleared() == if fills_at_once(n) { rules.shape } else { 0 }
   words_land(game, rules)
-  masking_twice<n>(game.fallen(rules), rules)
   board.digits_are_the_layout(game.board)
   prove every bits: Cells { gravity.landed(rules.shape, 0, bits) == bits & rules.shape } by {
     gravity.nothing_moves(rules.shape, bits)

@@ -116,7 +116,6 @@ proof fn gems_are_stacked(shape: Cells, cleared: Cells, to: Int, column: Int) {
   gaps = (shape & cleared) | inner_holes(shape)
   packed = Fall.of(gaps).pack(kept)
   cells.is_in_both(spread(shape, packed), shape, to, column)
-  unfold landed(shape, cleared, kept)
   if has(shape, to, column) {
     spreading_opens_holes(shape, packed, to, column)
     middle = packed_row(inner_holes(shape), to, column)
@@ -226,10 +225,7 @@ pub proof fn nothing_moves(shape: Cells, bits: Cells) {
 proof fn bit_stays(shape: Cells, bits: Cells, row: Int, column: Int) {
   claim has(landed(shape, 0, bits), row, column) == has(bits & shape, row, column)
 
-  prove shape & ~u64(0) == shape
-
   if has(shape, row, column) { bit_lands(shape, 0, bits, column, row, row) }
-  cells.is_in_both(bits, shape, row, column)
   cells.is_in_both(landed(shape, 0, bits), shape, row, column)
 }
 
@@ -239,9 +235,6 @@ proof fn idle_rises_do_nothing(rises: [Rise], bits: Cells) {
   if rises.last() is some(last) {
     earlier = rises[..rises.size - 1]
     idle_rises_do_nothing(earlier, bits)
-    prove rises == earlier + [last]
-    prove rises.filter(rise => rise.cells != 0)
-      == earlier.filter(rise => rise.cells != 0) + if last.cells != 0 { [last] } else { [] }
     prove if last.cells == 0 { last.lift(lifted(earlier, bits)) == lifted(earlier, bits) }
   }
 }

@@ -78,12 +78,8 @@ pub proof fn falling_makes_no_color(before: Layout, after: Layout, cleared: Cell
   claim after.has_colors_below(colors)
 
   cells.stacks_keep_ranks(before.gems & ~cleared, after.gems, before.gems)
-  unfold before.falls_to(after, cleared)
-  unfold before.has_colors_below(colors)
   prove every row in 0..8 {
     every column in 0..8 { after.color_at(row, column) < colors }
-  } by {
-    cases has(after.gems, row, column)
   }
 }
 

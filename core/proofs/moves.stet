@@ -66,29 +66,6 @@ spec fn adds_lanes(longer: [u8], shorter: [u8], start: Int, lanes: u8) -> Bool {
     }
 }
 
-proof fn a_row_is_listed<n>(
-  before: Pool<n>,
-  after: Pool<n>,
-  shorter: [u8],
-  longer: [u8],
-  start: Int,
-  lanes: u8,
-) {
-  require 0 <= start < after.size,
-    before.has_settled_at(shorter, start),
-    adds_lanes(longer, shorter, start, lanes)
-  require every place in 0..start { after.game_at(place) == before.game_at(place) }
-  require every lane in 0..lane_count {
-    has_lane(lanes, lane)
-      == (start + lane < after.size and after.game_at(start + lane).is_settled())
-  }
-
-  claim after.has_settled_at(longer, min(start + lane_count, after.size))
-
-  unfold before.has_settled_at(shorter, start)
-  unfold adds_lanes(longer, shorter, start, lanes)
-}
-
 proof fn moves_end<n>(
   before: Pool<n>,
   chosen: Pool<n>,
@@ -110,14 +87,9 @@ proof fn moves_end<n>(
     after.entry(place, rules) == before.entry(place, rules).after_move(rules)
   }
 
-  unfold before.is_sorted()
-  unfold after.has_settled_at(turn.stalled_places(), min(end, after.size))
   prove every place in 0..after.size {
     after.game_at(place) == before.entry(place, rules).after_move(rules).game
   } by {
-    if place < end {
-      unfold before.game_at(place).after_move(rules, before.entry(place, rules).has_met_goals())
-      unfold pair_of(choices.choice_at(place))
-    }
+    if place < end { unfold pair_of(choices.choice_at(place)) }
   }
 }

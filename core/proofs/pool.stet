@@ -40,18 +40,3 @@ spec fn items_at(columns: [Column], count: Int, place: Int) -> [u64] {
 
   columns[..count].map(column => item(column, place))
 }
-
-spec fn Pool.keeps_other_goals<n>(self, before: Pool<n>, place: Int) -> Bool {
-  every i in 0..n + 2 {
-    every other in 0..capacity {
-      other == place or @wanted[i][other] == before.wanted[i][other]
-    }
-  }
-}
-
-proof fn others_are_kept<n>(after: Pool<n>, before: Pool<n>, place: Int, rules: Rules) {
-  require after.keeps_other_goals(before, place)
-  claim every other in 0..capacity {
-    other == place or after.wanted_at(other, rules) == before.wanted_at(other, rules)
-  }
-}

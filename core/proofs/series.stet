@@ -104,29 +104,6 @@ proof fn stalled_places_rise<n>(pool: Pool<n>, stalled: [u8], i: Int) {
   claim every place in 0..start_of_rest(stalled, 0, pool.size) {
     not pool.game_at(place).is_settled()
   }
-
-  unfold pool.has_settled_at(stalled, pool.size)
-}
-
-proof fn nothing_has_started<n>(queue: Queue, pool: Pool<n>, results: Results, rules: Rules) {
-  require queue.started == 0,
-    queue.seated.size == 0,
-    pool.size == 0,
-    results.is_new(queue.series.count)
-  claim queue.accounts_for(pool, results, rules)
-}
-
-proof fn a_game_is_seated<n>(
-  queue: Queue,
-  pool: Pool<n>,
-  results: Results,
-  place: Int,
-  rules: Rules,
-) {
-  require queue.accounts_for(pool, results, rules), 0 <= place < pool.size
-  claim queue.seated.size == pool.size
-    and queue.is_seated(place, pool, results, rules)
-    and queue.started <= queue.series.count
 }
 
 proof fn a_game_joins<n>(
@@ -144,7 +121,6 @@ proof fn a_game_joins<n>(
   claim later.accounts_for(next, results, rules)
 
   solo.a_game_starts<n>(rules, queue.dice(queue.started))
-  unfold queue.accounts_for(pool, results, rules)
   prove every place in 0..next.size { later.is_seated(place, next, results, rules) }
 }
 
@@ -169,9 +145,7 @@ proof fn games_fall<n>(
   claim later.accounts_for(next, results, rules)
 
   unfold queue.accounts_for(pool, results, rules)
-  prove every place in 0..next.size { later.game_in(place) == queue.game_in(sources[place]) }
   prove every place in 0..next.size { later.is_seated(place, next, results, rules) } by {
-    prove queue.is_seated(sources[place], pool, results, rules)
     solo.a_game_falls(
       queue.solo_at(sources[place], pool, results, rules),
       rules,
@@ -192,7 +166,6 @@ proof fn games_move<n>(queue: Queue, pool: Pool<n>, next: Pool<n>, results: Resu
     if next.game_at(place).is_settled() { next.entry(place, rules).is_stalled(rules) }
   }
 
-  unfold queue.accounts_for(pool, results, rules)
   prove every place in 0..next.size {
     queue.is_seated(place, next, results, rules)
       and if next.game_at(place).is_settled() { next.entry(place, rules).is_stalled(rules) }
@@ -228,11 +201,8 @@ proof fn a_game_is_dealt_again<n>(
 
   claim queue.accounts_for(next, more, rules)
 
-  unfold queue.accounts_for(pool, results, rules)
   solo.a_game_is_dealt(before, rules, queue.dice(queue.game_in(place)))
-  prove every other in 0..next.size { queue.is_seated(other, next, more, rules) } by {
-    cases other == place
-  }
+  prove every other in 0..next.size { queue.is_seated(other, next, more, rules) }
 }
 
 spec fn Queue.has_recorded(
@@ -269,10 +239,7 @@ proof fn a_game_is_replaced<n>(
   claim later.accounts_for(next, more, rules)
 
   solo.a_game_starts<n>(rules, queue.dice(queue.started))
-  unfold queue.accounts_for(pool, results, rules)
-  prove every other in 0..next.size { later.is_seated(other, next, more, rules) } by {
-    cases other == place
-  }
+  prove every other in 0..next.size { later.is_seated(other, next, more, rules) }
 }
 
 proof fn a_game_leaves<n>(
@@ -297,21 +264,17 @@ proof fn a_game_leaves<n>(
     next.position_at(place) == pool.position_at(next.size)
   claim later.accounts_for(next, more, rules)
 
-  unfold queue.accounts_for(pool, results, rules)
   prove every other in 0..next.size {
     later.game_in(other) == queue.game_in(if other == place { next.size } else { other })
   }
 
-  prove every other in 0..next.size { later.is_seated(other, next, more, rules) } by {
-    cases other == place
-  }
+  prove every other in 0..next.size { later.is_seated(other, next, more, rules) }
 }
 
 proof fn every_game_has_ended<n>(queue: Queue, pool: Pool<n>, results: Results, rules: Rules) {
   require queue.is_between_rounds(pool, results, rules), pool.size == 0
   claim queue.series.has_results(results, rules)
 
-  unfold queue.accounts_for(pool, results, rules)
   prove every game in 0..queue.series.count { results.has_ended[game] }
 }
 

@@ -17,7 +17,6 @@ proof fn a_step_is_sound<n>(solo: Solo<n>, rules: Rules) {
   game.a_fall_is_sound(solo.entry.game, rules)
   game.a_move_is_sound(solo.entry.game, rules, solo.entry.has_met_goals())
   unfold solo.next(rules)
-  unfold solo.entry.after_fall(rules)
 }
 
 proof fn an_end_is_final<n>(rules: Rules, dice: Dice, steps: Int, more_steps: Int) {
@@ -25,10 +24,7 @@ proof fn an_end_is_final<n>(rules: Rules, dice: Dice, steps: Int, more_steps: In
   claim played<n>(rules, dice, more_steps) == played<n>(rules, dice, steps)
   decreases more_steps - steps
 
-  if steps < more_steps {
-    an_end_is_final<n>(rules, dice, steps, more_steps - 1)
-    unfold played<n>(rules, dice, steps).next(rules)
-  }
+  if steps < more_steps { an_end_is_final<n>(rules, dice, steps, more_steps - 1) }
 }
 
 proof fn outcomes_agree<n>(rules: Rules, dice: Dice, a: Outcome, b: Outcome) {
@@ -45,9 +41,6 @@ proof fn outcomes_agree<n>(rules: Rules, dice: Dice, a: Outcome, b: Outcome) {
   } by {
     an_end_is_final<n>(rules, dice, min(first.count, second.count), max(first.count, second.count))
   }
-
-  unfold ends_with<n>(rules, dice, a)
-  unfold ends_with<n>(rules, dice, b)
 }
 
 proof fn ends_fairly<n>(rules: Rules, dice: Dice, outcome: Outcome) {
@@ -63,8 +56,6 @@ proof fn ends_fairly<n>(rules: Rules, dice: Dice, outcome: Outcome) {
     games_stay_sound<n>(rules, dice, steps.count)
     a_sound_end_is_fair(played<n>(rules, dice, steps.count), rules, outcome)
   }
-
-  unfold ends_with<n>(rules, dice, outcome)
 }
 
 proof fn a_sound_end_is_fair<n>(solo: Solo<n>, rules: Rules, outcome: Outcome) {
@@ -72,14 +63,8 @@ proof fn a_sound_end_is_fair<n>(solo: Solo<n>, rules: Rules, outcome: Outcome) {
   claim is_fair(outcome, rules)
 
   game.settled_means_at_rest(solo.entry.game, rules)
-  unfold solo.entry.game.is_sound(rules)
   last = Board<max_colors> { gems: outcome.gems }
-  prove last.layout() == solo.entry.game.board.layout() by {
-    unfold last.layout()
-    unfold solo.entry.game.board.layout()
-  }
-
-  prove last.has_no_overlap() by { unfold solo.entry.game.board.has_no_overlap() }
+  prove last.has_no_overlap()
 }
 
 // These lemmas let a caller show, a step at a time, that it plays a game as it would go alone.
@@ -124,7 +109,6 @@ pub proof fn a_game_moves<n>(solo: Solo<n>, rules: Rules, dice: Dice) {
 
   a_game_goes_on(solo, rules, dice)
   game.a_move_is_sound(solo.entry.game, rules, solo.entry.has_met_goals())
-  unfold solo.next(rules)
 }
 
 pub proof fn a_game_is_dealt<n>(solo: Solo<n>, rules: Rules, dice: Dice) {
@@ -132,7 +116,6 @@ pub proof fn a_game_is_dealt<n>(solo: Solo<n>, rules: Rules, dice: Dice) {
   claim solo.dealt_again(rules).is_reached(rules, dice)
 
   a_game_goes_on(solo, rules, dice)
-  unfold solo.next(rules)
 }
 
 pub proof fn a_game_ends<n>(solo: Solo<n>, rules: Rules, dice: Dice, outcome: Outcome) {
@@ -141,7 +124,4 @@ pub proof fn a_game_ends<n>(solo: Solo<n>, rules: Rules, dice: Dice, outcome: Ou
     solo.is_over(rules),
     solo.has_outcome(outcome)
   claim ends_as(rules, dice, outcome)
-
-  unfold solo.is_reached(rules, dice)
-  prove ends_with<n>(rules, dice, outcome)
 }

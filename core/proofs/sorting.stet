@@ -94,26 +94,7 @@ proof fn sorting_goes_on(sort: Sort, split: Split, settled: u8) {
     }
   }
 
-  unfold sort.is_valid()
   rows.unused_lanes_stay_last(split.order, settled, sort.size - sort.next_row())
-  unfold puts_first(split.order, settled)
-  prove every place in 0..sort.end {
-    if after.has_filled(place) { (after.source(place) < sort.size) == (place < sort.size) }
-  } by {
-    unfold split.lane_at(place)
-  }
-
-  prove every a in 0..sort.end {
-    every b in 0..sort.end {
-      if after.has_filled(a) and after.has_filled(b) and a != b {
-        after.source(a) != after.source(b)
-      }
-    }
-  } by {
-    unfold split.lane_at(a)
-    unfold split.lane_at(b)
-    cases sort.has_filled(a), sort.has_filled(b)
-  }
 }
 
 spec fn are_lanes_in_use(lanes: u8, start: Int, size: Int) -> Bool {
@@ -178,16 +159,6 @@ proof fn a_row_is_sorted<n>(
   }
 
   unfold before.is_filled_by(sort, from, rules, keeps_positions)
-  unfold after.has_taken_a_row(before, from, start, split, rules, keeps_positions)
-  prove every place in 0..sort.size {
-    if later.has_filled(place) {
-      after.has_fallen_from(from, later.source(place), place, rules, keeps_positions)
-        and after.game_at(place).is_settled() == (place < later.low)
-    }
-  } by {
-    unfold from.entry(later.source(place), rules).after_fall(rules)
-    cases sort.has_filled(place)
-  }
 }
 
 spec fn Pool.has_taken_a_row<n>(
@@ -231,8 +202,5 @@ proof fn sorting_ends<n>(
     next.has_fallen_from(from, sort.sources[place], place, rules, keeps_positions)
   }
 
-  unfold sort.is_valid()
-  unfold filled.is_filled_by(sort, from, rules, keeps_positions)
   prove every place in 0..sort.size { sort.sources[place] == sort.source(place) }
-  prove every place in 0..sort.size { next.game_at(place) == filled.game_at(place) }
 }

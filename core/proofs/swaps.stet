@@ -17,7 +17,6 @@ pub proof fn landings_are_legal(
   if shown.has_no_run() {
     prove every swap: Swap { found.has(swap) == shown.is_legal(swap) } by {
       layout.legal_if_a_line_is_completed(shown, swap)
-      cases swap.is_up
     }
   }
 }
