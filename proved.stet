@@ -1,12 +1,21 @@
 // The laws that the package's two calls keep, for every level and seed. Nothing here is built.
-import ./matchthree { GameCount, Level, Outcome, estimate, play }
+import ./matchthree { GameCount, Level, estimate, play }
 import ./core/estimate as estimates
 import ./core/rules { Rules }
 import ./core/series { Series }
-import ./core/solo { dice_for, ends_as, is_fair }
+import ./core/solo { is_fair }
 
-// Each game ends as it does if it's played alone. So two calls that both play it agree on it,
-// however they group it.
+// `play` gives one outcome for each game, in order, and it's how that game ends if it's played
+// alone.
+pub proof fn games_end_as_they_do_alone(level: Level, count: Size, seed: Int, first: Size) {
+  claim if Rules.of(level) returns rules {
+    if play(level, count, seed, first) returns outcomes {
+      Series { seed, first, count }.has_outcomes(outcomes, rules)
+    }
+  }
+}
+
+// So two calls that both play a game agree on it, however they group it.
 pub proof fn grouping_changes_no_game(level: Level, a: Series, b: Series) {
   require a.seed == b.seed
   claim if play(level, a.count, a.seed, a.first) returns of_a {
