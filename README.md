@@ -75,15 +75,23 @@ These times are from a 2.1 GHz Xeon with four cores, when it's otherwise quiet.
 The second is bench/main.stet, which needs under 2 MB. Run it with `stet build bench/main.stet -o tmp/bench && tmp/bench`. Time grows with the moves that are played. A game that can't be won, as when no run can reach some jelly, plays all of its moves.
 
 ## What's proved, and what's tested
-Proved, for 3 to 8 colors:
-- On every board that has exactly one gem in each cell of its shape, the shifts and masks find exactly the gems that are in a line of three alike. No run wraps around an edge or crosses a hole. That a hole never holds a gem, and a cell never two, is only tested.
-- A swap that leaves such a board with a run doesn't mark it as settled. Nor does a step of a cascade, as long as the gems that fell still have real colors. That they do, and that a settled board is full, is only tested.
-- A game that isn't marked as settled makes no move, and isn't over. A game never counts a move past the limit. That sorting the pool keeps each game whole is only tested.
-- Recording a game, or merging two tallies, adds exactly its games and its wins. That each game is played and recorded once is only tested.
+The proofs hold for every shape, seed and number of games, with 3 to 8 colors. proved.stet states the laws of the two calls, and core/layout.stet has the rules of the game, a cell at a time.
+
+Proved of one game, at every step from its deal to its end:
+- **Runs.** The shifts and masks find exactly the gems that are in a line of three alike. No run wraps around an edge or crosses a hole. That holds on any board with at most one gem to a cell, and no deal, swap, fall or refill ever puts two gems in a cell, a gem in a hole, or a color that the level lacks.
+- **Settling.** A game moves or ends only on a full board with no run. It ends exactly when it has settled and is won or out of moves. It never passes the move limit, and is never lost with moves to spare. Whether its goals count as met is only tested.
+- **Moves.** The shifts find every legal swap, and no other. A move is one of them, and trades its two gems and nothing else. Each legal swap has exactly one number that chooses it. That the dice give those numbers evenly is only tested.
+- **Falling.** The gems that aren't cleared keep their column and their order, and fill its lowest cells. None is lost or made on the way, and a refill only adds gems to empty cells.
+
+Proved of the pool and the batches:
+- **Grouping.** Each game ends as it does if the package's own steps play it alone (core/solo.stet), so grouping changes no outcome. Sorting the pool, and starting or removing a game, keep every game whole, with its own dice and goals. That those steps match the plain version is only tested.
+- **Counting.** Each game is played and recorded once. An estimate's `games`, `wins`, `wins_by_moves` and `reshuffles` count exactly the outcomes that `play` gives for that seed, and no win takes more moves than the limit.
 
 Only tested:
-- Every game ends exactly as it does in the plain version (test/support/plain.stet), however the games are grouped. test/vectors.sh checks that on the real vector instructions, with and without AVX-512, for over 125,000 games on about 750 levels.
-- Finding and picking legal moves, dropping gems (for every possible column), the evenness of the colors, the goals, and which levels are refused.
+- Every game ends exactly as it does in the plain version (test/support/plain.stet). test/vectors.sh checks that on the real vector instructions, with and without AVX-512, for over 125,000 games on about 750 levels.
+- Finding runs and dropping gems use vector instructions. test/shifts.sh reads the machine code for each number of colors, with AVX-512 and with AVX2. It's skipped unless it runs on x86-64 Linux with objdump.
+- Reading a level's shape and goals, which levels are refused, and which cleared gems count toward a goal.
+- The random numbers, and the evenness of the colors and the moves.
 - The statistics, against published values and exact binomial chances.
 
-Cascades and deals end by chance, so there's no proof that they do. Indexes and sums that aren't proved safe are checked at run time.
+The proofs are about calls that return. Cascades and deals end by chance, so there's no proof that they do. Indexes and sums that aren't proved safe are checked at run time, and so is that the pool has room for a level's goals.
