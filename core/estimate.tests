@@ -18,6 +18,12 @@ test "an estimate is shown on one line" {
   expect "{of_wins(1_000_000, [])}" == "won 0 of 1000000 (0.00% ± 0.01%)"
 }
 
+// The true rate may be as high as 0.2548%, which "0.24% ± 0.01%" would rule out.
+test "the margin that's shown allows for the rounding of the rate" {
+  expect "{of_wins(1_000_000, [0, 2449])}"
+    == "won 2449 of 1000000 (0.24% ± 0.02%), in 1.0 moves on average"
+}
+
 test "a level is only called harder or easier if the gap is beyond chance" {
   half = of_wins(20_000, [0, 10_000])
   expect of_wins(20_000, [0, 9780]).compared_with(half) == :harder
