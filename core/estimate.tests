@@ -24,6 +24,26 @@ test "the margin that's shown allows for the rounding of the rate" {
     == "won 2449 of 1000000 (0.24% ± 0.02%), in 1.0 moves on average"
 }
 
+// Reads back the rate and the margin that an estimate shows, from 0 to 1.
+fn shown_rate_and_margin(report: Estimate) -> (F64, F64) {
+  numbers = "{report}".words().filter(word => word.contains("%")).map(word => {
+    (word.trim_chars(ascii_set("(%),")).to_float() else panic("it's a percentage")) / 100.0
+  })
+
+  (numbers[0], numbers[1])
+}
+
+test "the range that's shown holds the interval, and little more" (count: u32, share: u16) {
+  games = Int(count) % each(100, 20_000, 1_000_000, 1 << 32) + 1
+  report = of_wins(games, [0, games * share / 65_535])
+  (rate, margin) = shown_rate_and_margin(report)
+  (step, float_error) = (0.0001, 1e-12)
+  expect rate - margin <= report.interval().low + float_error
+  expect rate + margin >= report.interval().high - float_error
+  expect (rate - report.win_rate()).abs() <= step / 2.0 + float_error
+  expect report.margin_of_error() <= margin <= report.margin_of_error() + 1.5 * step
+}
+
 test "a level is only called harder or easier if the gap is beyond chance" {
   half = of_wins(20_000, [0, 10_000])
   expect of_wins(20_000, [0, 9780]).compared_with(half) == :harder
