@@ -26,5 +26,6 @@
 - A deal that has to be repeated counts as one reshuffle, or as none at the start of a game. A game
   that has ended isn't reshuffled.
 - The order of a level's colors changes which games a seed gives, but not the chance of winning.
-- The margin of error is the longer side of the interval, and is rounded up when it's printed.
+- The margin of error is the longer side of the interval. When it's printed, it's rounded up far
+  enough that the printed range holds the whole interval, though the rate is rounded too.
 - With an even number of wins, the median is the lower of the middle two.

@@ -8,6 +8,11 @@ pub data Sample { wins: Size, games: Size } where 1 <= games and wins <= games
 // The win rates that a sample is consistent with, from 0 to 1.
 pub data Interval { low: F64, high: F64 }
 
+// Returns the distance from a rate to the interval's farther end.
+pub fn reach(interval: Interval, rate: F64) -> F64 {
+  max(rate - interval.low, interval.high - rate)
+}
+
 pub fn Sample.rate(self) -> F64 { F64(@wins) / F64(@games) }
 
 // Returns Wilson's 95% interval, with a continuity correction. The textbook interval would have no
@@ -17,10 +22,7 @@ pub fn Sample.interval(self) -> Interval {
 }
 
 // The interval is lopsided near 0 and 1, so this is the longer of its two sides.
-pub fn Sample.margin(self) -> F64 {
-  interval = @interval()
-  max(@rate() - interval.low, interval.high - @rate())
-}
+pub fn Sample.margin(self) -> F64 { reach(@interval(), @rate()) }
 
 // Says whether this rate is lower than the other by more than chance would explain. That's so if
 // Newcombe's 95% interval for their difference leaves out 0.

@@ -132,14 +132,17 @@ fn Estimate.sample(self) -> Sample { Sample { wins: @wins, games: @games } }
 
 Estimate is Shown {
   fn text(self) -> Text {
-    // The margin is rounded up, so that it never shows as 0.
-    margin = (@margin_of_error() * 10_000.0).ceil() / 100.0
-    rate = "{(@win_rate() * 100.0).to_fixed(2)}% ± {margin.to_fixed(2)}%"
-    won = "won {@wins} of {@games} ({rate})"
+    // The margin has to reach both ends of the interval from the rate as it's shown.
+    rate = (@win_rate() * 10_000.0).round() / 10_000.0
+    reach = max(@margin_of_error(), confidence.reach(@interval(), rate))
+    margin = (reach * 10_000.0).ceil() / 10_000.0
+    won = "won {@wins} of {@games} ({percent(rate)} ± {percent(margin)})"
     mean = @mean_moves() else return won
     "{won}, in {mean.to_fixed(1)} moves on average"
   }
 }
+
+fn percent(share: F64) -> Text { "{(share * 100.0).to_fixed(2)}%" }
 
 spec data History { outcomes: List<Outcome> }
 
