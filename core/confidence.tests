@@ -40,6 +40,13 @@ test "the true rate is within the margin at least 95% of the time" {
   }
 }
 
+// At each of these rates, there's over a 5% chance of some win, or in the last, of some loss.
+test "a single win or loss doesn't rule out a rate that often gives one" {
+  expect 1.0 - Sample { wins: 1, games: 1 }.margin() <= 0.054
+  expect Sample { wins: 1, games: 20_000 }.interval().low <= 0.000_002_6
+  expect Sample { wins: 1, games: 2 }.interval().high >= 0.974
+}
+
 test "the margin is no wider than it has to be" {
   expect Sample { wins: 10_000, games: 20_000 }.margin().to_fixed(4) == "0.0070"
 }
