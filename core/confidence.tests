@@ -40,6 +40,22 @@ test "the true rate is within the margin at least 95% of the time" {
   }
 }
 
+// The chance is lowest just outside some interval, so a grid of rates can miss the worst ones.
+test "the true rate is in the interval at least 95% of the time, even at the worst rates" {
+  games = each(1..=50)
+  intervals = List.filled_by(games + 1, wins => Sample { wins, games }.interval())
+  for edge in intervals {
+    for rate in [max(edge.low - 1e-12, 0.0), min(edge.high + 1e-12, 1.0)] {
+      var covered = 0.0
+      for wins, chance in chances_of_wins(games, rate) {
+        if intervals[wins].low <= rate <= intervals[wins].high { covered += chance }
+      }
+
+      expect covered >= 0.95
+    }
+  }
+}
+
 // At each of these rates, there's over a 5% chance of some win, or in the last, of some loss.
 test "a single win or loss doesn't rule out a rate that often gives one" {
   expect 1.0 - Sample { wins: 1, games: 1 }.margin() <= 0.054
