@@ -44,7 +44,7 @@ Both fail with a LevelError, which prints what's wrong, if the level isn't valid
 | Of an Estimate | What it is |
 |-|-|
 | `games`, `wins`, `win_rate()` | The counts, and their ratio from 0 to 1 |
-| `margin_of_error()`, `interval()` | How far the true rate may be from that, with 95% confidence (Wilson's interval, with a continuity correction) |
+| `margin_of_error()`, `interval()` | How far the true rate may be from that, with 95% confidence (Wilson's interval, with a continuity correction, and an exact bound for a single win or loss) |
 | `wins_by_moves` | A list whose item `m` is the number of wins that took `m` moves |
 | `mean_moves()`, `median_moves()` | The same in one number, or none if no game was won |
 | `reshuffles` | How often, in all the games, a move left no legal move |

@@ -35,6 +35,11 @@ pub fn Sample.is_clearly_below(self, other: Sample) -> Bool {
 fn highest_rate(wins: Int, games: Int) -> F64 {
   if wins == games { return 1.0 }
   n = F64(games)
+
+  // With a single loss, Wilson's bound is a little too low. This is the rate at which all the games
+  // are won 95% of the time.
+  if wins == games - 1 { return F64(0.95).pow(1.0 / n) }
+
   corrected = F64(wins) + 0.5
   spread = z * (corrected * (F64(games - wins) - 0.5) / n + z * z / 4.0).sqrt()
   (corrected + z * z / 2.0 + spread) / (n + z * z)
