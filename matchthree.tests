@@ -43,9 +43,10 @@ test "games end as in the plain version when they fill the pool, or wait for a p
 }
 
 test "a level can have every goal at once, and have each twice" {
-  var goals = small.colors.map(color => Goal.collect(color, 3))
+  colors = copy Color.all[..each(3..=8)]
+  var goals = colors.map(color => Goal.collect(color, 3))
   goals.extend([:clear_jelly, :clear_gems(20)])
-  level = Level { ..small, goals: goals + goals }
+  level = Level { ..small, colors, goals: goals + goals }
   expect play(level, 30, 1) == List.filled_by(30, game => plain.play(level, 1, game))
 }
 

@@ -8,6 +8,11 @@ test "the mean and the median are of the wins alone" {
   expect of_wins(10, [0, 1, 1, 1]).median_moves() == 2
 }
 
+test "an estimate's interval is that of its wins" {
+  interval = of_wins(263, [0, 81]).interval()
+  expect interval.low.to_fixed(4) == "0.2535" and interval.high.to_fixed(4) == "0.3682"
+}
+
 test "with no wins there's no mean or median" {
   expect of_wins(10, []).mean_moves() is none and of_wins(10, []).median_moves() is none
 }

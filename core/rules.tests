@@ -36,6 +36,11 @@ test "a bad shape is refused" {
   expect with_shape(each("", "###", "...", "..\n..", "...#...")) fails :no_room_to_move
 }
 
+test "a message names the line and the column that are at fault" {
+  expect "{LevelError.unknown_symbol(2, 3)}" == "line 2, column 3 of the shape isn't ., j or #"
+  expect "{LevelError.uneven_line(2)}" == "line 2 of the shape isn't as long as the first"
+}
+
 test "bad colors are refused" {
   expect with_colors([:red, :blue]) fails :too_few_colors
   expect with_colors([:red, :blue, :red]) fails :repeated_color(:red)
