@@ -80,7 +80,7 @@ The proofs hold for every shape, seed and number of games, with 3 to 8 colors. p
 Proved of one game, at every step from its deal to its end:
 - **Runs.** The shifts and masks find exactly the gems that are in a line of three alike. No run wraps around an edge or crosses a hole. That holds on any board with at most one gem to a cell, and no deal, swap, fall or refill ever puts two gems in a cell, a gem in a hole, or a color that the level lacks.
 - **Settling.** A game moves or ends only on a full board with no run. It ends exactly when it has settled and is won or out of moves. It never passes the move limit, and is never lost with moves to spare. Whether its goals count as met is only tested.
-- **Moves.** The shifts find every legal swap, and no other. A move is one of them, and trades its two gems and nothing else. Each legal swap has exactly one number that chooses it. That the dice give those numbers evenly is only tested.
+- **Moves.** The shifts find every legal swap, and no other. A move is one of them, and trades its two gems and nothing else. Each legal swap has exactly one number that chooses it, and a game makes the swap whose number its dice pick. That the dice give those numbers evenly is only tested.
 - **Falling.** The gems that aren't cleared keep their column and their order, and fill its lowest cells. None is lost or made on the way, and a refill only adds gems to empty cells.
 
 Proved of the pool and the batches:

@@ -30,6 +30,12 @@ pub inline fn Dice.pick(edit self, choices: u64) -> u64 {
   picked
 }
 
+// Returns what `pick` would, for claims.
+pub spec fn Dice.picked(self, choices: u64) -> u64 {
+  var dice = self
+  if choices < 1 << 32 { dice.pick(choices) } else { 0 }
+}
+
 // Rolls a die for each of the empty cells at once, and writes the faces in `digits`. Returns the
 // cells whose face isn't one of the n colors. Those have to roll again, which keeps the colors
 // exactly equally likely.

@@ -56,11 +56,12 @@ pub inline fn Game.choose<n>(edit self, legal: Swaps, rules: Rules, has_met_goal
     @moves() == (old self).moves() and result.pattern == 0
   }
 
-  // If it can move, it does, by one of these swaps.
+  // If it can move, it does, by the one of these swaps that its dice pick.
   claim if (old self).is_settled()
       and not (old self).is_over(rules, has_met_goals)
       and legal.count() != 0 {
     legal.has(result.swap())
+      and is_picked(result.swap(), legal, old @dice)
       and if result.swap().is_on_board() { result.pair() == result.swap().pair() }
   } else {
     self == old self and result.pair() == 0
@@ -79,6 +80,13 @@ pub inline fn Game.choose<n>(edit self, legal: Swaps, rules: Rules, has_met_goal
   choices = if is_turn { legal.count() } else { 0 }
   @progress = if choices != 0 { (@progress | 1) +% 1 } else { @progress }
   legal.choice(@dice.pick(choices), choices)
+}
+
+// Says whether this swap's number is the one that the dice pick from among all the legal ones.
+spec fn is_picked(swap: Swap, legal: Swaps, dice: Dice) -> Bool {
+  opaque
+
+  legal.count_before(swap) == dice.picked(legal.count())
 }
 
 // Ends the move. A game that's still settled afterward is over, or has no legal move.
