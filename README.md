@@ -79,7 +79,8 @@ The proofs hold for every shape, seed and number of games, with 3 to 8 colors. p
 
 Proved of one game, at every step from its deal to its end:
 - **Runs.** The shifts and masks find exactly the gems that are in a line of three alike. No run wraps around an edge or crosses a hole. That holds on any board with at most one gem to a cell, and no deal, swap, fall or refill ever puts two gems in a cell, a gem in a hole, or a color that the level lacks.
-- **Settling.** A game moves or ends only on a full board with no run. It ends exactly when it has settled and is won or out of moves. It never passes the move limit, and is never lost with moves to spare. Whether its goals count as met is only tested.
+- **Settling.** A game moves or ends only on a full board with no run. It ends exactly when it has settled and is won or out of moves. It never passes the move limit, and is never lost with moves to spare.
+- **Goals.** Each step of a cascade counts just the gems that are in a run, or for a color's goal, those of that color. Nothing counts from a deal until the next move. That the counts start from the level's goals is only tested.
 - **Moves.** The shifts find every legal swap, and no other. A move is one of them, and trades its two gems and nothing else. Each legal swap has exactly one number that chooses it, and a game makes the swap whose number its dice pick. That the dice give those numbers evenly is only tested.
 - **Falling.** The gems that aren't cleared keep their column and their order, and fill its lowest cells. None is lost or made on the way, and a refill only adds gems to empty cells.
 
@@ -90,8 +91,8 @@ Proved of the pool and the batches:
 Only tested:
 - Every game ends exactly as it does in the plain version (test/support/plain.stet). test/vectors.sh checks that on the real vector instructions, with and without AVX-512, for over 125,000 games on about 750 levels.
 - Finding runs and dropping gems use vector instructions. test/shifts.sh reads the machine code for each number of colors, with AVX-512 and with AVX2. It's skipped unless it runs on x86-64 Linux with objdump.
-- Reading a level's shape and goals, which levels are refused, and which cleared gems count toward a goal.
+- Reading a level's shape and goals, and which levels are refused.
 - The random numbers, and the evenness of the colors and the moves.
-- The statistics, against published values and exact binomial chances.
+- The statistics, against published values and exact binomial chances, and that a printed margin holds the whole interval.
 
 The proofs are about calls that return. Cascades and deals end by chance, so there's no proof that they do. Indexes and sums that aren't proved safe are checked at run time, and so is that the pool has room for a level's goals.

@@ -30,6 +30,7 @@ pub data Game<n> {
 // Returns a game whose board is empty, so that its first cascade deals it.
 pub inline fn Game.new<n>(rules: Rules, dice: Dice) -> Game<n> {
   claim result.is_sound(rules) and not result.is_settled() and result.moves() == 0
+  claim result.is_dealing()
 
   Game { board: Board { gems: [0; n] }, dice, unsettled: rules.shape, progress: 1 }
 }
@@ -113,7 +114,7 @@ pub inline fn Game.swap<n>(edit self, pair: Cells, rules: Rules) {
 // Has the next cascade clear the whole board for no credit, which deals it again.
 pub inline fn Game.deal_again<n>(edit self, rules: Rules) {
   claim if (old self).is_sound(rules) and (old self).is_settled() { @is_sound(rules) }
-  claim @moves() == (old self).moves() and not @is_settled() and @scored() == 0
+  claim @moves() == (old self).moves() and not @is_settled() and @is_dealing() and @scored() == 0
 
   @unsettled = rules.shape
   @progress |= 1
@@ -204,7 +205,7 @@ spec fn Game.marks_empty_cells<n>(self, rules: Rules) -> Bool {
   gems & ~rules.shape == 0
     and @unsettled == rules.shape & ~gems
     and @unsettled != 0
-    and (gems == 0 or not fills_at_once(n))
+    and if fills_at_once(n) { gems == 0 and @is_dealing() }
 }
 
 // Says whether the board had no legal move, and is about to be cleared.
@@ -305,6 +306,13 @@ pub proof fn a_fall_is_sound<n>(game: Game<n>, rules: Rules) {
 
   claim after.board.layout().only(landed.gems) == landed
   claim after.is_sound(rules) and after.progress == game.progress
+
+  // It scores just the gems that are in a run, and none in a deal or while cells are empty.
+  claim if before.gems == rules.shape and not game.is_dealing() {
+    before.has_runs_at(game.scored())
+  } else {
+    game.scored() == 0
+  }
 
   unfold game.is_sound(rules)
   board.colors_are_real(game.board)

@@ -82,6 +82,7 @@ proof fn a_full_board_lands<n>(game: Game<n>, rules: Rules) {
   require game.marks_runs(rules) or game.awaits_a_deal(rules)
   claim layout_of<n>(game.fallen(rules), rules)
     == gravity.landed_layout(rules.shape, game.unsettled, game.board.layout())
+  claim game.cleared() == game.unsettled
 
   layout.runs_are_gems(game.board.layout(), game.unsettled)
   prove game.unsettled & rules.shape == game.unsettled
@@ -94,6 +95,7 @@ proof fn a_full_board_lands<n>(game: Game<n>, rules: Rules) {
 proof fn a_part_of_a_board_stays<n>(game: Game<n>, rules: Rules) {
   require game.marks_empty_cells(rules)
   claim layout_of<n>(game.fallen(rules), rules) == game.board.layout()
+  claim game.scored() == 0
 
   before = game.board.layout()
   prove game.cleared() == if fills_at_once(n) { rules.shape } else { 0 }
