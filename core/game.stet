@@ -314,7 +314,6 @@ pub proof fn a_fall_is_sound<n>(game: Game<n>, rules: Rules) {
     game.scored() == 0
   }
 
-  unfold game.is_sound(rules)
   board.colors_are_real(game.board)
   if before.gems == rules.shape {
     a_full_board_lands(game, rules)

@@ -34,6 +34,7 @@ pub fn Tally.merge(edit self, other: Tally) {
   @games += other.games
   @reshuffles += other.reshuffles
   for moves, wins in other.wins_by_moves {
+    // The wins in fewer moves than this have been added.
     invariant @wins_by_moves.sum()
       == (old @wins_by_moves).sum() + other.wins_by_moves[..moves].sum()
 

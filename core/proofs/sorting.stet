@@ -157,8 +157,6 @@ proof fn a_row_is_sorted<n>(
   prove every place in 0..sort.size {
     if later.has_filled(place) { later.source(place) < sort.size }
   }
-
-  unfold before.is_filled_by(sort, from, rules, keeps_positions)
 }
 
 spec fn Pool.has_taken_a_row<n>(
