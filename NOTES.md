@@ -3,6 +3,9 @@
 ## Open questions
 - SPEC.md gives the margin of error no confidence level. It is 95%.
 - SPEC.md doesn't say whether a designer may place the first gems. They are always dealt at random.
+- Should a level be refused if no run can reach some of the jelly that it has to clear? Today it's
+  played and never won, so a slip in a drawing looks like a very hard level. Every game then plays
+  all of its moves, so with a huge move limit the call doesn't return.
 - SPEC.md has boards held as one bit per cell for each color. That's taken to mean how they're kept
   between steps. Within a step, runs are found and gems dropped on unions of those bitboards.
 
@@ -20,7 +23,6 @@
 - A shape is refused if its lines differ in length, or if no swap on it could ever make a run.
 - A level is refused if it repeats a color, has no goal or no move, asks for fewer than one gem or
   for a color that it lacks, or has a jelly goal but no jelly.
-- Jelly that no run can reach isn't refused. The level is just never won.
 - Jelly is ignored unless clearing it is a goal. It stays in its cell, and a deal doesn't bring it back.
 - A cleared gem counts toward every goal that it fits, and only once if it's in two runs.
 - A deal that has to be repeated counts as one reshuffle, or as none at the start of a game. A game
