@@ -3,6 +3,7 @@ import ./cells { Cells, having }
 import ./colors { ColorCount, ColorNumber, max_colors }
 import ./gravity { Holes }
 import ./level { Color, Goal, Level, LevelError }
+import ./reach { has_room_to_move }
 
 pub type Rules {
   pub readonly shape: Cells,
@@ -65,19 +66,6 @@ fn Drawing.parse(text: Str) -> Drawing fails LevelError {
   }
 
   drawing
-}
-
-// Says whether three cells are in a line, with a fourth beside one of them for a gem to come from.
-fn has_room_to_move(shape: Cells) -> Bool {
-  claim if result { shape != 0 }
-
-  // Each line is named by its middle cell.
-  rows = having(shape, 0, -1) & shape & having(shape, 0, 1)
-  columns = having(shape, -1, 0) & shape & having(shape, 1, 0)
-  around_row = [(0, -2), (0, 2), (1, -1), (1, 0), (1, 1), (-1, -1), (-1, 0), (-1, 1)]
-  around_row.any(((up, right)) => {
-    (rows & having(shape, up, right)) | (columns & having(shape, right, up)) != 0
-  })
 }
 
 fn targets_of(goals: [Goal], palette: [Color], jelly: Cells) -> List<Target> fails LevelError {

@@ -1,5 +1,3 @@
-import ../test/support/grid { Cell, Grid, Place }
-
 const sample = Level {
   shape: "j..#\n...j",
   colors: [:red, :green, :blue],
@@ -59,43 +57,5 @@ test "bad goals and move limits are refused" {
 test "any level is accepted, or refused with a message" (level: Level) {
   _ = Rules.of(Level { ..level, shape: each(level.shape, sample.shape) }) catch error {
     expect not "{error}".is_empty()
-  }
-}
-
-// Says whether some three gems of one color, among others that all differ, allow a legal move.
-fn can_be_dealt_a_move(shape: Cells) -> Bool {
-  rows = List.filled_by(8, row => List.filled_by(8, column => {
-    if shape & cells.at(row, column) == 0 { Cell.hole } else { Cell.gem(8 * row + column) }
-  }))
-
-  unmatched = Grid { rows }
-  places = unmatched.places().filter(place => unmatched.at(place) is :gem(_))
-  for i, first in places {
-    for j, second in places[..i] {
-      for third in places[..j] {
-        var trial = copy unmatched
-        trial.put(second, trial.at(first))
-        trial.put(third, trial.at(first))
-        if trial.runs().is_empty() and not trial.legal_swaps().is_empty() { return true }
-      }
-    }
-  }
-
-  false
-}
-
-test "a shape is accepted just if it can be dealt a legal move" (a: u16, b: u16, rotation: u8) {
-  // A patch of 4 by 4, mostly holes, is put anywhere, and may lie across the edges.
-  var patch: Cells = 0
-  for row in 0..4 { patch |= u64((a & ~b) >> (4 * row) & 15) << (8 * row) }
-  shape = patch.rotate_left(rotation % 64)
-  expect has_room_to_move(shape) == can_be_dealt_a_move(shape)
-}
-
-test "a line of three needs a fourth cell beside it" {
-  line = each(0x07 << 26, 0x01_01_01 << 19)
-  for bit in 0..64 {
-    shape = u64(line) | (u64(1) << bit)
-    expect has_room_to_move(shape) == can_be_dealt_a_move(shape)
   }
 }

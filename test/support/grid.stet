@@ -82,6 +82,46 @@ pub fn Grid.drop_gems(edit self) {
   }
 }
 
+// Lists the places that are in a line of three whose gems can change during a move.
+pub fn Grid.reachable_places(self) -> List<Place> {
+  lines = @lines()
+  var reached = List<Place>()
+  loop {
+    known = reached.size
+    for line in lines {
+      can_drain = line.any(place => reached.any(other => other.is_below(place)))
+      if can_drain or @has_cell_beside(line) {
+        for place in line { reached.push_unique(place) }
+      }
+    }
+
+    if reached.size == known { return reached }
+  }
+}
+
+fn Place.is_below(self, other: Place) -> Bool { @column == other.column and @row < other.row }
+
+// Lists each line of three places that has no hole in it.
+fn Grid.lines(self) -> List<List<Place>> {
+  var lines = List<List<Place>>()
+  for from in @places() {
+    for (up, right) in [(0, 1), (1, 0)] {
+      line =
+        List.filled_by(3, i => Place { row: from.row + i * up, column: from.column + i * right })
+      if line.all(place => @at(place) is not :hole) { lines.push(line) }
+    }
+  }
+
+  lines
+}
+
+fn Grid.has_cell_beside(self, line: [Place]) -> Bool {
+  line.any(place => [(0, 1), (0, -1), (1, 0), (-1, 0)].any(((up, right)) => {
+    beside = Place { row: place.row + up, column: place.column + right }
+    @at(beside) is not :hole and not line.has(beside)
+  }))
+}
+
 // Returns the places that hold this, as a bitboard, for comparing with the package's.
 pub fn Grid.bitboard(self, cell: Cell) -> u64 {
   bitboard_of(@places().filter(place => @at(place) == cell))
