@@ -39,7 +39,7 @@ demo/main.stet compares three levels. Build and run it with `stet build demo/mai
 | `estimate(level, games, seed)` | An Estimate of the seed's first `games` games, played on all cores |
 | `play(level, count, seed, first)` | Each game's Outcome (`is_won`, `moves`, `reshuffles` and the last board, `gems`), from game number `first` on, played on one core |
 
-Both fail with a LevelError, which prints what's wrong, if the level isn't valid.
+Both fail with a LevelError, which prints what's wrong, if the level isn't valid. That includes a level that has to clear jelly which no run can reach. It fails with `:unreachable_jelly(line, column)`, counted from 1 at the top left, before any game is played.
 
 | Of an Estimate | What it is |
 |-|-|
@@ -72,7 +72,7 @@ These times are from a 2.1 GHz Xeon with four cores, when it's otherwise quiet.
 | The 20,000 games above, which take the plain version 400 ms | 1.5 ms | 4.6 ms |
 | 200 levels of 6 by 6 to 8 by 8, with 20,000 games each | 0.4 s | 1.4 s |
 
-The second is bench/main.stet, which needs under 2 MB. Run it with `stet build bench/main.stet -o tmp/bench && tmp/bench`. Time grows with the moves that are played. A game that can't be won, as when no run can reach some jelly, plays all of its moves.
+The second is bench/main.stet, which needs under 2 MB. Run it with `stet build bench/main.stet -o tmp/bench && tmp/bench`. Time grows with the moves that are played. A game that isn't won plays all of its moves.
 
 ## What's proved, and what's tested
 The proofs hold for every shape, seed and number of games, with 3 to 8 colors. proved.stet states the laws of the two calls, and core/layout.stet has the rules of the game, a cell at a time.

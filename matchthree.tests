@@ -90,11 +90,6 @@ test "a strip of four cells is won as often as arithmetic says" {
   expect (report.win_rate() - 5.0 / 27.0).abs() <= report.margin_of_error()
 }
 
-test "jelly that no run can reach is never cleared" {
-  report = estimate(Level { ..small, shape: "j###\n....", goals: [:clear_jelly] }, 100, 1)
-  expect report.wins == 0 and report.wins_by_moves.is_empty() and report.margin_of_error() > 0.0
-}
-
 test "an estimate of any level agrees with the games that `play` gives" (
   seed: Int,
   colors: ColorCount,
@@ -110,4 +105,77 @@ test "an estimate of any level agrees with the games that `play` gives" (
 test "a huge move limit or goal costs nothing by itself" {
   expect estimate(Level { ..small, move_limit: Int.max_value() }, 20, 1).wins == 20
   expect estimate(Level { ..small, goals: [:clear_gems(Int.max_value())] }, 20, 1).wins == 0
+}
+
+// A slash ends a row.
+fn jelly_level(shape: Str) -> Level {
+  Level {
+    shape: shape.replace("/", "\n"),
+    colors: [:red, :orange, :yellow, :green],
+    move_limit: 20,
+    goals: [:clear_jelly],
+  }
+}
+
+fn wins_of(level: Level) -> Int { estimate(level, 20_000, 1).wins }
+
+test "jelly that no run can reach is refused before any game is played" {
+  level = Level { ..jelly_level("j###/...."), move_limit: each(20, 1_000_000_000) }
+  expect estimate(level, 20_000, 1) fails :unreachable_jelly(1, 1)
+  expect play(level, each(0, 20_000), 1) fails :unreachable_jelly(1, 1)
+}
+
+test "jelly that's out of reach matters only if clearing it is among the goals" {
+  level = jelly_level("j###/....")
+  expect wins_of(Level { ..level, goals: [:clear_gems(10)] }) == 20_000
+  expect wins_of(Level {
+    ..level,
+    goals: [:clear_gems(10), :clear_jelly],
+  }) fails :unreachable_jelly(1, 1)
+}
+
+test "jelly that tops a column of three is played, even with too few moves to win" {
+  level = jelly_level("j###/.###/....")
+  expect wins_of(level) == 19_971
+
+  hopeless = Level { ..level, move_limit: 1, goals: [:clear_jelly, :clear_gems(5000)] }
+  report = estimate(hopeless, 20_000, 1)
+  expect report.wins == 0 and report.wins_by_moves.is_empty() and report.margin_of_error() > 0.0
+}
+
+test "the first jelly that's out of reach is named, in reading order" {
+  expect wins_of(jelly_level("j..#j/...##/...##/#####/j####")) fails :unreachable_jelly(1, 5)
+  expect wins_of(jelly_level("########/....#j#j/########")) fails :unreachable_jelly(2, 6)
+  expect wins_of(jelly_level("#######j/" + "....####/".repeat(7))) fails :unreachable_jelly(1, 8)
+  expect wins_of(jelly_level("####..../".repeat(7) + "j#######")) fails :unreachable_jelly(8, 1)
+  expect "{LevelError.unreachable_jelly(1, 5)}"
+    == "no run can ever reach the jelly at line 1, column 5"
+}
+
+test "a line is out of reach if nothing can be swapped in, and its gems never fall" {
+  expect wins_of(jelly_level("jjj#..../####..../####....")) fails :unreachable_jelly(1, 1)
+  expect wins_of(jelly_level("..../..../####/jjj#")) fails :unreachable_jelly(4, 1)
+  expect wins_of(jelly_level("jjj###/######/...#../####../####..")) fails :unreachable_jelly(1, 1)
+}
+
+test "a line is within reach if a run below drains it, or drains a line that does" {
+  expect wins_of(jelly_level("jjj#/####/..../....")) == 15_117
+  expect wins_of(jelly_level("j..#####/########/##...###/########/####..../####....")) == 568
+}
+
+test "any other fault is reported before jelly that's out of reach" {
+  level = jelly_level("j###/....")
+  expect wins_of(Level { ..level, colors: [:red, :orange] }) fails :too_few_colors
+  expect wins_of(Level { ..level, colors: [:red, :orange, :red] }) fails :repeated_color(:red)
+  expect wins_of(Level { ..level, move_limit: 0 }) fails :no_moves
+  expect wins_of(Level { ..level, goals: [:clear_jelly, :clear_gems(0)] }) fails :nothing_to_clear
+  expect wins_of(Level {
+    ..level,
+    goals: [:clear_jelly, :collect(:white, 3)],
+  }) fails :missing_color(:white)
+
+  expect wins_of(jelly_level("jjj")) fails :no_room_to_move
+  expect "{LevelError.too_few_colors}" == "a level needs at least 3 colors"
+  expect "{LevelError.missing_color(:white)}"
+    == "a goal asks for white gems, which the level doesn't have"
 }

@@ -50,7 +50,8 @@ fn made_up_level(number: Int) -> Level {
     gems_per_move = rng.between(3, [60, 14, 8, 6, 5, 5][color_count - 3])
     goals = made_up_goals(edit rng, colors, move_limit * gems_per_move)
     level = Level { shape, colors, move_limit, goals }
-    if 0.01 <= matchthree.estimate(level, 200, number).win_rate() <= 0.9 { return level }
+    trial = matchthree.estimate(level, 200, number) catch :unreachable_jelly(_, _) { continue }
+    if 0.01 <= trial.win_rate() <= 0.9 { return level }
   }
 }
 

@@ -31,6 +31,7 @@ pub type LevelError =
   | nothing_to_clear
   | missing_color(Color)
   | no_jelly
+  | unreachable_jelly(Int, Int)  // The line and the column.
 
 LevelError is Shown {
   fn text(self) -> Text {
@@ -46,6 +47,8 @@ LevelError is Shown {
       :nothing_to_clear => "a goal has to ask for at least 1 gem"
       :missing_color(color) => "a goal asks for {color.name} gems, which the level doesn't have"
       :no_jelly => "a goal is to clear the jelly, but the shape has none"
+      :unreachable_jelly(line, column) =>
+        "no run can ever reach the jelly at line {line}, column {column}"
     }
   }
 }

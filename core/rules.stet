@@ -3,7 +3,7 @@ import ./cells { Cells, having }
 import ./colors { ColorCount, ColorNumber, max_colors }
 import ./gravity { Holes }
 import ./level { Color, Goal, Level, LevelError }
-import ./reach { has_room_to_move }
+import ./reach { has_room_to_move, reachable_cells }
 
 pub type Rules {
   pub readonly shape: Cells,
@@ -19,7 +19,7 @@ pub type Rules {
 pub data Target { kind: TargetKind, wanted: u64 }
 pub type TargetKind = any_gems | gems_of(ColorNumber) | jelly
 
-type Drawing { shape: Cells = 0, jelly: Cells = 0 }
+type Drawing { height: Int, shape: Cells = 0, jelly: Cells = 0 }
 
 pub fn Rules.of(level: Level) -> Rules fails LevelError {
   claim if succeeds {
@@ -37,13 +37,17 @@ pub fn Rules.of(level: Level) -> Rules fails LevelError {
 
   if level.colors.size < 3 { fail :too_few_colors }
   if level.move_limit < 1 { fail :no_moves }
+  targets = targets_of(level.goals, level.colors, drawing.jelly)
+
+  // This comes last, so that any other fault of the level is reported first.
+  if level.goals.has(:clear_jelly) { drawing.check_jelly_is_reachable() }
 
   Rules {
     shape: drawing.shape,
     holes: Holes.of(drawing.shape),
     color_count: level.colors.size,
     move_limit: u64(level.move_limit),
-    targets: targets_of(level.goals, level.colors, drawing.jelly),
+    targets,
   }
 }
 
@@ -51,7 +55,7 @@ fn Drawing.parse(text: Str) -> Drawing fails LevelError {
   lines = text.lines()
   if lines.size > cells.side { fail :too_large }
 
-  var drawing = Drawing {}
+  var drawing = Drawing { height: lines.size }
   for i, line in lines {
     for column, symbol in line.bytes {
       if symbol is not '.' | 'j' | '#' { fail :unknown_symbol(i + 1, column + 1) }
@@ -66,6 +70,16 @@ fn Drawing.parse(text: Str) -> Drawing fails LevelError {
   }
 
   drawing
+}
+
+fn Drawing.check_jelly_is_reachable(self) fails LevelError {
+  out_of_reach = @jelly & ~reachable_cells(@shape)
+  if out_of_reach == 0 { return }
+
+  // The first in reading order is the leftmost of those in the highest row.
+  row = (63 - out_of_reach.leading_zeros()) / cells.side
+  column = (out_of_reach >> (cells.side * row)).trailing_zeros()
+  fail :unreachable_jelly(@height - row, column + 1)
 }
 
 fn targets_of(goals: [Goal], palette: [Color], jelly: Cells) -> List<Target> fails LevelError {

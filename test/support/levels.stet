@@ -1,10 +1,21 @@
 // Made-up levels for tests.
 import random
 import ../../core/level { Color, Goal, Level }
+import ../../core/rules { Rules }
 
 // Returns a valid level of any size, with or without holes, and with any mix of goals.
 pub fn random_level(seed: Int, color_count: Int) -> Level {
-  var rng = random.new(seed), goals = List<Goal>()
+  var rng = random.new(seed)
+  loop {
+    // A level that's refused for its jelly is drawn again, so that every seed has games to compare.
+    level = draw_level(edit rng, color_count)
+    _ = Rules.of(level) catch :unreachable_jelly(_, _) { continue }
+    return level
+  }
+}
+
+fn draw_level(edit rng: random.Rng, color_count: Int) -> Level {
+  var goals = List<Goal>()
   colors = rng.sample(Color.all, color_count)
   shape = random_shape(edit rng)
   if shape.contains("j") and rng.chance(0.5) { goals.push(:clear_jelly) }
