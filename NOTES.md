@@ -1,7 +1,9 @@
 # Notes
 
 ## Open questions
-None.
+- Should `.../###/jjj/###/.../.##` (a slash ends a row) be refused? The rule for reach, as the owner
+  gave it, accepts it, since the bottom row drains the jelly's. But all that ever falls in is the top
+  row, whole, which wasn't a run, so no game can clear the jelly. Rule 8 is kept, and it's refused.
 
 ## Rules that must always hold
 1. For a given seed, every game ends exactly as it does in the plain version, which plays alone and
@@ -23,6 +25,8 @@ None.
 - A run can reach a cell if it's in a line of three whose gems can change during a move: a fourth
   cell is beside one of the three, or a run can reach a cell lower down in the column of one of them.
   A deal brings no cell within reach.
+- The exception is a row of three with no cell beside it, if all that can ever fall into it is another
+  row, whole. It's out of reach, though its gems change.
 - Jelly that's out of reach is reported only if nothing else is wrong with the level. The error names
   the first such cell in reading order.
 - A level that has too few moves for its goals is played, and is never won.

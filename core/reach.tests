@@ -57,11 +57,12 @@ fn scattered_shape(edit rng: random.Rng) -> Cells {
   shape
 }
 
-test "runs reach the cells that they do in the plain version" (seed: Int) {
+test "the lines that can change are those of the plain version" (seed: Int) {
   var rng = random.new(seed)
   for _ in 0..20 {
     shape = if rng.chance(0.8) { scattered_shape(edit rng) } else { rng.next() }
-    expect reachable_cells(shape) == grid.bitboard_of(unmatched_grid(shape).reachable_places())
+    expected = unmatched_grid(shape).places_in_changing_lines()
+    expect Lines.changing(shape).covered() == grid.bitboard_of(expected)
   }
 }
 

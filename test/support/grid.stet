@@ -83,7 +83,7 @@ pub fn Grid.drop_gems(edit self) {
 }
 
 // Lists the places that are in a line of three whose gems can change during a move.
-pub fn Grid.reachable_places(self) -> List<Place> {
+pub fn Grid.places_in_changing_lines(self) -> List<Place> {
   lines = @lines()
   var reached = List<Place>()
   loop {
