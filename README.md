@@ -59,6 +59,7 @@ A random player is worse than a person, so use the rate to rank levels, and not 
 - **A cascade** clears all runs at once, drops the gems above, and fills the empty cells with evenly random colors, until no run is left.
 - **The goals** are `:clear_gems(n)` of any colors, `:collect(color, n)` and `:clear_jelly`, which needs a gem cleared from each `j`. A game is won if all are met once a move has settled, even its last move.
 - **The deal** fills the board and lets it settle, which counts toward no goal. If no legal move remains, then or later, the board is dealt again, and that costs no move.
+- **A run can reach** a cell that's in a line of three, if a gem can be swapped into the line, or a run can reach a cell lower down in one of its columns. The exception is a row of three with no cell beside it, if only other rows ever fall into it, whole, since those weren't runs.
 
 ## Speed
 A board is held as one 64-bit word for each color. Within a step, those are merged into the two or three binary digits of the colors, so that finding runs and dropping gems shift fewer words.
@@ -92,6 +93,7 @@ Only tested:
 - Every game ends exactly as it does in the plain version (test/support/plain.stet). test/vectors.sh checks that on the real vector instructions, with and without AVX-512, for over 125,000 games on about 750 levels.
 - Finding runs and dropping gems use vector instructions. test/shifts.sh reads the machine code for each number of colors, with AVX-512 and with AVX2. It's skipped unless it runs on x86-64 Linux with objdump.
 - Reading a level's shape and goals, and which levels are refused.
+- Jelly is refused exactly where no game could clear it. test/jelly.sh checks, on about 10,000 shapes, that a game clears all the jelly that's accepted, and that a game of the plain version clears none that's refused. slow/jelly.sh, which takes minutes, adds every shape of 3 by 8 that has a row with no cell beside it.
 - The random numbers, and the evenness of the colors and the moves.
 - The statistics, against published values and exact binomial chances, and that a printed margin holds the whole interval.
 

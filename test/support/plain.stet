@@ -42,6 +42,24 @@ pub fn play(level: Level, seed: Int, number: Size) -> Outcome {
   outcome
 }
 
+// Says whether a game that plays all of its moves clears any jelly at all.
+pub fn clears_some_jelly(level: Level, seed: Int) -> Bool {
+  var game = Game.new(level, seed, 0)
+  at_first = game.jelly.size
+  for _ in 0..level.move_limit {
+    if game.grid.legal_swaps().is_empty() { game.deal() }
+    game.make_move()
+  }
+
+  game.jelly.size < at_first
+}
+
+// Says whether any jelly is in a line whose gems can change.
+pub fn has_jelly_in_a_changing_line(level: Level) -> Bool {
+  game = Game.new(level, 0, 0)
+  game.grid.places_in_changing_lines().any(place => game.jelly.has(place))
+}
+
 fn Game.new(level: Level, seed: Int, number: Size) -> Game {
   var rows = List<List<Cell>>(), jelly = List<Place>()
   for row, line in level.shape.lines().reversed() {

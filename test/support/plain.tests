@@ -24,3 +24,10 @@ test "a game that runs out of moves is lost, and ends on a full board" (seed: In
 test "a board with no legal move is dealt again" {
   expect play(strip(30, 1000), 1, 0).reshuffles > 0
 }
+
+test "jelly is cleared from a strip, but not from a cell that juts out of it" {
+  (shape, is_in_strip) = each((".###\n.j..", true), ("j###\n....", false))
+  level = Level { ..strip(5, 1), shape }
+  expect clears_some_jelly(level, 1) == is_in_strip
+  expect has_jelly_in_a_changing_line(level) == is_in_strip
+}
