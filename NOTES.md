@@ -1,13 +1,12 @@
 # Notes
 
 ## Open questions
-- Should `.../###/jjj/###/.../.##` (a slash ends a row) be refused? The rule for reach, as the owner
-  gave it, accepts it, since the bottom row drains the jelly's. But all that ever falls in is the top
-  row, whole, which wasn't a run, so no game can clear the jelly. Rule 8 is kept, and it's refused.
+None.
 
 ## Rules that must always hold
-1. For a given seed, every game ends exactly as it does in the plain version, which plays alone and
-   checks cell by cell, however the games are grouped.
+1. At every skill, a game depends only on the level, the skill, the seed and its number. It ends
+   exactly as it does in the plain version, which plays alone and checks cell by cell, however the
+   games are grouped.
 2. A run never wraps around an edge, and never crosses a hole.
 3. A game makes its next move only after its cascades have settled.
 4. Every move is legal: it swaps two neighbors and makes a run. No legal move is overlooked.
@@ -17,6 +16,9 @@
 8. A level is refused for its jelly exactly when no game on its shape, however long or lucky, could
    clear that jelly.
 9. Checking the jelly changes no game of a level that's accepted, and slows none.
+10. An aimed move is legal, and no legal swap is worth more. Every swap that ties with it is as likely
+    to be picked.
+11. At skill 0, every seed gives the same games as it did before there was a skill, and as fast.
 
 ## Other rules
 - A shape is refused if its lines differ in length, or if no swap on it could ever make a run.
@@ -26,7 +28,8 @@
   cell is beside one of the three, or a run can reach a cell lower down in the column of one of them.
   A deal brings no cell within reach.
 - The exception is a row of three with no cell beside it, if all that can ever fall into it is another
-  row, whole. It's out of reach, though its gems change.
+  row, whole. It's out of reach, though its gems change. So `.../###/jjj/###/.../.##` (a slash ends a
+  row) is refused.
 - Jelly that's out of reach is reported only if nothing else is wrong with the level. The error names
   the first such cell in reading order.
 - A level that has too few moves for its goals is played, and is never won.
@@ -41,3 +44,13 @@
 - The margin of error is the longer side of the interval. When it's printed, it's rounded up far
   enough that the printed range holds the whole interval, though the rate is rounded too.
 - With an even number of wins, the median is the lower of the middle two.
+- A skill is a whole number from 0 to 100, and is 0 if it's left out. No game is played at any other.
+- The player aims with a chance of skill in 100, which is decided afresh for every move. An aimed move
+  is picked evenly from the legal swaps of the greatest worth, even if that's 0, and any other move
+  from all the legal swaps.
+- A swap's worth is what the gems that are in a run just after it, before anything falls, add to the
+  goals. No goal counts more than it still needs, and of two like goals only the larger counts.
+- Skill changes only which swap is picked, and not which levels are refused.
+- An estimate gives its skill, and prints it after the margin if it's above 0. Comparing two estimates
+  goes by their win rates alone, whatever their skills.
+- At any skill, 20,000 games of 30 moves on a full 8 by 8 board take well under a second.
