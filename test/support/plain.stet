@@ -1,9 +1,9 @@
 // The plain version, which plays one game alone and checks it cell by cell. It shares only the
-// types Level and Outcome with the package, and takes for granted that the level is valid.
+// types of a level and an outcome with the package, and takes for granted that the level is valid.
 import random
-import ../../core/level { Level }
+import ../../core/level { Color, Level }
 import ../../core/outcome { Outcome }
-import ./grid { Cell, Grid, Place }
+import ./grid { Cell, Grid, Place, Swap }
 
 // The generator xoroshiro128++, as its authors give it.
 pub data Generator { s0: u64, s1: u64 }
@@ -24,7 +24,7 @@ type Game {
   cleared_by_color: List<Int>,
 }
 
-pub fn play(level: Level, seed: Int, number: Size) -> Outcome {
+pub fn play(level: Level, seed: Int, number: Size, skill: Int = 0) -> Outcome {
   var game = Game.new(level, seed, number), outcome = Outcome {}
   game.deal()
   while not outcome.is_won and outcome.moves < level.move_limit {
@@ -33,7 +33,7 @@ pub fn play(level: Level, seed: Int, number: Size) -> Outcome {
       game.deal()
     }
 
-    game.make_move()
+    game.make_move(skill)
     outcome.moves += 1
     outcome.is_won = game.has_met_goals()
   }
@@ -48,7 +48,7 @@ pub fn clears_some_jelly(level: Level, seed: Int) -> Bool {
   at_first = game.jelly.size
   for _ in 0..level.move_limit {
     if game.grid.legal_swaps().is_empty() { game.deal() }
-    game.make_move()
+    game.make_move(skill: 0)
   }
 
   game.jelly.size < at_first
@@ -84,9 +84,11 @@ fn Game.deal(edit self) {
   }
 }
 
-fn Game.make_move(edit self) {
-  swaps = @grid.legal_swaps()
-  @grid.exchange(swaps[Int(@generator.next() >> 32) * swaps.size / (1 << 32)])
+fn Game.make_move(edit self, skill: Int) {
+  // A player with no skill doesn't roll to aim.
+  aims = skill > 0 and @pick(100) < skill
+  swaps = if aims { @best_swaps() } else { @grid.legal_swaps() }
+  @grid.exchange(swaps[@pick(swaps.size)])
   loop {
     runs = @grid.runs()
     if runs.is_empty() { return }
@@ -97,6 +99,40 @@ fn Game.make_move(edit self) {
     @jelly.retain(place => not runs.has(place))
     @replace_gems(runs)
   }
+}
+
+fn Game.pick(edit self, choices: Int) -> Int { Int(@generator.next() >> 32) * choices / (1 << 32) }
+
+fn Game.best_swaps(self) -> List<Swap> {
+  legal = @grid.legal_swaps()
+  greatest = legal.map(swap => @worth(swap)).max()
+  legal.filter(swap => @worth(swap) == greatest)
+}
+
+fn Game.worth(self, swap: Swap) -> Int {
+  var trial = copy @grid
+  trial.exchange(swap)
+  runs = trial.runs()
+
+  // Of like goals, the larger needs more. One that's been met, or that the level lacks, needs none.
+  var gems_needed = 0, needed_by_color = @level.colors.map(_ => 0), jelly = 0
+  for goal in @level.goals {
+    match goal {
+      :clear_gems(count) => gems_needed = max(gems_needed, count - @cleared_by_color.sum())
+      :collect(color, count) => {
+        number = @number_of(color)
+        needed_by_color[number] = max(needed_by_color[number], count - @cleared_by_color[number])
+      }
+      :clear_jelly => jelly = runs.count(place => @jelly.has(place))
+    }
+  }
+
+  var worth = min(runs.size, gems_needed) + jelly
+  for color, needed in needed_by_color {
+    worth += min(runs.count(place => trial.at(place) == :gem(color)), needed)
+  }
+
+  worth
 }
 
 fn Game.replace_gems(edit self, places: [Place]) {
@@ -128,9 +164,11 @@ fn Game.roll_for(edit self, places: [Place]) {
 fn Game.has_met_goals(self) -> Bool {
   @level.goals.all(goal => match goal {
     :clear_gems(count) => @cleared_by_color.sum() >= count
-    :collect(color, count) => {
-      @cleared_by_color[@level.colors.find(color) else panic("the level has the color")] >= count
-    }
+    :collect(color, count) => @cleared_by_color[@number_of(color)] >= count
     :clear_jelly => @jelly.is_empty()
   })
+}
+
+fn Game.number_of(self, color: Color) -> Int {
+  @level.colors.find(color) else panic("the level has the color")
 }

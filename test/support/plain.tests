@@ -1,3 +1,5 @@
+import ./positions
+
 // On a strip of four cells, every move clears exactly three gems, so some answers are known.
 fn strip(move_limit: Int, gems: Int) -> Level {
   Level { shape: "....", colors: [:red, :green, :blue], move_limit, goals: [:clear_gems(gems)] }
@@ -30,4 +32,13 @@ test "jelly is cleared from a strip, but not from a cell that juts out of it" {
   level = Level { ..strip(5, 1), shape }
   expect clears_some_jelly(level, 1) == is_in_strip
   expect has_jelly_in_a_changing_line(level) == is_in_strip
+}
+
+test "a swap is worth what its runs add to the goals, and the best are those worth the most" {
+  position = positions.all[each(0..positions.all.size)]
+  var game = Game { ..Game.new(position.level(), 1, 0), grid: positions.board() }
+  game.cleared_by_color[positions.yellow] = position.yellow_cleared
+  expect game.grid.legal_swaps() == positions.swaps
+  expect positions.swaps.map(swap => game.worth(swap)) == position.worths
+  expect game.best_swaps() == position.best_swaps()
 }
