@@ -1,6 +1,7 @@
 import random
 import ./swaps { Swaps }
-import ../test/support/grid { Cell, Grid, Swap, bitboard_of }
+import ../test/support/bitboards { board_of, swaps_of }
+import ../test/support/grid { Cell, Grid, bitboard_of }
 
 // Reads a drawing in which a, b and c are gems, and anything else is a hole.
 fn drawn(drawing: Str) -> Board<3> {
@@ -16,12 +17,6 @@ fn drawn(drawing: Str) -> Board<3> {
 
 fn Board.all_runs<n>(self) -> Cells { @runs(@occupied()) }
 fn Board.all_swaps<n>(self) -> Swaps { @digits().legal_swaps(@occupied()) }
-
-fn board_of<n>(plain: Grid) -> Board<n> {
-  var gems = [u64(0); n]
-  for color in 0..n { gems[color] = plain.bitboard(:gem(color)) }
-  Board { gems }
-}
 
 // Returns an 8 by 8 grid of this many colors, in which up to a third of the cells are holes.
 fn random_grid(seed: Int, colors: Int) -> Grid {
@@ -43,13 +38,6 @@ fn settled_grid(seed: Int, colors: Int) -> Grid {
   var plain = random_grid(seed, colors), rng = random.stream(seed, 1)
   while plain.runs().first() is some(place) { plain.put(place, :gem(rng.below(4))) }
   plain
-}
-
-fn swaps_of(swaps: [Swap]) -> Swaps {
-  Swaps {
-    across: bitboard_of(swaps.filter(swap => swap.from.row == swap.to.row).map(swap => swap.from)),
-    up: bitboard_of(swaps.filter(swap => swap.from.row != swap.to.row).map(swap => swap.from)),
-  }
 }
 
 test "runs of three or more are found, and may cross" {

@@ -77,6 +77,9 @@ pub inline fn select(cells: Cells, inside: u64, outside: u64) -> u64 {
 
 pub inline fn count(cells: Cells) -> u64 { u64(cells.count_ones()) }
 
+// Returns the set of just the cell with the lowest bit, or of none if there's none.
+pub inline fn first(cells: Cells) -> Cells { cells & ~(cells -% 1) }
+
 // Returns the bit of the cell that's `rank` from the end of the set, where the last cell's rank is
 // 1. For a rank that the set lacks, the answer means nothing.
 pub inline fn nth_last(cells: Cells, rank: u64) -> u64 {

@@ -1,4 +1,5 @@
 // A row of games, one in each lane of a vector.
+import ./aim { Search }
 import ./board { Board }
 import ./colors { each_color }
 import ./dice { Dice }
@@ -77,6 +78,64 @@ pub inline fn Lanes.refill<n>(edit self, words: Fallen, rules: Rules) {
   }
 }
 
+// A row for each field of a Swaps.
+pub data SwapRows { across: Row = zeros, up: Row = zeros }
+
+pub inline fn SwapRows.get(self, lane: Lane) -> Swaps {
+  Swaps { across: @across[lane], up: @up[lane] }
+}
+
+inline fn SwapRows.put(edit self, lane: Lane, swaps: Swaps) {
+  (@across[lane], @up[lane]) = (swaps.across, swaps.up)
+}
+
+pub inline fn Lanes.legal_swaps<n>(self, rules: Rules) -> SwapRows {
+  claim every lane in 0..lane_count { result.get(lane) == @get(lane).legal_swaps(rules) }
+
+  var legal = SwapRows {}
+  for lane in 0..lane_count { legal.put(lane, @get(lane).legal_swaps(rules)) }
+  legal
+}
+
+// A row for each field of a Search.
+pub data Searches {
+  untried: SwapRows = SwapRows {},
+  best: SwapRows = SwapRows {},
+  worths: Row = zeros,
+}
+
+// `aims` is 0 for a game that doesn't aim.
+pub inline fn Searches.new(legal: SwapRows, aims: Row) -> Searches {
+  var searches = Searches {}
+  for lane in 0..lane_count {
+    searches.put(lane, Search.new(legal.get(lane), aims[lane] != 0))
+  }
+
+  searches
+}
+
+pub inline fn Searches.are_done(self) -> Bool { lanes_where(lane => not @get(lane).is_done()) == 0 }
+
+pub inline fn Searches.next_pairs(self) -> Row { row_of(lane => @get(lane).next_pair()) }
+
+pub inline fn Searches.record(edit self, worths: Row) {
+  for lane in 0..lane_count {
+    var search = @get(lane)
+    search.record(worths[lane])
+    @put(lane, search)
+  }
+}
+
+pub inline fn Searches.get(self, lane: Lane) -> Search {
+  Search { untried: @untried.get(lane), best: @best.get(lane), worth: @worths[lane] }
+}
+
+inline fn Searches.put(edit self, lane: Lane, search: Search) {
+  @untried.put(lane, search.untried)
+  @best.put(lane, search.best)
+  @worths[lane] = search.worth
+}
+
 // A row for each field of a Choice.
 pub data Choices { among: Row, ranks: Row, patterns: Row }
 
@@ -90,12 +149,7 @@ pub inline fn Lanes.choose<n>(edit self, wanted: Row, rules: Rules) -> Choices {
     (@get(lane), result.get(lane)) == (old self).chosen(lane, wanted, rules)
   }
 
-  var across = zeros, up = zeros
-  for lane in 0..lane_count {
-    legal = @get(lane).legal_swaps(rules)
-    (across[lane], up[lane]) = (legal.across, legal.up)
-  }
-
+  legal = @legal_swaps(rules)
   var among = zeros, ranks = zeros, patterns = zeros
   for lane in 0..lane_count {
     invariant every done in 0..lane {
@@ -106,7 +160,7 @@ pub inline fn Lanes.choose<n>(edit self, wanted: Row, rules: Rules) -> Choices {
     invariant every later in lane..lane_count { @get(later) == (old self).get(later) }
 
     var game = @get(lane)
-    choice = game.choose(Swaps { across: across[lane], up: up[lane] }, rules, wanted[lane] == 0)
+    choice = game.choose(legal.get(lane), rules, wanted[lane] == 0)
     (among[lane], ranks[lane], patterns[lane]) = (choice.among, choice.rank, choice.pattern)
     @put(lane, game)
   }

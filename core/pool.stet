@@ -11,7 +11,7 @@ import ./colors { each_color }
 import ./dice { Dice }
 import ./entry { Entry }
 import ./game { Game }
-import ./lanes { Lanes }
+import ./lanes { Lanes, Searches, SwapRows }
 import ./rows { Order, Row, chosen_first, has_lane, lane_count, puts_first, row_of, zeros }
 import ./rules { Rules, TargetKind }
 import ./swaps { Choice }
@@ -170,6 +170,52 @@ inline fn Pool.choose<n>(edit self, start: RowStart, rules: Rules, edit turn: Tu
   store(choices.among, edit turn.among, start)
   store(choices.ranks, edit turn.ranks, start)
   store(choices.patterns, edit turn.pairs, start)
+}
+
+// Returns the swaps that each of a row's games picks from: those of the greatest worth if it aims,
+// and otherwise all the legal ones.
+inline fn Pool.options<n>(
+  self,
+  start: RowStart,
+  legal: SwapRows,
+  aims: Row,
+  rules: Rules,
+) -> SwapRows {
+  proved require has_room_for<n>(rules)
+
+  var searches = Searches.new(legal, aims)
+  while not searches.are_done() {
+    searches.record(@worths(start, searches.next_pairs(), rules))
+  }
+
+  searches.best
+}
+
+// Returns what swapping these pairs would be worth to a row's games.
+inline fn Pool.worths<n>(self, start: RowStart, pairs: Row, rules: Rules) -> Row {
+  proved require has_room_for<n>(rules)
+
+  after = @load(start).swapped(pairs, rules)
+  var worths = zeros
+  for i, target in rules.targets {
+    gains = gains_toward(target.kind, load(@wanted[i], start), after)
+    worths = row_of(lane => worths[lane] + gains[lane])
+  }
+
+  worths
+}
+
+// Returns what the runs of games that have just swapped add to a target.
+inline fn gains_toward<n>(kind: TargetKind, wanted: Row, after: Lanes<n>) -> Row {
+  runs = after.unsettled
+  match kind {
+    :jelly => row_of(lane => cells.count(runs[lane] & wanted[lane]))
+    :any_gems => row_of(lane => min(wanted[lane], cells.count(runs[lane])))
+    :gems_of(color) => {
+      gems = after.gems[color]
+      row_of(lane => min(wanted[lane], cells.count(runs[lane] & gems[lane])))
+    }
+  }
 }
 
 inline fn Turn.find_pairs(edit self, start: RowStart) {

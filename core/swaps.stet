@@ -7,6 +7,8 @@ import ./layout { Layout, Swap }
 // Swaps of two neighbors. Each is named by its left cell in `across`, or its lower cell in `up`.
 pub data Swaps { across: Cells, up: Cells }
 
+pub const no_swaps = Swaps { across: 0, up: 0 }
+
 // A swap that's been chosen and not yet found. Its first cell is `rank` from the end of `among`,
 // and `pattern` has its two cells as if that one were bit 0.
 pub data Choice { among: Cells, rank: u64, pattern: Cells }
@@ -46,6 +48,24 @@ pub inline fn Swaps.count(self) -> u64 {
 
   cells.count(@across) + cells.count(@up)
 }
+
+pub inline fn Swaps.is_empty(self) -> Bool { @across | @up == 0 }
+
+pub inline fn Swaps.with_all(self, other: Swaps) -> Swaps {
+  Swaps { across: @across | other.across, up: @up | other.up }
+}
+
+pub inline fn Swaps.without(self, other: Swaps) -> Swaps {
+  Swaps { across: @across & ~other.across, up: @up & ~other.up }
+}
+
+// Returns the set of just the first swap, or of none if there's none.
+pub inline fn Swaps.first(self) -> Swaps {
+  Swaps { across: cells.first(@across), up: if @across == 0 { cells.first(@up) } else { 0 } }
+}
+
+// Returns both cells of each swap.
+pub inline fn Swaps.cells(self) -> Cells { @across | (@across <<% 1) | @up | (@up <<% 8) }
 
 // Chooses the swap that has `index` others before it, with those across first. `count` is the
 // number of swaps, or 0 to choose none.
