@@ -18,6 +18,7 @@ pub type Interval = confidence.Interval
 pub type Level = levels.Level
 pub type LevelError = levels.LevelError
 pub type Outcome = outcome.Outcome
+pub type Skill = rules.Skill
 
 // Plays a seed's first games on all cores, and reports how often and how quickly they were won. The
 // answer is the same on every machine.
@@ -26,8 +27,13 @@ pub fn estimate(level: Level, games: GameCount, seed: Int) -> Estimate fails Lev
 }
 
 // Plays `count` of a seed's games, from number `first` on, and returns how each ended. A game's
-// outcome depends only on the level, the seed and its number.
-pub fn play(level: Level, count: Size, seed: Int, first: Size = 0) -> List<Outcome>
-    fails LevelError {
-  Series { seed, first, count }.play(Rules.of(level), keeps_outcomes: true).outcomes
+// outcome depends only on the level, the skill, the seed and its number.
+pub fn play(
+  level: Level,
+  count: Size,
+  seed: Int,
+  first: Size = 0,
+  skill: Skill = 0,
+) -> List<Outcome> fails LevelError {
+  Series { seed, first, count }.play(Rules.of(level, skill), keeps_outcomes: true).outcomes
 }

@@ -25,21 +25,35 @@ test "games end the same however they're grouped" (
   seed: Int,
   colors: ColorCount,
   groups: [FewGames; 4],
+  any_skill: Skill,
 ) {
   level = made_up.random_level(seed, colors)
+  skill = each(0, any_skill)
   var grouped = List<Outcome>()
   for count in groups {
-    grouped.append(play(level, count, seed, first: grouped.size))
+    grouped.append(play(level, count, seed, first: grouped.size, skill: skill))
   }
 
-  expect grouped == play(level, grouped.size, seed)
+  expect grouped == play(level, grouped.size, seed, skill: skill)
 }
 
 test "games end as in the plain version when they fill the pool, or wait for a place in it" {
-  expected = List.filled_by(pool.capacity + 10, game => plain.play(small, 3, game))
+  skill = each(0, 50)
+  expected = List.filled_by(pool.capacity + 10, game => plain.play(small, 3, game, skill))
   for count in [pool.capacity - 1, pool.capacity, pool.capacity + 1, expected.size] {
-    expect play(small, count, 3) == expected[..count]
+    expect play(small, count, 3, skill: skill) == expected[..count]
   }
+}
+
+test "at any skill, every game ends as it does in the plain version" (
+  seed: Int,
+  colors: ColorCount,
+  count: FewGames,
+  skill: Skill,
+) {
+  level = made_up.random_level(seed, colors)
+  expect play(level, count, seed, skill: skill)
+    == List.filled_by(count, game => plain.play(level, seed, game, skill))
 }
 
 test "a level can have every goal at once, and have each twice" {
@@ -47,7 +61,9 @@ test "a level can have every goal at once, and have each twice" {
   var goals = colors.map(color => Goal.collect(color, 3))
   goals.extend([:clear_jelly, :clear_gems(20)])
   level = Level { ..small, colors, goals: goals + goals }
-  expect play(level, 30, 1) == List.filled_by(30, game => plain.play(level, 1, game))
+  skill = each(0, 100)
+  expect play(level, 30, 1, skill: skill)
+    == List.filled_by(30, game => plain.play(level, 1, game, skill))
 }
 
 test "the highest game numbers and the most extreme seeds can be played" {

@@ -2,18 +2,14 @@
 //
 // Nothing here branches on a game, so games side by side can each try a swap of their own.
 import ./cells { Cells }
-import ./swaps { Swaps, no_swaps }
+import ./swaps { Swaps }
 
 // `best` are those of the swaps tried so far that have the greatest worth, which is `worth`.
 pub data Search { untried: Swaps, best: Swaps, worth: u64 }
 
 // A move that isn't aimed has nothing to try, since any legal swap will do.
 pub inline fn Search.new(legal: Swaps, aims: Bool) -> Search {
-  Search {
-    untried: if aims { legal } else { no_swaps },
-    best: if aims { no_swaps } else { legal },
-    worth: 0,
-  }
+  Search { untried: legal.only_if(aims), best: legal.only_if(not aims), worth: 0 }
 }
 
 pub inline fn Search.is_done(self) -> Bool { @untried.is_empty() }
@@ -25,8 +21,7 @@ pub inline fn Search.next_pair(self) -> Cells { @untried.first().cells() }
 pub inline fn Search.record(edit self, worth: u64) {
   tried = @untried.first()
   is_better = (not @is_done()) & (worth > @worth)
-  kept = if is_better { no_swaps } else { @best }
-  @best = if worth >= @worth { kept.with_all(tried) } else { kept }
+  @best = @best.only_if(not is_better).with_all(tried.only_if(worth >= @worth))
   @worth = if is_better { worth } else { @worth }
   @untried = @untried.without(tried)
 }

@@ -11,11 +11,11 @@ import ./dice { Dice }
 import ./digits { Digits }
 import ./gravity { Fall, lifted }
 import ./layout { Layout, Swap }
-import ./rules { Rules }
+import ./rules { Rules, max_skill }
 import ./swaps { Choice, Swaps }
 
-// A game with n colors. Call `drop` and `refill` until it has settled, then `choose` and `swap`,
-// and repeat.
+// A game with n colors. Call `drop` and `refill` until it has settled, then `roll_to_aim`, `choose`
+// and `swap`, and repeat.
 pub data Game<n> {
   board: Board<n>,
   dice: Dice,
@@ -50,9 +50,30 @@ pub inline fn Game.is_over<n>(self, rules: Rules, has_met_goals: Bool) -> Bool {
 
 pub inline fn Game.legal_swaps<n>(self, rules: Rules) -> Swaps { @board.legal_swaps(rules.shape) }
 
-// Begins a move by choosing one of the legal swaps, if the board has settled and the game isn't
+inline fn Game.is_turn<n>(self, rules: Rules, has_met_goals: Bool) -> Bool {
+  @is_settled() & (not has_met_goals) & (@moves() != rules.move_limit)
+}
+
+// Says whether the move that's about to be made is aimed. With no move to make, or no skill, it
+// doesn't count as a roll.
+pub inline fn Game.roll_to_aim<n>(
+  edit self,
+  legal: Swaps,
+  rules: Rules,
+  has_met_goals: Bool,
+) -> Bool {
+  rolls = @is_turn(rules, has_met_goals) & (not legal.is_empty()) & (rules.skill != 0)
+  rolls & (@dice.pick(if rolls { u64(max_skill) } else { 0 }) < u64(rules.skill))
+}
+
+// Begins a move by choosing one of these swaps, if the board has settled and the game isn't
 // over. Otherwise, or if there's no swap, it changes nothing and chooses no cells.
-pub inline fn Game.choose<n>(edit self, legal: Swaps, rules: Rules, has_met_goals: Bool) -> Choice {
+pub inline fn Game.choose<n>(
+  edit self,
+  options: Swaps,
+  rules: Rules,
+  has_met_goals: Bool,
+) -> Choice {
   claim if not (old self).is_settled() or (old self).is_over(rules, has_met_goals) {
     @moves() == (old self).moves() and result.pattern == 0
   }
@@ -60,9 +81,9 @@ pub inline fn Game.choose<n>(edit self, legal: Swaps, rules: Rules, has_met_goal
   // If it can move, it does, by the one of these swaps that its dice pick.
   claim if (old self).is_settled()
       and not (old self).is_over(rules, has_met_goals)
-      and legal.count() != 0 {
-    legal.has(result.swap())
-      and is_picked(result.swap(), legal, old @dice)
+      and options.count() != 0 {
+    options.has(result.swap())
+      and is_picked(result.swap(), options, old @dice)
       and if result.swap().is_on_board() { result.pair() == result.swap().pair() }
   } else {
     self == old self and result.pair() == 0
@@ -77,17 +98,16 @@ pub inline fn Game.choose<n>(edit self, legal: Swaps, rules: Rules, has_met_goal
     (old self).moves() <= @moves() <= rules.move_limit
   }
 
-  is_turn = @is_settled() & (not has_met_goals) & (@moves() != rules.move_limit)
-  choices = if is_turn { legal.count() } else { 0 }
+  choices = if @is_turn(rules, has_met_goals) { options.count() } else { 0 }
   @progress = if choices != 0 { (@progress | 1) +% 1 } else { @progress }
-  legal.choice(@dice.pick(choices), choices)
+  options.choice(@dice.pick(choices), choices)
 }
 
-// Says whether this swap's number is the one that the dice pick from among all the legal ones.
-spec fn is_picked(swap: Swap, legal: Swaps, dice: Dice) -> Bool {
+// Says whether this swap's number is the one that the dice pick from among all of these.
+spec fn is_picked(swap: Swap, options: Swaps, dice: Dice) -> Bool {
   opaque
 
-  legal.count_before(swap) == dice.picked(legal.count())
+  options.count_before(swap) == dice.picked(options.count())
 }
 
 // Ends the move. A game that's still settled afterward is over, or has no legal move.

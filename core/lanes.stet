@@ -143,24 +143,36 @@ pub spec fn Choices.get(self, lane: Lane) -> Choice {
   Choice { among: @among[lane], rank: @ranks[lane], pattern: @patterns[lane] }
 }
 
-// Begins each game's move. `wanted` is 0 for a game that has met its goals.
-pub inline fn Lanes.choose<n>(edit self, wanted: Row, rules: Rules) -> Choices {
-  claim every lane in 0..lane_count {
-    (@get(lane), result.get(lane)) == (old self).chosen(lane, wanted, rules)
+// Returns a row that's 1 for each game whose next move is aimed, and 0 for the others. Here and
+// below, `wanted` is 0 for a game that has met its goals.
+pub inline fn Lanes.roll_to_aim<n>(edit self, legal: SwapRows, wanted: Row, rules: Rules) -> Row {
+  var aims = zeros
+  for lane in 0..lane_count {
+    var game = @get(lane)
+    aims[lane] = if game.roll_to_aim(legal.get(lane), rules, wanted[lane] == 0) { 1 } else { 0 }
+    @put(lane, game)
   }
 
-  legal = @legal_swaps(rules)
+  aims
+}
+
+// Begins each game's move, with one of its options.
+pub inline fn Lanes.choose<n>(edit self, options: SwapRows, wanted: Row, rules: Rules) -> Choices {
+  claim every lane in 0..lane_count {
+    (@get(lane), result.get(lane)) == (old self).chosen(lane, options, wanted, rules)
+  }
+
   var among = zeros, ranks = zeros, patterns = zeros
   for lane in 0..lane_count {
     invariant every done in 0..lane {
       (@get(done), Choices { among, ranks, patterns }.get(done))
-        == (old self).chosen(done, wanted, rules)
+        == (old self).chosen(done, options, wanted, rules)
     }
 
     invariant every later in lane..lane_count { @get(later) == (old self).get(later) }
 
     var game = @get(lane)
-    choice = game.choose(legal.get(lane), rules, wanted[lane] == 0)
+    choice = game.choose(options.get(lane), rules, wanted[lane] == 0)
     (among[lane], ranks[lane], patterns[lane]) = (choice.among, choice.rank, choice.pattern)
     @put(lane, game)
   }
@@ -168,8 +180,14 @@ pub inline fn Lanes.choose<n>(edit self, wanted: Row, rules: Rules) -> Choices {
   Choices { among, ranks, patterns }
 }
 
-pub spec fn Lanes.chosen<n>(self, lane: Lane, wanted: Row, rules: Rules) -> (Game<n>, Choice) {
-  @get(lane).chosen(@get(lane).legal_swaps(rules), rules, wanted[lane] == 0)
+pub spec fn Lanes.chosen<n>(
+  self,
+  lane: Lane,
+  options: SwapRows,
+  wanted: Row,
+  rules: Rules,
+) -> (Game<n>, Choice) {
+  @get(lane).chosen(options.get(lane), rules, wanted[lane] == 0)
 }
 
 // Returns the games once their moves have ended. Putting them back in the lanes that they came from

@@ -119,11 +119,12 @@ pub simd fn Pool.make_moves<n>(edit self, rules: Rules, edit turn: Turn) {
 
   // With `ceil_div`, this would test the sign, which costs about 1% of the time.
   row_count = (@settled + lane_count - 1) / lane_count
-  for row in 0..row_count {
-    // The earlier rows have chosen their swaps, and the rest are untouched.
-    invariant @has_chosen(old self, turn, row * lane_count, rules)
 
-    @choose(row * lane_count, rules, edit turn)
+  // A player with no skill gets a copy of the loop that has no search in it to take up registers.
+  if rules.skill == 0 {
+    @choose_in_rows(row_count, rules, edit turn, can_aim: false)
+  } else {
+    @choose_in_rows(row_count, rules, edit turn, can_aim: true)
   }
 
   spec choices = turn
@@ -150,8 +151,26 @@ pub simd fn Pool.make_moves<n>(edit self, rules: Rules, edit turn: Turn) {
   proof moves_end(old self, chosen, self, choices, turn, row_count * lane_count, rules)
 }
 
-inline fn Pool.choose<n>(edit self, start: RowStart, rules: Rules, edit turn: Turn) {
-  proved require has_room_for<n>(rules)
+inline fn Pool.choose_in_rows<n>(
+  edit self,
+  row_count: Int,
+  rules: Rules,
+  edit turn: Turn,
+  can_aim: Bool,
+) {
+  proved require has_room_for<n>(rules), can_aim == (rules.skill != 0), row_count >= 0
+  claim @has_chosen(old self, turn, row_count * lane_count, rules)
+
+  for row in 0..row_count {
+    // The earlier rows have chosen their swaps, and the rest are untouched.
+    invariant @has_chosen(old self, turn, row * lane_count, rules)
+
+    @choose(row * lane_count, rules, edit turn, can_aim)
+  }
+}
+
+inline fn Pool.choose<n>(edit self, start: RowStart, rules: Rules, edit turn: Turn, can_aim: Bool) {
+  proved require has_room_for<n>(rules), can_aim == (rules.skill != 0)
   claim every place in 0..capacity {
     (@game_at(place), turn.choice_at(place))
       == if is_in_row(place, start) {
@@ -163,7 +182,13 @@ inline fn Pool.choose<n>(edit self, start: RowStart, rules: Rules, edit turn: Tu
 
   wanted = @any_wanted(start, rules)
   var lanes = @load(start)
-  choices = lanes.choose(wanted, rules)
+  var options = lanes.legal_swaps(rules)
+  if can_aim {
+    aims = lanes.roll_to_aim(options, wanted, rules)
+    options = @options(start, options, aims, rules)
+  }
+
+  choices = lanes.choose(options, wanted, rules)
   store(lanes.dice_low, edit @dice_low, start)
   store(lanes.dice_high, edit @dice_high, start)
   store(lanes.progress, edit @progress, start)

@@ -2,12 +2,12 @@ import ../test/support/bitboards { board_of, swaps_of }
 import ../test/support/grid { bitboard_of }
 import ../test/support/positions { Position }
 
-// Returns a pool with a row of games that have all settled in this position.
-fn pool_at(position: Position, rules: Rules) -> Pool<4> {
+// Returns a pool of a seed's games, which have all settled in this position.
+fn pool_at(position: Position, rules: Rules, seed: Int = 1) -> Pool<4> {
   var pool = Pool<4>.new()
   board = board_of<4>(positions.board())
-  for number in 0..lane_count {
-    (place, dice) = (pool.grow(), Dice.new(1, number))
+  for number in 0..capacity {
+    (place, dice) = (pool.grow(), Dice.new(seed, number))
     pool.start(place, rules, dice, number)
     pool.put(place, Game { board, dice, unsettled: 0, progress: 0 })
     for i, target in rules.targets {
@@ -17,6 +17,7 @@ fn pool_at(position: Position, rules: Rules) -> Pool<4> {
     }
   }
 
+  pool.settled = pool.size
   pool
 }
 
@@ -37,5 +38,37 @@ test "a game that aims picks from the best swaps, and one beside it that doesn't
   for lane in 0..lane_count {
     expect options.get(lane)
       == if aims[lane] == 1 { swaps_of(position.best_swaps()) } else { swaps_of(positions.swaps) }
+  }
+}
+
+// Counts how often each of the position's swaps is made, in this many full pools.
+fn swap_counts(position: Position, skill: Int, pools: Int) -> [Int; 4] {
+  rules = Rules.of(position.level(), skill)
+  var counts = [0; 4], turn = Turn.new()
+  for seed in 0..pools {
+    var pool = pool_at(position, rules, seed)
+    pool.make_moves(rules, edit turn)
+    for i, swap in positions.swaps {
+      var swapped = positions.board()
+      swapped.exchange(swap)
+      expected = board_of<4>(swapped)
+      for place in 0..capacity { counts[i] += Int(pool.game(place).board == expected) }
+    }
+  }
+
+  counts
+}
+
+test "a move is aimed as often as the skill says, and swaps that tie are equally likely" {
+  position = positions.all[each(0..positions.all.size)]
+  (skill, pools) = (each(0, 30, 100), 50)
+  counts = swap_counts(position, skill, pools)
+  expect counts.sum() == pools * capacity
+
+  // Each count is within five standard deviations of its mean, and so is exact if it's certain.
+  (aimed, games, best) = (F64(skill) / 100.0, F64(counts.sum()), position.best_swaps())
+  for i, swap in positions.swaps {
+    chance = (1.0 - aimed) / 4.0 + if best.has(swap) { aimed / F64(best.size) } else { 0.0 }
+    expect (F64(counts[i]) - games * chance).abs() <= 5.0 * (games * chance * (1.0 - chance)).sqrt()
   }
 }

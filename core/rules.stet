@@ -1,9 +1,15 @@
-// Checks a level, and turns it into the masks and counts that games are played by.
+// Checks a level, and turns it and the player's skill into the masks and counts that games are
+// played by.
 import ./cells { Cells, having }
 import ./colors { ColorCount, ColorNumber, max_colors }
 import ./gravity { Holes }
 import ./level { Color, Goal, Level, LevelError }
 import ./reach { has_room_to_move, reachable_cells }
+
+// How many moves in 100 the player aims at the goals, on average.
+pub type Skill = Int where 0 <= it <= max_skill
+
+pub const max_skill = 100
 
 pub type Rules {
   pub readonly shape: Cells,
@@ -11,6 +17,7 @@ pub type Rules {
   pub readonly color_count: ColorCount,
   pub readonly move_limit: u64 where it < 1 << 63,
   pub readonly targets: List<Target>,
+  pub readonly skill: Skill,
 }
   claim @shape != 0 and @holes.are_those_of(@shape)
 
@@ -21,9 +28,11 @@ pub type TargetKind = any_gems | gems_of(ColorNumber) | jelly
 
 type Drawing { height: Int, shape: Cells = 0, jelly: Cells = 0 }
 
-pub fn Rules.of(level: Level) -> Rules fails LevelError {
+pub fn Rules.of(level: Level, skill: Skill = 0) -> Rules fails LevelError {
   claim if succeeds {
-    result.move_limit == level.move_limit and result.color_count == level.colors.size
+    result.move_limit == level.move_limit
+      and result.color_count == level.colors.size
+      and result.skill == skill
   }
 
   drawing = Drawing.parse(level.shape)
@@ -48,6 +57,7 @@ pub fn Rules.of(level: Level) -> Rules fails LevelError {
     color_count: level.colors.size,
     move_limit: u64(level.move_limit),
     targets,
+    skill,
   }
 }
 

@@ -7,8 +7,6 @@ import ./layout { Layout, Swap }
 // Swaps of two neighbors. Each is named by its left cell in `across`, or its lower cell in `up`.
 pub data Swaps { across: Cells, up: Cells }
 
-pub const no_swaps = Swaps { across: 0, up: 0 }
-
 // A swap that's been chosen and not yet found. Its first cell is `rank` from the end of `among`,
 // and `pattern` has its two cells as if that one were bit 0.
 pub data Choice { among: Cells, rank: u64, pattern: Cells }
@@ -50,6 +48,11 @@ pub inline fn Swaps.count(self) -> u64 {
 }
 
 pub inline fn Swaps.is_empty(self) -> Bool { @across | @up == 0 }
+
+// An `if` that chose between whole sets wouldn't become vector instructions.
+pub inline fn Swaps.only_if(self, is_kept: Bool) -> Swaps {
+  Swaps { across: if is_kept { @across } else { 0 }, up: if is_kept { @up } else { 0 } }
+}
 
 pub inline fn Swaps.with_all(self, other: Swaps) -> Swaps {
   Swaps { across: @across | other.across, up: @up | other.up }
