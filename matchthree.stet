@@ -22,8 +22,12 @@ pub type Skill = rules.Skill
 
 // Plays a seed's first games on all cores, and reports how often and how quickly they were won. The
 // answer is the same on every machine.
-pub fn estimate(level: Level, games: GameCount, seed: Int) -> Estimate fails LevelError {
-  estimates.by_playing(Rules.of(level), games, seed)
+//
+// `skill` is the chance in 100 that a move is aimed at the goals, and not picked from all the legal
+// swaps.
+pub fn estimate(level: Level, games: GameCount, seed: Int, skill: Skill = 0) -> Estimate
+    fails LevelError {
+  estimates.by_playing(Rules.of(level, skill), games, seed)
 }
 
 // Plays `count` of a seed's games, from number `first` on, and returns how each ended. A game's

@@ -217,3 +217,79 @@ test "any other fault is reported before jelly that's out of reach" {
   expect "{LevelError.missing_color(:white)}"
     == "a goal asks for white gems, which the level doesn't have"
 }
+
+const open_board = Level {
+  shape: "........\n".repeat(8),
+  colors: [:red, :orange, :yellow, :green, :blue],
+  move_limit: 20,
+  goals: [:collect(:red, 30)],
+}
+
+const jelly_and_red = Level {
+  ..jelly_level("jjjjj/jjjjj/jj#jj/jjjjj/jjjjj"),
+  move_limit: 15,
+  goals: [:clear_jelly, :collect(:red, 15)],
+}
+
+fn one_move_for(gems: Int) -> Level {
+  Level { ..jelly_level("...../".repeat(5)), move_limit: 1, goals: [:clear_gems(gems)] }
+}
+
+fn at_skill(level: Level, skill: Skill) -> Estimate { estimate(level, 20_000, 1, skill) }
+
+// Says whether the rate is within 1.5 points of this true chance.
+fn is_near(report: Estimate, percent: F64) -> Bool {
+  (100.0 * report.win_rate() - percent).abs() <= 1.5
+}
+
+test "two levels can change places when the player aims" {
+  (red, gems) = (open_board, Level { ..open_board, goals: [:clear_gems(146)] })
+  (casual_red, casual_gems) = (at_skill(red, 0), at_skill(gems, 0))
+  expect casual_red.wins == 5257 and casual_gems.wins == 3770
+  expect estimate(red, 20_000, 1) == casual_red
+  expect casual_gems.compared_with(casual_red) == :harder
+
+  expect is_near(at_skill(red, 50), 42.0) and is_near(at_skill(gems, 50), 47.0)
+
+  (careful_red, careful_gems) = (at_skill(red, 100), at_skill(gems, 100))
+  expect is_near(careful_red, 48.8) and is_near(careful_gems, 66.2)
+  expect careful_gems.compared_with(careful_red) == :easier
+}
+
+test "a player can aim at jelly and a color at once" {
+  expect at_skill(jelly_and_red, 0).wins == 3508
+  expect is_near(at_skill(jelly_and_red, 50), 41.7) and is_near(at_skill(jelly_and_red, 100), 60.6)
+}
+
+test "with skill too, an estimate counts the games that `play` gives, however they're grouped" {
+  outcomes = play(jelly_and_red, 20_000, 1, skill: 50)
+  expect play(jelly_and_red, 7, 1, first: 1000, skill: 50) == outcomes[1000..1007]
+  expect at_skill(jelly_and_red, 50).wins == outcomes.count(ended => ended.is_won)
+}
+
+test "skill counts from the first move" {
+  level = one_move_for(5)
+  expect at_skill(level, 0).wins == 9775
+  expect is_near(at_skill(level, 25), 54.6) and is_near(at_skill(level, 100), 72.2)
+}
+
+test "an estimate gives its skill, and shows it if it's above 0" {
+  (certain, hopeless) = (at_skill(one_move_for(3), 60), at_skill(one_move_for(5000), 60))
+  expect "{certain}" == "won 20000 of 20000 (100.00% ± 0.03%) at skill 60, in 1.0 moves on average"
+  expect "{hopeless}" == "won 0 of 20000 (0.00% ± 0.03%) at skill 60"
+  expect certain.skill == 60 and hopeless.skill == 60
+  expect "{at_skill(one_move_for(5000), 0)}" == "won 0 of 20000 (0.00% ± 0.03%)"
+  expect "{at_skill(one_move_for(5000), 1)}" == "won 0 of 20000 (0.00% ± 0.03%) at skill 1"
+}
+
+test "skill doesn't bring jelly within reach" {
+  expect at_skill(jelly_level("j###/...."), 100) fails :unreachable_jelly(1, 1)
+  expect play(jelly_level("j###/...."), 1, 1, skill: 100) fails :unreachable_jelly(1, 1)
+  expect "{LevelError.unreachable_jelly(1, 1)}"
+    == "no run can ever reach the jelly at line 1, column 1"
+}
+
+test "a skill is from 0 to 100" {
+  expect Skill.of(-1) is none and Skill.of(101) is none
+  expect Skill.of(0) == 0 and Skill.of(100) == 100
+}

@@ -5,7 +5,7 @@ import parallel
 import ./confidence { Interval, Sample }
 import ./outcome { Outcome }
 import ./results { Results }
-import ./rules { Rules }
+import ./rules { Rules, Skill }
 import ./series { Series }
 import ./tally { Tally }
 
@@ -20,12 +20,15 @@ pub type Estimate {
   pub readonly wins_by_moves: List<Size>,
   // How many times, in all the games, a move left no legal move and the board was dealt again.
   pub readonly reshuffles: Size,
+  // The skill that the games were played at.
+  pub readonly skill: Skill,
 } where 1 <= games and wins <= games
 
 pub type Comparison = harder | easier | too_close_to_call
 
 pub fn by_playing(rules: Rules, games: GameCount, seed: Int) -> Estimate {
   claim is_estimate_of(result, Series { seed, first: 0, count: games }, rules)
+  claim result.skill == rules.skill
 
   batches = batches_of(games, seed)
   var parts = List.filled(batches.size, Results.new(0, keeps_outcomes: false))
@@ -61,6 +64,7 @@ pub fn by_playing(rules: Rules, games: GameCount, seed: Int) -> Estimate {
     wins: total.wins(),
     wins_by_moves: total.wins_by_moves,
     reshuffles: total.reshuffles,
+    skill: rules.skill,
   }
 }
 
@@ -122,7 +126,8 @@ pub fn Estimate.median_moves(self) -> Int? {
   none
 }
 
-// Says whether this level is harder than another, which means that it's won less often.
+// Says whether this level is harder than another, which means that it's won less often. It goes
+// by the win rates alone, so estimate both at the same skill.
 pub fn Estimate.compared_with(self, other: Estimate) -> Comparison {
   if @sample().is_clearly_below(other.sample()) { return :harder }
   if other.sample().is_clearly_below(@sample()) { :easier } else { :too_close_to_call }
@@ -136,7 +141,8 @@ Estimate is Shown {
     rate = (@win_rate() * 10_000.0).round() / 10_000.0
     reach = max(@margin_of_error(), confidence.reach(@interval(), rate))
     margin = (reach * 10_000.0).ceil() / 10_000.0
-    won = "won {@wins} of {@games} ({percent(rate)} ± {percent(margin)})"
+    var won = "won {@wins} of {@games} ({percent(rate)} ± {percent(margin)})"
+    if @skill > 0 { won.add(" at skill {@skill}") }
     mean = @mean_moves() else return won
     "{won}, in {mean.to_fixed(1)} moves on average"
   }

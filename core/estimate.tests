@@ -1,5 +1,5 @@
 fn of_wins(games: Size, take wins_by_moves: List<Size>) -> Estimate {
-  Estimate { games, wins: wins_by_moves.sum(), wins_by_moves, reshuffles: 0 }
+  Estimate { games, wins: wins_by_moves.sum(), wins_by_moves, reshuffles: 0, skill: 0 }
 }
 
 test "the mean and the median are of the wins alone" {
@@ -56,6 +56,12 @@ test "a level is only called harder or easier if the gap is beyond chance" {
   expect of_wins(20_000, [0, 9820]).compared_with(half) == :too_close_to_call
   expect half.compared_with(half) == :too_close_to_call
   expect of_wins(1, []).compared_with(half) == :too_close_to_call
+}
+
+test "a comparison ignores the skills" {
+  (casual, careful) =
+    (of_wins(20_000, [0, 10_000]), Estimate { ..of_wins(20_000, [0, 10_000]), skill: 100 })
+  expect casual.compared_with(careful) == :too_close_to_call
 }
 
 fn expect_split_in_order(games: GameCount) {
