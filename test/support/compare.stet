@@ -1,5 +1,5 @@
 // Compares the package with the plain version at full size, and prints how long each took.
-import matchthree { Color, Estimate, Goal, Level, Outcome }
+import matchthree { Color, Estimate, Goal, Level, Outcome, Skill }
 import parallel
 import ./levels { random_level }
 import ./plain
@@ -26,7 +26,7 @@ fn main() {
   if took > 5s { panic("twenty thousand games should take seconds at most") }
 
   plain_start = Clock.monotonic()
-  expected = compare(small, 20_000, 1)
+  expected = compare(small, 20_000, 1, skill: 0)
   Console.print("the plain version took {Clock.monotonic() - plain_start}")
   check_counts(estimate, expected)
 
@@ -34,41 +34,72 @@ fn main() {
   check_counts(matchthree.estimate(small, 200_001, 2), matchthree.play(small, 200_001, 2))
 
   for colors in 3..=8 {
-    // The largest board, for a long game.
-    largest = Level {
-      shape: "jjjjjjjj\n".repeat(8),
-      colors: copy Color.all[..colors],
-      move_limit: 150,
-      goals: [:clear_jelly, :clear_gems(500)],
-    }
+    for skill in [0, 40, 100] { compare_levels(colors, skill) }
+    check_speed(colors)
+  }
+}
 
-    _ = compare(largest, 50, 1)
-    for seed in 0..100 { _ = compare(random_level(seed, colors), 21, seed) }
+fn largest_level(colors: Int) -> Level {
+  Level {
+    shape: "jjjjjjjj\n".repeat(8),
+    colors: copy Color.all[..colors],
+    move_limit: 150,
+    goals: [:clear_jelly, :clear_gems(500)],
+  }
+}
 
-    // These have more games than the pool has places, and an estimate plays them its own way.
-    for seed in 100..120 { compare_with_estimate(random_level(seed, colors), 700, seed) }
-    goals = largest.colors.map(color => Goal.collect(color, 2)) + [Goal.clear_gems(25)]
-    var odd = Level { ..largest, move_limit: 10, goals }
-    for shape in odd_shapes {
-      odd.shape = shape
-      compare_with_estimate(odd, 700, 1)
-    }
+fn compare_levels(colors: Int, skill: Skill) {
+  largest = largest_level(colors)
+  _ = compare(largest, 50, 1, skill)
+  for seed in 0..100 { _ = compare(random_level(seed, colors), 21, seed, skill) }
+
+  // These have more games than the pool has places, and an estimate plays them its own way.
+  for seed in 100..120 {
+    compare_with_estimate(random_level(seed, colors), 700, seed, skill)
+  }
+
+  goals = largest.colors.map(color => Goal.collect(color, 2)) + [Goal.clear_gems(25)]
+  var odd = Level { ..largest, move_limit: 10, goals }
+  for shape in odd_shapes {
+    odd.shape = shape
+    compare_with_estimate(odd, 700, 1, skill)
+  }
+}
+
+// This is the most work that 30 moves can take: each is aimed at every goal, and none is spared by
+// a win. The best of three runs is judged, since other tests share the machine.
+fn check_speed(colors: Int) {
+  largest = largest_level(colors)
+  goals = largest.colors.map(color => Goal.collect(color, 1_000_000)) + largest.goals
+  level = Level { ..largest, move_limit: 30, goals }
+  var best = 1h
+  for _ in 0..3 {
+    start = Clock.monotonic()
+    _ = matchthree.estimate(level, 20_000, 1, skill: 100)
+    best = min(best, Clock.monotonic() - start)
+  }
+
+  Console.print("aiming with {colors} colors took {best}")
+  if best > 1s {
+    panic("twenty thousand aimed games should take well under a second")
   }
 }
 
 // Returns the games' outcomes, or panics if the two versions disagree on one.
-fn compare(level: Level, games: Size, seed: Int) -> List<Outcome> {
-  expected = parallel.filled_by(games, game => plain.play(level, seed, game))
-  outcomes = matchthree.play(level, games, seed)
+fn compare(level: Level, games: Size, seed: Int, skill: Skill) -> List<Outcome> {
+  expected = parallel.filled_by(games, game => plain.play(level, seed, game, skill))
+  outcomes = matchthree.play(level, games, seed, skill: skill)
   for game in 0..games {
-    if outcomes[game] != expected[game] { panic("game {game} of seed {seed} differs on {level}") }
+    if outcomes[game] != expected[game] {
+      panic("game {game} of seed {seed} at skill {skill} differs on {level}")
+    }
   }
 
   expected
 }
 
-fn compare_with_estimate(level: Level, games: Size, seed: Int) {
-  check_counts(matchthree.estimate(level, games, seed), compare(level, games, seed))
+fn compare_with_estimate(level: Level, games: Size, seed: Int, skill: Skill) {
+  check_counts(matchthree.estimate(level, games, seed, skill), compare(level, games, seed, skill))
 }
 
 fn check_counts(estimate: Estimate, outcomes: [Outcome]) {
