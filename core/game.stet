@@ -50,7 +50,7 @@ pub inline fn Game.is_over<n>(self, rules: Rules, has_met_goals: Bool) -> Bool {
 
 pub inline fn Game.legal_swaps<n>(self, rules: Rules) -> Swaps { @board.legal_swaps(rules.shape) }
 
-inline fn Game.is_turn<n>(self, rules: Rules, has_met_goals: Bool) -> Bool {
+pub inline fn Game.is_turn<n>(self, rules: Rules, has_met_goals: Bool) -> Bool {
   @is_settled() & (not has_met_goals) & (@moves() != rules.move_limit)
 }
 
@@ -104,7 +104,7 @@ pub inline fn Game.choose<n>(
 }
 
 // Says whether this swap's number is the one that the dice pick from among all of these.
-spec fn is_picked(swap: Swap, options: Swaps, dice: Dice) -> Bool {
+pub spec fn is_picked(swap: Swap, options: Swaps, dice: Dice) -> Bool {
   opaque
 
   options.count_before(swap) == dice.picked(options.count())
@@ -244,18 +244,38 @@ pub spec fn Game.refilled<n>(self, fallen: Falling, rules: Rules) -> Game<n> {
   game
 }
 
-pub spec fn Game.after_move<n>(self, rules: Rules, has_met_goals: Bool) -> Game<n> {
+pub spec fn Game.rolled_to_aim<n>(
+  self,
+  legal: Swaps,
+  rules: Rules,
+  has_met_goals: Bool,
+) -> (Game<n>, Bool) {
+  opaque
+
+  claim result.0 == Game { ..self, dice: result.0.dice }
+  claim if @is_turn(rules, has_met_goals) and not legal.is_empty() and rules.skill != 0 {
+    result.1 == (@dice.picked(100) < rules.skill)
+  } else {
+    result.0 == self and not result.1
+  }
+
+  var game = self
+  aims = game.roll_to_aim(legal, rules, has_met_goals)
+  (game, aims)
+}
+
+pub spec fn Game.after_move<n>(self, options: Swaps, rules: Rules, has_met_goals: Bool) -> Game<n> {
   opaque
 
   claim if not @is_settled() { result == self }
 
-  (game, choice) = @chosen(@legal_swaps(rules), rules, has_met_goals)
+  (game, choice) = @chosen(options, rules, has_met_goals)
   game.swapped(choice.pair(), rules)
 }
 
 pub spec fn Game.chosen<n>(
   self,
-  legal: Swaps,
+  options: Swaps,
   rules: Rules,
   has_met_goals: Bool,
 ) -> (Game<n>, Choice) {
@@ -264,7 +284,7 @@ pub spec fn Game.chosen<n>(
   claim result.0.board == @board and result.0.unsettled == @unsettled
 
   var game = self
-  choice = game.choose(legal, rules, has_met_goals)
+  choice = game.choose(options, rules, has_met_goals)
   (game, choice)
 }
 
@@ -344,31 +364,36 @@ pub proof fn a_fall_is_sound<n>(game: Game<n>, rules: Rules) {
   }
 }
 
-// A game moves exactly if it has settled, isn't over and has a legal swap. Its move is one of
-// those.
-pub proof fn a_move_is_sound<n>(game: Game<n>, rules: Rules, has_met_goals: Bool) {
-  require game.is_sound(rules)
-
+// Given options that are legal, a game moves exactly if it has settled, isn't over and has one. Its
+// move is the one that its dice pick.
+pub proof fn a_pick_is_sound<n>(game: Game<n>, options: Swaps, rules: Rules, has_met_goals: Bool) {
   spec before = game.board.layout()
-  spec after = game.after_move(rules, has_met_goals)
   spec is_turn = game.is_settled() and not game.is_over(rules, has_met_goals)
+
+  require game.is_sound(rules)
+  require every swap: Swap {
+    if is_turn and options.has(swap) { before.is_legal(swap) }
+  }
+
+  spec after = game.after_move(options, rules, has_met_goals)
   claim after.is_sound(rules)
-  claim if is_turn and before.has_a_legal_swap() {
+  claim if is_turn and options.count() != 0 {
     after.moves() == game.moves() + 1
       and not after.is_settled()
       and not after.is_dealing()
+      and after.board.layout().has_runs_at(after.unsettled)
       and any swap: Swap {
-        before.is_legal(swap) and after.board.layout() == before.swapped(swap)
+        options.has(swap)
+          and is_picked(swap, options, game.dice)
+          and after.board.layout() == before.swapped(swap)
       }
   } else {
     after == game
   }
 
   settled_means_at_rest(game, rules)
-  legal = game.legal_swaps(rules)
-  unfold game.after_move(rules, has_met_goals)
-  unfold game.chosen(legal, rules, has_met_goals)
-  (chosen, choice) = game.chosen(legal, rules, has_met_goals)
+  unfold game.after_move(options, rules, has_met_goals)
+  unfold game.chosen(options, rules, has_met_goals)
+  (chosen, choice) = game.chosen(options, rules, has_met_goals)
   unfold chosen.swapped(choice.pair(), rules)
-  if is_turn { swaps.counting_finds_any(legal, before) }
 }

@@ -106,6 +106,10 @@ pub data Searches {
 
 // `aims` is 0 for a game that doesn't aim.
 pub inline fn Searches.new(legal: SwapRows, aims: Row) -> Searches {
+  claim every lane in 0..lane_count {
+    result.get(lane) == Search.new(legal.get(lane), aims[lane] != 0)
+  }
+
   var searches = Searches {}
   for lane in 0..lane_count {
     searches.put(lane, Search.new(legal.get(lane), aims[lane] != 0))
@@ -114,12 +118,25 @@ pub inline fn Searches.new(legal: SwapRows, aims: Row) -> Searches {
   searches
 }
 
-pub inline fn Searches.are_done(self) -> Bool { lanes_where(lane => not @get(lane).is_done()) == 0 }
+pub inline fn Searches.are_done(self) -> Bool {
+  claim result == every lane in 0..lane_count { @get(lane).is_done() }
 
-pub inline fn Searches.next_pairs(self) -> Row { row_of(lane => @get(lane).next_pair()) }
+  lanes_where(lane => not @get(lane).is_done()) == 0
+}
+
+pub inline fn Searches.next_pairs(self) -> Row {
+  claim every lane in 0..lane_count { result[lane] == @get(lane).next_pair() }
+
+  row_of(lane => @get(lane).next_pair())
+}
 
 pub inline fn Searches.record(edit self, worths: Row) {
+  claim every lane in 0..lane_count { @get(lane) == (old self).get(lane).recorded(worths[lane]) }
+
   for lane in 0..lane_count {
+    invariant every done in 0..lane { @get(done) == (old self).get(done).recorded(worths[done]) }
+    invariant every later in lane..lane_count { @get(later) == (old self).get(later) }
+
     var search = @get(lane)
     search.record(worths[lane])
     @put(lane, search)
@@ -146,14 +163,34 @@ pub spec fn Choices.get(self, lane: Lane) -> Choice {
 // Returns a row that's 1 for each game whose next move is aimed, and 0 for the others. Here and
 // below, `wanted` is 0 for a game that has met its goals.
 pub inline fn Lanes.roll_to_aim<n>(edit self, legal: SwapRows, wanted: Row, rules: Rules) -> Row {
+  claim every lane in 0..lane_count {
+    (@get(lane), result[lane] != 0) == (old self).rolled_to_aim(lane, legal, wanted, rules)
+  }
+
   var aims = zeros
   for lane in 0..lane_count {
+    invariant every done in 0..lane {
+      (@get(done), aims[done] != 0) == (old self).rolled_to_aim(done, legal, wanted, rules)
+    }
+
+    invariant every later in lane..lane_count { @get(later) == (old self).get(later) }
+
     var game = @get(lane)
     aims[lane] = if game.roll_to_aim(legal.get(lane), rules, wanted[lane] == 0) { 1 } else { 0 }
     @put(lane, game)
   }
 
   aims
+}
+
+pub spec fn Lanes.rolled_to_aim<n>(
+  self,
+  lane: Lane,
+  legal: SwapRows,
+  wanted: Row,
+  rules: Rules,
+) -> (Game<n>, Bool) {
+  @get(lane).rolled_to_aim(legal.get(lane), rules, wanted[lane] == 0)
 }
 
 // Begins each game's move, with one of its options.

@@ -5,6 +5,7 @@
 // that the next round's moves fill whole rows.
 part proofs/moves, proofs/pool, proofs/sorting
 
+import ./aim { Search }
 import ./board { Board }
 import ./cells { Cells }
 import ./colors { each_color }
@@ -188,6 +189,11 @@ inline fn Pool.choose<n>(edit self, start: RowStart, rules: Rules, edit turn: Tu
     options = @options(start, options, aims, rules)
   }
 
+  prove every lane in 0..lane_count {
+    lanes.get(lane) == @entry(start + lane, rules).rolled(rules).0
+      and options.get(lane) == @entry(start + lane, rules).options(rules)
+  }
+
   choices = lanes.choose(options, wanted, rules)
   store(lanes.dice_low, edit @dice_low, start)
   store(lanes.dice_high, edit @dice_high, start)
@@ -207,9 +213,20 @@ inline fn Pool.options<n>(
   rules: Rules,
 ) -> SwapRows {
   proved require has_room_for<n>(rules)
+  claim every lane in 0..lane_count {
+    result.get(lane)
+      == @finished(Search.new(legal.get(lane), aims[lane] != 0), start + lane, rules).best
+  }
 
   var searches = Searches.new(legal, aims)
+  spec first = searches
   while not searches.are_done() {
+    // Each search is on its way to where it would end alone.
+    invariant every lane in 0..lane_count {
+      @finished(searches.get(lane), start + lane, rules)
+        == @finished(first.get(lane), start + lane, rules)
+    }
+
     searches.record(@worths(start, searches.next_pairs(), rules))
   }
 
@@ -219,10 +236,17 @@ inline fn Pool.options<n>(
 // Returns what swapping these pairs would be worth to a row's games.
 inline fn Pool.worths<n>(self, start: RowStart, pairs: Row, rules: Rules) -> Row {
   proved require has_room_for<n>(rules)
+  claim every lane in 0..lane_count {
+    result[lane] == @entry(start + lane, rules).worth(pairs[lane], rules)
+  }
 
   after = @load(start).swapped(pairs, rules)
   var worths = zeros
   for i, target in rules.targets {
+    invariant every lane in 0..lane_count {
+      worths[lane] == @entry(start + lane, rules).worth_to_first(i, after.get(lane), rules)
+    }
+
     gains = gains_toward(target.kind, load(@wanted[i], start), after)
     worths = row_of(lane => worths[lane] + gains[lane])
   }
@@ -232,6 +256,10 @@ inline fn Pool.worths<n>(self, start: RowStart, pairs: Row, rules: Rules) -> Row
 
 // Returns what the runs of games that have just swapped add to a target.
 inline fn gains_toward<n>(kind: TargetKind, wanted: Row, after: Lanes<n>) -> Row {
+  claim every lane in 0..lane_count {
+    result[lane] == entry.gain(kind, wanted[lane], after.get(lane))
+  }
+
   runs = after.unsettled
   match kind {
     :jelly => row_of(lane => cells.count(runs[lane] & wanted[lane]))

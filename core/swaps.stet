@@ -110,6 +110,14 @@ pub spec fn Swaps.count_before(self, swap: Swap) -> Int {
   }
 }
 
+// Returns the first of the swaps, if there are any.
+pub spec fn Swaps.first_swap(self) -> Swap {
+  opaque
+
+  bit = (if @across != 0 { @across } else { @up }).trailing_zeros()
+  Swap { row: bit / 8, column: bit % 8, is_up: @across == 0 }
+}
+
 pub spec fn Swaps.has(self, swap: Swap) -> Bool {
   has(if swap.is_up { @up } else { @across }, swap.row, swap.column)
 }

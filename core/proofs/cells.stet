@@ -68,3 +68,14 @@ pub proof fn ranks_have_no_gaps(kept: Cells, shape: Cells) {
     }
   } by bits
 }
+
+pub proof fn the_first_is_one_cell(cells: Cells) {
+  require cells != 0
+
+  spec bit = cells.trailing_zeros()
+  claim 0 <= bit < 64 and first(cells) == u64(1) <<% bit by bits
+  claim has(cells, bit / 8, bit % 8) by bits
+  claim every row in 0..8 {
+    every column in 0..8 { has(first(cells), row, column) == (8 * row + column == bit) }
+  } by bits
+}

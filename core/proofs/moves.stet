@@ -4,8 +4,12 @@ part of pool
 spec fn is_in_row(place: Int, start: Int) -> Bool { start <= place < start + lane_count }
 
 spec fn Pool.chosen_at<n>(self, place: Int, rules: Rules) -> (Game<n>, Choice) {
-  @game_at(place)
-    .chosen(@game_at(place).legal_swaps(rules), rules, @entry(place, rules).has_met_goals())
+  whole = @entry(place, rules)
+  whole.rolled(rules).0.chosen(whole.options(rules), rules, whole.has_met_goals())
+}
+
+spec fn Pool.finished<n>(self, search: Search, place: Int, rules: Rules) -> Search {
+  search.finished(@entry(place, rules), rules)
 }
 
 spec fn Turn.choice_at(self, place: Int) -> Choice {

@@ -15,7 +15,7 @@ proof fn a_step_is_sound<n>(solo: Solo<n>, rules: Rules) {
   claim solo.next(rules).entry.game.is_sound(rules)
 
   game.a_fall_is_sound(solo.entry.game, rules)
-  game.a_move_is_sound(solo.entry.game, rules, solo.entry.has_met_goals())
+  entry.a_move_is_sound(solo.entry, rules)
   unfold solo.next(rules)
 }
 
@@ -108,7 +108,7 @@ pub proof fn a_game_moves<n>(solo: Solo<n>, rules: Rules, dice: Dice) {
   claim if after.entry.game.is_settled() { after.entry.is_stalled(rules) }
 
   a_game_goes_on(solo, rules, dice)
-  game.a_move_is_sound(solo.entry.game, rules, solo.entry.has_met_goals())
+  entry.a_move_is_sound(solo.entry, rules)
 }
 
 pub proof fn a_game_is_dealt<n>(solo: Solo<n>, rules: Rules, dice: Dice) {

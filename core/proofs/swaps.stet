@@ -49,3 +49,44 @@ pub proof fn counting_finds_any(legal: Swaps, shown: Layout) {
 
   if legal.count() != 0 { prove shown.is_legal(legal.choice(0, legal.count()).swap()) }
 }
+
+pub proof fn the_first_is_one_swap(swaps: Swaps) {
+  require not swaps.is_empty()
+
+  spec first = swaps.first_swap()
+  claim swaps.has(first)
+  claim every swap: Swap { swaps.first().has(swap) == (swap == first) }
+  claim if first.is_on_board() { swaps.first().cells() == first.pair() }
+
+  among = if swaps.across != 0 { swaps.across } else { swaps.up }
+  cells.the_first_is_one_cell(among)
+  unfold swaps.first_swap()
+  unfold first.pair()
+  bit = among.trailing_zeros()
+  prove 8 * first.row + first.column == bit
+  a_cell_makes_a_pair(bit)
+}
+
+proof fn a_cell_makes_a_pair(bit: Int) {
+  require 0 <= bit < 64
+
+  spec cell = u64(1) <<% bit
+  claim Swaps { across: cell, up: 0 }.cells() == u64(0b11) <<% bit by bits
+  claim Swaps { across: 0, up: cell }.cells() == u64(0x01_01) <<% bit by bits
+}
+
+pub proof fn empty_means_no_swap(swaps: Swaps) {
+  claim swaps.is_empty() == (swaps.count() == 0)
+  claim if swaps.is_empty() {
+    every swap: Swap { not swaps.has(swap) }
+  } else {
+    swaps.has(swaps.first_swap())
+  }
+
+  if not swaps.is_empty() { the_first_is_one_swap(swaps) }
+}
+
+pub proof fn sets_combine(a: Swaps, b: Swaps, swap: Swap) {
+  claim a.with_all(b).has(swap) == (a.has(swap) or b.has(swap))
+  claim a.without(b).has(swap) == (a.has(swap) and not b.has(swap))
+}
