@@ -65,7 +65,6 @@ pub proof fn a_search_finds_the_best<n>(legal: Swaps, entry: Entry<n>, rules: Ru
   }
 
   start = Search.new(legal, true)
-  prove start.is_right_so_far(legal, entry, rules)
   a_search_stays_right(start, legal, entry, rules)
   end = start.finished(entry, rules)
   swaps.empty_means_no_swap(end.untried)

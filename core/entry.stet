@@ -208,6 +208,5 @@ pub proof fn a_move_is_sound<n>(entry: Entry<n>, rules: Rules) {
   }
 
   if is_turn { the_options_are_right(entry, rules) }
-  prove rolled.is_sound(rules)
   game.a_pick_is_sound(rolled, entry.options(rules), rules, entry.has_met_goals())
 }

@@ -134,9 +134,6 @@ pub inline fn Searches.record(edit self, worths: Row) {
   claim every lane in 0..lane_count { @get(lane) == (old self).get(lane).recorded(worths[lane]) }
 
   for lane in 0..lane_count {
-    invariant every done in 0..lane { @get(done) == (old self).get(done).recorded(worths[done]) }
-    invariant every later in lane..lane_count { @get(later) == (old self).get(later) }
-
     var search = @get(lane)
     search.record(worths[lane])
     @put(lane, search)

@@ -42,21 +42,14 @@ proof fn a_try_is_right<n>(search: Search, legal: Swaps, entry: Entry<n>, rules:
   spec worth = entry.worth(search.next_pair(), rules)
   claim search.recorded(worth).is_right_so_far(legal, entry, rules)
 
-  first = search.untried.first_swap()
   swaps.the_first_is_one_swap(search.untried)
   unfold search.is_right_so_far(legal, entry, rules)
-  prove search.is_right_about(first, legal, entry.worth(first.pair(), rules))
-  prove worth == entry.worth(first.pair(), rules)
   after = search.recorded(worth)
   prove every swap: Swap {
     after.is_right_about(swap, legal, entry.worth(swap.pair(), rules))
   } by {
     a_try_moves_one_swap(search, worth, swap)
   }
-
-  a_try_moves_one_swap(search, worth, first)
-  swaps.empty_means_no_swap(after.best)
-  prove after.worth == 0 or not after.best.is_empty()
 }
 
 proof fn a_try_moves_one_swap(search: Search, worth: u64, swap: Swap) {
@@ -72,6 +65,4 @@ proof fn a_try_moves_one_swap(search: Search, worth: u64, swap: Swap) {
   tried = search.untried.first()
   swaps.the_first_is_one_swap(search.untried)
   swaps.sets_combine(search.untried, tried, swap)
-  swaps.sets_combine(search.best, tried, swap)
-  unfold search.recorded(worth)
 }

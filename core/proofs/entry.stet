@@ -6,9 +6,6 @@ proof fn a_try_marks_its_runs<n>(game: Game<n>, swap: Swap, rules: Rules) {
   spec tried = game.swapped(swap.pair(), rules)
   claim tried.board.layout() == game.board.layout().swapped(swap)
   claim tried.board.layout().has_runs_at(tried.unsettled)
-
-  board.legal_swap_makes_a_run(game.board, rules.shape, swap)
-  unfold game.swapped(swap.pair(), rules)
 }
 
 proof fn gains_are_scored<n>(game: Game<n>, kind: TargetKind, wanted: u64) {
@@ -17,5 +14,4 @@ proof fn gains_are_scored<n>(game: Game<n>, kind: TargetKind, wanted: u64) {
 
   layout.runs_are_gems(game.board.layout(), game.unsettled)
   prove game.scored() == game.unsettled
-  prove wanted & ~(wanted & ~game.unsettled) == game.unsettled & wanted
 }

@@ -60,8 +60,6 @@ pub proof fn the_first_is_one_swap(swaps: Swaps) {
 
   among = if swaps.across != 0 { swaps.across } else { swaps.up }
   cells.the_first_is_one_cell(among)
-  unfold swaps.first_swap()
-  unfold first.pair()
   bit = among.trailing_zeros()
   prove 8 * first.row + first.column == bit
   a_cell_makes_a_pair(bit)
