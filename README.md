@@ -1,5 +1,5 @@
 # matchthree
-A Stet package that estimates how hard a match-three level is. It plays thousands of games of random legal moves, and reports how often they're won, the margin of error, and how many moves the wins took.
+A Stet package that estimates how hard a match-three level is. It plays thousands of games of legal moves, picked at random or aimed at the goals, and reports how often they're won, the margin of error, and how many moves the wins took.
 
 Add it to a program with `stet add PATH/TO/THIS/FOLDER games/matchthree`, and then:
 
@@ -33,11 +33,28 @@ with one move less, it's harder
 ```
 demo/main.stet compares three levels. Build and run it with `stet build demo/main.stet -o tmp/demo && tmp/demo`.
 
+## Skill
+A player who ignores the goals can rank two levels backward. So both calls take a `skill`, a whole number from 0 to 100, which is the chance in 100 that each move is aimed at the goals. It's 0 if it's left out. To see how the level above treats a casual player and a careful one:
+
+```stet
+for skill in [0, 50, 100] {
+  Console.print("{matchthree.estimate(level, games: 20_000, seed: 1, skill: skill)}")
+}
+```
+```text
+won 10865 of 20000 (54.33% ± 0.70%), in 11.5 moves on average
+won 12623 of 20000 (63.12% ± 0.68%) at skill 50, in 11.1 moves on average
+won 13704 of 20000 (68.52% ± 0.65%) at skill 100, in 10.8 moves on average
+```
+**Compare levels at the same skill,** since `compared_with` goes by the win rates alone.
+
+Any other skill is the caller's mistake, like estimating no games, and panics before a game is played. Check a number from outside with `Skill.of(n)`.
+
 ## Calls
 | Call | What it gives |
 |-|-|
-| `estimate(level, games, seed)` | An Estimate of the seed's first `games` games, played on all cores |
-| `play(level, count, seed, first)` | Each game's Outcome (`is_won`, `moves`, `reshuffles` and the last board, `gems`), from game number `first` on, played on one core |
+| `estimate(level, games, seed, skill)` | An Estimate of the seed's first `games` games, played on all cores |
+| `play(level, count, seed, first, skill)` | Each game's Outcome (`is_won`, `moves`, `reshuffles` and the last board, `gems`), from game number `first` on, played on one core |
 
 Both fail with a LevelError, which prints what's wrong, if the level isn't valid. That includes a level that has to clear jelly which no run can reach. It fails with `:unreachable_jelly(line, column)`, counted from 1 at the top left, before any game is played.
 
@@ -48,14 +65,16 @@ Both fail with a LevelError, which prints what's wrong, if the level isn't valid
 | `wins_by_moves` | A list whose item `m` is the number of wins that took `m` moves |
 | `mean_moves()`, `median_moves()` | The same in one number, or none if no game was won |
 | `reshuffles` | How often, in all the games, a move left no legal move |
+| `skill` | The skill that the games were played at |
 | `compared_with(other)` | `:harder`, `:easier` or `:too_close_to_call`, by the win rates |
 
-A random player is worse than a person, so use the rate to rank levels, and not to predict how often people will win.
+Even at skill 100 the player doesn't plan ahead as a person does, so use the rate to rank levels, and not to predict how often people will win.
 
 ## The game
 - **The shape** is at most 8 by 8. `.` is a cell, `j` is a cell with jelly, and `#` is a hole. Gems fall through holes, but runs and swaps don't cross them.
 - **The colors** are three or more of `:red`, `:orange`, `:yellow`, `:green`, `:blue`, `:purple`, `:white` and `:black`.
-- **A move** swaps two neighbors to make a run of three or more in a row or a column. It's picked evenly from all the legal ones. There are no special gems.
+- **A move** swaps two neighbors to make a run of three or more in a row or a column. It's picked evenly from all the legal ones, or if it's aimed, from those of the greatest worth, even if that's 0. There are no special gems.
+- **A swap's worth** comes from the gems that are in a run just after it, before anything falls. Each goal adds the number of them that it counts, but no more than it still needs, and a jelly goal adds those whose cells still have jelly. Of two like goals, only the larger counts.
 - **A cascade** clears all runs at once, drops the gems above, and fills the empty cells with evenly random colors, until no run is left.
 - **The goals** are `:clear_gems(n)` of any colors, `:collect(color, n)` and `:clear_jelly`, which needs a gem cleared from each `j`. A game is won if all are met once a move has settled, even its last move.
 - **The deal** fills the board and lets it settle, which counts toward no goal. If no legal move remains, then or later, the board is dealt again, and that costs no move.
@@ -64,7 +83,7 @@ A random player is worse than a person, so use the rate to rank levels, and not 
 ## Speed
 A board is held as one 64-bit word for each color. Within a step, those are merged into the two or three binary digits of the colors, so that finding runs and dropping gems shift fewer words.
 
-Each core keeps a pool of 120 games, which run eight at a time in the lanes of a vector, each with its own random numbers. Every step of a cascade also sorts the pool, so that only the games that have settled look for a move. A game that ends hands its place to the next.
+Each core keeps a pool of 120 games, which run eight at a time in the lanes of a vector, each with its own random numbers. Every step of a cascade also sorts the pool, so that only the games that have settled look for a move. A game that ends hands its place to the next. Games that aim try their legal swaps side by side too, one swap each at a time.
 
 These times are from a 2.1 GHz Xeon with four cores, when it's otherwise quiet.
 
@@ -72,29 +91,33 @@ These times are from a 2.1 GHz Xeon with four cores, when it's otherwise quiet.
 |-|-|-|
 | The 20,000 games above, which take the plain version 400 ms | 1.5 ms | 4.6 ms |
 | 200 levels of 6 by 6 to 8 by 8, with 20,000 games each | 0.4 s | 1.4 s |
+| 20,000 games of 30 moves on a full 8 by 8 board with five colors, at skill 0 | 3 ms | 13 ms |
+| The same at skill 100 | 12 ms | 34 ms |
 
 The second is bench/main.stet, which needs under 2 MB. Run it with `stet build bench/main.stet -o tmp/bench && tmp/bench`. Time grows with the moves that are played. A game that isn't won plays all of its moves.
 
 ## What's proved, and what's tested
-The proofs hold for every shape, seed and number of games, with 3 to 8 colors. proved.stet states the laws of the two calls, and core/layout.stet has the rules of the game, a cell at a time.
+The proofs hold for every shape, seed, skill and number of games, with 3 to 8 colors. proved.stet states the laws of the two calls, and core/layout.stet has the rules of the game, a cell at a time.
 
 Proved of one game, at every step from its deal to its end:
 - **Runs.** The shifts and masks find exactly the gems that are in a line of three alike. No run wraps around an edge or crosses a hole. That holds on any board with at most one gem to a cell, and no deal, swap, fall or refill ever puts two gems in a cell, a gem in a hole, or a color that the level lacks.
 - **Settling.** A game moves or ends only on a full board with no run. It ends exactly when it has settled and is won or out of moves. It never passes the move limit, and is never lost with moves to spare.
 - **Goals.** Each step of a cascade counts just the gems that are in a run, or for a color's goal, those of that color. Nothing counts from a deal until the next move. That the counts start from the level's goals is only tested.
-- **Moves.** The shifts find every legal swap, and no other. A move is one of them, and trades its two gems and nothing else. Each legal swap has exactly one number that chooses it, and a game makes the swap whose number its dice pick. That the dice give those numbers evenly is only tested.
+- **Moves.** The shifts find every legal swap, and no other. A move is one of them, and trades its two gems and nothing else. Each swap that a move is picked from has exactly one number that chooses it, and a game makes the swap whose number its dice pick. That the dice give those numbers evenly is only tested.
+- **Aiming.** A move is aimed exactly if its dice pick, from 0 to 99, a number below the skill, and at skill 0 they aren't rolled for that. An aimed move is picked from all the legal swaps that no legal swap is worth more than, and any other from all the legal swaps. A swap is judged by just the runs that it makes, and what a move's runs are worth to a goal is what clearing them takes off it. That like goals are merged into the larger is only tested.
 - **Falling.** The gems that aren't cleared keep their column and their order, and fill its lowest cells. None is lost or made on the way, and a refill only adds gems to empty cells.
 
 Proved of the pool and the batches:
 - **Grouping.** Each game ends as it does if the package's own steps play it alone (core/solo.stet), so grouping changes no outcome. Sorting the pool, and starting or removing a game, keep every game whole, with its own dice and goals. That those steps match the plain version is only tested.
-- **Counting.** Each game is played and recorded once. An estimate's `games`, `wins`, `wins_by_moves` and `reshuffles` count exactly the outcomes that `play` gives for that seed, and no win takes more moves than the limit.
+- **Counting.** Each game is played and recorded once. An estimate's `games`, `wins`, `wins_by_moves` and `reshuffles` count exactly the outcomes that `play` gives for that seed and skill, and no win takes more moves than the limit.
 
 Only tested:
-- Every game ends exactly as it does in the plain version (test/support/plain.stet). test/vectors.sh checks that on the real vector instructions, with and without AVX-512, for over 125,000 games on about 750 levels.
+- Every game ends exactly as it does in the plain version (test/support/plain.stet). test/vectors.sh checks that on the real vector instructions, with and without AVX-512, for over 340,000 games on about 750 levels, at skills 0, 40 and 100. It also checks that 20,000 aimed games of 30 moves take under a second.
+- At skill 0, a few levels are won exactly as often as they were before there was a skill. test/skill.sh checks that a skill of -1 or 101 is stopped.
 - Finding runs and dropping gems use vector instructions. test/shifts.sh reads the machine code for each number of colors, with AVX-512 and with AVX2. It's skipped unless it runs on x86-64 Linux with objdump.
 - Reading a level's shape and goals, and which levels are refused.
 - Jelly is refused exactly where no game could clear it. test/jelly.sh checks, on about 10,000 shapes, that a game clears all the jelly that's accepted, and that a game of the plain version clears none that's refused. slow/jelly.sh, which takes minutes, adds every shape of 3 by 8 that has a row with no cell beside it.
-- The random numbers, and the evenness of the colors and the moves.
+- The random numbers, and the evenness of the colors and the moves, and that moves are aimed as often as the skill says.
 - The statistics, against published values and exact binomial chances, and that a printed margin holds the whole interval.
 
 The proofs are about calls that return. Cascades and deals end by chance, so there's no proof that they do. Indexes and sums that aren't proved safe are checked at run time, and so is that the pool has room for a level's goals.
