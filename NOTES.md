@@ -1,7 +1,10 @@
 # Notes
 
 ## Open questions
-None.
+1. Is it right to combine two estimates that share a seed? They share that seed's first games, so
+   adding them up would count those twice and shrink the margin, against rules 6 and 7. For now they're
+   combined, and each game counts once: 1,000 and 20,000 games of seed 1 give the 20,000. The other
+   way to keep those rules is to refuse them.
 
 ## Rules that must always hold
 1. At every skill, a game depends only on the level, the skill, the seed and its number. It ends
@@ -11,7 +14,8 @@ None.
 3. A game makes its next move only after its cascades have settled.
 4. Every move is legal: it swaps two neighbors and makes a run. No legal move is overlooked.
 5. Falling gems keep their column and their order, and none is lost or made on the way.
-6. The report counts every game once, and no win takes more moves than the limit.
+6. The report counts every game once, even one that's in both of two estimates that were combined, and
+   no win takes more moves than the limit.
 7. The margin of error never claims more certainty than the games give, even if none or all are won.
 8. A level is refused for its jelly exactly when no game on its shape, however long or lucky, could
    clear that jelly.
@@ -19,6 +23,9 @@ None.
 10. An aimed move is legal, and no legal swap is worth more. Every swap that ties with it is as likely
     to be picked.
 11. At skill 0, every seed gives the same games as it did before there was a skill, and as fast.
+12. Combining estimates plays no games, and leaves the two as they were.
+13. It makes no difference which of two estimates is combined with the other.
+14. Only estimates of the same level at the same skill are combined.
 
 ## Other rules
 - A shape is refused if its lines differ in length, or if no swap on it could ever make a run.
@@ -54,3 +61,8 @@ None.
 - An estimate gives its skill, and prints it after the margin if it's above 0. Comparing two estimates
   goes by their win rates alone, whatever their skills.
 - At any skill, 20,000 games of 30 moves on a full 8 by 8 board take well under a second.
+- Levels are the same if their shapes, colors, move limits and goals are equal as they're written, in
+  the same order. So a line break at the end of a shape makes another level.
+- If both the levels and the skills of two estimates differ, the error names the levels.
+- Two estimates are `==` if their games, wins, wins by moves, reshuffles and skills are, whatever their
+  levels and seeds. An estimate can't be the key of a Map or a Set.
