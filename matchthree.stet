@@ -27,7 +27,7 @@ pub type Skill = rules.Skill
 // swaps.
 pub fn estimate(level: Level, games: GameCount, seed: Int, skill: Skill = 0) -> Estimate
     fails LevelError {
-  estimates.by_playing(Rules.of(level, skill), games, seed)
+  estimates.by_playing(level, Rules.of(level, skill), games, seed)
 }
 
 // Plays `count` of a seed's games, from number `first` on, and returns how each ended. A game's

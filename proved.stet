@@ -71,7 +71,7 @@ pub proof fn an_estimate_counts_each_game_once(
   }
 
   if Rules.of(level, skill) returns rules {
-    if estimates.by_playing(rules, games, seed) returns report {
+    if estimates.by_playing(level, rules, games, seed) returns report {
       if play(level, games, seed, 0, skill) returns outcomes {
         estimates.only_these_are_counted(
           report,
@@ -90,7 +90,7 @@ pub proof fn no_win_passes_the_limit(level: Level, games: GameCount, seed: Int, 
   }
 
   if Rules.of(level, skill) returns rules {
-    if estimates.by_playing(rules, games, seed) returns report {
+    if estimates.by_playing(level, rules, games, seed) returns report {
       estimates.wins_keep_the_limit(report, Series { seed, first: 0, count: games }, rules)
     }
   }

@@ -3,6 +3,7 @@ part proofs/estimate
 
 import parallel
 import ./confidence { Interval, Sample }
+import ./level { Level }
 import ./outcome { Outcome }
 import ./results { Results }
 import ./rules { Rules, Skill }
@@ -22,11 +23,26 @@ pub type Estimate {
   pub readonly reshuffles: Size,
   // The skill that the games were played at.
   pub readonly skill: Skill,
+  level: Level,
+  // For each seed that was played, the tally of its first games. The counts above are their total.
+  tallies: Map<Int, Tally>,
 } where 1 <= games and wins <= games
+
+// Estimates are equal if they report the same, whichever levels and seeds they came from.
+Estimate is Equal {
+  fn equals(self, other: Self) -> Bool {
+    @games == other.games
+      and @wins == other.wins
+      and @wins_by_moves == other.wins_by_moves
+      and @reshuffles == other.reshuffles
+      and @skill == other.skill
+  }
+}
 
 pub type Comparison = harder | easier | too_close_to_call
 
-pub fn by_playing(rules: Rules, games: GameCount, seed: Int) -> Estimate {
+// `rules` are those of `level`.
+pub fn by_playing(level: Level, rules: Rules, games: GameCount, seed: Int) -> Estimate {
   claim is_estimate_of(result, Series { seed, first: 0, count: games }, rules)
   claim result.skill == rules.skill
 
@@ -65,6 +81,8 @@ pub fn by_playing(rules: Rules, games: GameCount, seed: Int) -> Estimate {
     wins_by_moves: total.wins_by_moves,
     reshuffles: total.reshuffles,
     skill: rules.skill,
+    level,
+    tallies: Map.of_pairs([(seed, total)]),
   }
 }
 

@@ -1,5 +1,21 @@
+const strip = Level {
+  shape: "....",
+  colors: [:red, :green, :blue],
+  move_limit: 8,
+  goals: [:clear_gems(4)],
+}
+
+// This has no tallies, so it can't be combined.
 fn of_wins(games: Size, take wins_by_moves: List<Size>) -> Estimate {
-  Estimate { games, wins: wins_by_moves.sum(), wins_by_moves, reshuffles: 0, skill: 0 }
+  Estimate {
+    games,
+    wins: wins_by_moves.sum(),
+    wins_by_moves,
+    reshuffles: 0,
+    skill: 0,
+    level: strip,
+    tallies: Map(),
+  }
 }
 
 test "the mean and the median are of the wins alone" {
@@ -62,6 +78,19 @@ test "a comparison ignores the skills" {
   (casual, careful) =
     (of_wins(20_000, [0, 10_000]), Estimate { ..of_wins(20_000, [0, 10_000]), skill: 100 })
   expect casual.compared_with(careful) == :too_close_to_call
+}
+
+test "estimates that report anything differently aren't equal" {
+  report = of_wins(10, [0, 2, 1])
+  expect report != of_wins(11, [0, 2, 1]) and report != of_wins(10, [0, 1, 2])
+  expect report != Estimate { ..report, reshuffles: 1 }
+    and report != Estimate { ..report, skill: 1 }
+}
+
+test "an estimate remembers its level, and its games by their seed" {
+  report = by_playing(strip, Rules.of(strip), 100, seed: 7)
+  expect report.level == strip and report.tallies.keys() == [7]
+  expect report.tallies[7].games == 100 and report.tallies[7].wins_by_moves == report.wins_by_moves
 }
 
 fn expect_split_in_order(games: GameCount) {
