@@ -10,6 +10,7 @@ import ./core/rules { Rules }
 import ./core/series { Series }
 
 pub type Color = levels.Color
+pub type CombineError = estimates.CombineError
 pub type Comparison = estimates.Comparison
 pub type Estimate = estimates.Estimate
 pub type GameCount = estimates.GameCount

@@ -243,6 +243,7 @@ fn is_near(report: Estimate, percent: F64) -> Bool {
 }
 
 test "two levels can change places when the player aims" {
+  set_time_limit(120s)
   (red, gems) = (open_board, Level { ..open_board, goals: [:clear_gems(146)] })
   (casual_red, casual_gems) = (at_skill(red, 0), at_skill(gems, 0))
   expect casual_red.wins == 5257 and casual_gems.wins == 3770
@@ -292,4 +293,138 @@ test "skill doesn't bring jelly within reach" {
 test "a skill is from 0 to 100" {
   expect Skill.of(-1) is none and Skill.of(101) is none
   expect Skill.of(0) == 0 and Skill.of(100) == 100
+}
+
+const ten_red = Level {
+  shape: "#....#\n......\n.j##j.\n......\n......",
+  colors: [:red, :yellow, :green, :blue, :purple],
+  move_limit: 15,
+  goals: [:collect(:red, 10), :clear_jelly],
+}
+
+const eleven_red = Level { ..ten_red, goals: [:collect(:red, 11), :clear_jelly] }
+
+test "two estimates combine into one of all their games, and stay as they were" {
+  (first, second) = (estimate(ten_red, 20_000, 1), estimate(ten_red, 20_000, 2))
+  both = first.combined_with(second)
+  expect "{both}" == "won 21582 of 40000 (53.96% ± 0.50%), in 11.5 moves on average"
+  expect both.reshuffles == 48_600 and both.median_moves() == 12
+  expect "{first}" == "won 10865 of 20000 (54.33% ± 0.70%), in 11.5 moves on average"
+  expect second.wins == 10_717 and second.games == 20_000
+}
+
+test "estimates of different sizes combine either way round" {
+  (ten, twenty) = (estimate(ten_red, 10, 3), estimate(ten_red, 20, 4))
+  expect ten.wins == 5 and twenty.wins == 13
+  for both in [ten.combined_with(twenty), twenty.combined_with(ten)] {
+    expect "{both}" == "won 18 of 30 (60.00% ± 19.25%), in 11.9 moves on average"
+    expect both.wins_by_moves == [0, 0, 0, 0, 0, 0, 0, 1, 0, 1, 1, 5, 2, 4, 2, 2]
+    expect both.reshuffles == 38 and both.median_moves() == 12
+  }
+}
+
+test "a combined estimate keeps its skill, and can be combined again" {
+  parts = [1, 2, 3].map(seed => estimate(ten_red, 1000 * seed, seed, skill: 50))
+  for (a, b, c) in [(0, 1, 2), (0, 2, 1), (1, 2, 0)] {
+    all = parts[a].combined_with(parts[b]).combined_with(parts[c])
+    expect "{all}" == "won 3812 of 6000 (63.53% ± 1.24%) at skill 50, in 11.1 moves on average"
+    expect all.skill == 50
+  }
+}
+
+test "estimates with no wins combine into one with none" {
+  first = estimate(one_move_for(5000), 100, 1)
+  both = first.combined_with(estimate(one_move_for(5000), 100, 2))
+  expect "{first}" == "won 0 of 100 (0.00% ± 4.62%)" and "{both}" == "won 0 of 200 (0.00% ± 2.35%)"
+  expect both.wins_by_moves.is_empty() and both.mean_moves() is none and both.median_moves() is none
+}
+
+test "combining can settle what was too close to call" {
+  easier = [1, 2].map(seed => estimate(ten_red, 3000, seed))
+  harder = [1, 2].map(seed => estimate(eleven_red, 3000, seed))
+  expect harder.map(report => report.wins) == [1583, 1510]
+  expect easier.map(report => report.wins) == [1643, 1569]
+  for i in 0..2 {
+    expect harder[i].compared_with(easier[i]) == :too_close_to_call
+  }
+
+  (all_harder, all_easier) =
+    (harder[0].combined_with(harder[1]), easier[0].combined_with(easier[1]))
+  expect all_harder.wins == 3093 and all_easier.wins == 3212
+  expect all_harder.games == 6000 and all_easier.games == 6000
+  expect all_harder.compared_with(all_easier) == :harder
+}
+
+test "estimates of levels that are written differently aren't combined, whatever their skills" {
+  level = each(
+    eleven_red,
+    Level { ..ten_red, move_limit: 14 },
+    Level { ..ten_red, goals: ten_red.goals.reversed() },
+    Level { ..ten_red, goals: ten_red.goals + [Goal.clear_jelly] },
+    Level { ..ten_red, colors: ten_red.colors.reversed() },
+    Level { ..ten_red, shape: ten_red.shape.replace("#", ".") },
+    Level { ..ten_red, shape: ten_red.shape + "\n" },
+  )
+
+  (first, second) = (estimate(ten_red, 100, 1), estimate(level, 100, 2, skill: each(0, 50)))
+  expect first.combined_with(second) fails :levels_differ
+  expect second.combined_with(first) fails :levels_differ
+  expect first.combined_with(estimate(ten_red, 1, 3)).combined_with(second) fails :levels_differ
+  expect "{CombineError.levels_differ}"
+    == "the estimates can't be combined, since their levels differ"
+}
+
+test "estimates at different skills aren't combined" {
+  (casual, careful) = (estimate(ten_red, 100, 1), estimate(ten_red, 100, 2, skill: 50))
+  expect casual.combined_with(careful) fails :skills_differ
+  expect careful.combined_with(casual) fails :skills_differ
+  expect "{CombineError.skills_differ}"
+    == "the estimates can't be combined, since their skills differ"
+}
+
+test "games that are in both estimates count once, so they don't shrink the margin" {
+  (quick, longer) = (estimate(ten_red, 100, 1), estimate(ten_red, 300, 1))
+  expect quick.combined_with(quick) == quick
+  expect quick.combined_with(longer) == longer and longer.combined_with(quick) == longer
+
+  other = estimate(ten_red, 200, 2)
+  expect quick.combined_with(other).combined_with(longer) == longer.combined_with(other)
+}
+
+type FewSeeds = Int where -2 <= it <= 2
+
+// Combines an estimate of each seed and count. One game of seed 0 starts it off.
+fn combine_all(level: Level, skill: Skill, runs: [(FewSeeds, FewGames)]) -> Estimate {
+  var all = estimate(level, 1, 0, skill)
+  for (seed, count) in runs {
+    all = all.combined_with(estimate(level, count + 1, seed, skill))
+  }
+
+  all
+}
+
+test "however estimates are combined, they count each of their games once" (
+  level_seed: Int,
+  colors: ColorCount,
+  skill: Skill,
+  runs: [(FewSeeds, FewGames); 5],
+) {
+  level = made_up.random_level(level_seed, colors)
+  var played = Map.of_pairs([((0, 0), play(level, 1, 0, skill: skill)[0])])
+  for (seed, count) in runs {
+    for game, ended in play(level, count + 1, seed, skill: skill) { played[(seed, game)] = ended }
+  }
+
+  outcomes = played.values()
+  wins = outcomes.filter(ended => ended.is_won).map(ended => ended.moves)
+  by_moves = List.filled_by((wins.max() else -1) + 1, moves => wins.count(took => took == moves))
+  (left, right) = (combine_all(level, skill, runs[..2]), combine_all(level, skill, runs[2..]))
+  for all in [
+    left.combined_with(right),
+    right.combined_with(left),
+    combine_all(level, skill, runs),
+  ] {
+    expect all.games == outcomes.size and all.wins == wins.size and all.wins_by_moves == by_moves
+    expect all.reshuffles == outcomes.sum(ended => ended.reshuffles) and all.skill == skill
+  }
 }

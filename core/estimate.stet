@@ -1,4 +1,4 @@
-// Plays a level's games on all cores, and reports on them.
+// Plays a level's games on all cores, reports on them, and combines those reports.
 part proofs/estimate
 
 import parallel
@@ -41,6 +41,17 @@ Estimate is Equal {
 
 pub type Comparison = harder | easier | too_close_to_call
 
+pub type CombineError = levels_differ | skills_differ
+
+CombineError is Shown {
+  fn text(self) -> Text {
+    match self {
+      :levels_differ => "the estimates can't be combined, since their levels differ"
+      :skills_differ => "the estimates can't be combined, since their skills differ"
+    }
+  }
+}
+
 // `rules` are those of `level`.
 pub fn by_playing(level: Level, rules: Rules, games: GameCount, seed: Int) -> Estimate {
   claim is_estimate_of(result, Series { seed, first: 0, count: games }, rules)
@@ -75,14 +86,35 @@ pub fn by_playing(level: Level, rules: Rules, games: GameCount, seed: Int) -> Es
   }
 
   prove total.counts(History { outcomes: all }.outcomes)
+  of_tallies(level, rules.skill, Map.of_pairs([(seed, total)]))
+}
+
+// Returns one estimate of the games that the two were made from, and plays none. A game that's in
+// both counts once, so only another seed, or more games of a seed, tells anything new.
+pub fn Estimate.combined_with(self, other: Estimate) -> Estimate fails CombineError {
+  if @level != other.level { fail :levels_differ }
+  if @skill != other.skill { fail :skills_differ }
+
+  // Both start from a seed's first game, so the one with more of its games has all of the other's.
+  var tallies = copy @tallies
+  for seed, tally in other.tallies {
+    if tally.games > (tallies.get(seed)?.games else 0) { tallies[seed] = tally }
+  }
+
+  of_tallies(@level, @skill, tallies)
+}
+
+fn of_tallies(level: Level, skill: Skill, take tallies: Map<Int, Tally>) -> Estimate {
+  var total = Tally.new()
+  for _, tally in tallies { total.merge(tally) }
   Estimate {
     games: total.games,
     wins: total.wins(),
     wins_by_moves: total.wins_by_moves,
     reshuffles: total.reshuffles,
-    skill: rules.skill,
+    skill,
     level,
-    tallies: Map.of_pairs([(seed, total)]),
+    tallies,
   }
 }
 

@@ -103,3 +103,16 @@ fn expect_split_in_order(games: GameCount) {
 test "the batches cover all the games, and none is empty" (games: GameCount) {
   expect_split_in_order(each(games, games % 500_000 + 1, 1, 20_000, 1 << 56))
 }
+
+test "estimates of more games than could ever be played are combined at once" {
+  var tally = Tally.new()
+  tally.record(Outcome { is_won: true, moves: 2 })
+  for _ in 0..55 { tally.merge(copy tally) }
+
+  first = of_tallies(strip, 0, Map.of_pairs([(1, tally)]))
+  both = first.combined_with(of_tallies(strip, 0, Map.of_pairs([(2, tally)])))
+  expect both.games == 1 << 56
+    and both.wins_by_moves == [0, 0, 1 << 56]
+    and both.median_moves() == 2
+  expect both.combined_with(both) == both
+}
