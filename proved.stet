@@ -1,7 +1,6 @@
-// The laws that the package's two calls keep, for every level, seed and skill. Nothing here is
-// built.
-import ./matchthree { GameCount, Level, Skill, estimate, play }
-import ./core/estimate as estimates
+// The laws that the package's calls keep, for every level, seed and skill. Nothing here is built.
+import ./matchthree { Estimate, GameCount, Level, Skill, estimate, play }
+import ./core/estimate as estimates { counts_each_game_once }
 import ./core/rules { Rules }
 import ./core/series { Series }
 import ./core/solo { is_fair }
@@ -92,6 +91,48 @@ pub proof fn no_win_passes_the_limit(level: Level, games: GameCount, seed: Int, 
   if Rules.of(level, skill) returns rules {
     if estimates.by_playing(level, rules, games, seed) returns report {
       estimates.wins_keep_the_limit(report, Series { seed, first: 0, count: games }, rules)
+    }
+  }
+}
+
+pub proof fn an_estimate_has_the_games_of_its_seed(
+  level: Level,
+  games: GameCount,
+  seed: Int,
+  skill: Skill,
+) {
+  claim if Rules.of(level, skill) returns rules {
+    if estimate(level, games, seed, skill) returns report {
+      counts_each_game_once(report, rules) and every other: Int {
+        report.games_of(other) == if other == seed { games } else { 0 }
+      }
+    }
+  }
+}
+
+// By the law above, this holds of estimates that were played, and so of any that are combined from
+// them. No game is lost, and none counts twice, which would shrink the margin of error.
+pub proof fn combining_counts_each_game_once(a: Estimate, b: Estimate, rules: Rules) {
+  require counts_each_game_once(a, rules), counts_each_game_once(b, rules)
+  claim if a.combined_with(b) returns both {
+    counts_each_game_once(both, rules) and every seed: Int {
+      both.games_of(seed) == max(a.games_of(seed), b.games_of(seed))
+    }
+  }
+}
+
+pub proof fn just_the_same_level_and_skill_combine(
+  a: Level,
+  b: Level,
+  games: (GameCount, GameCount),
+  seeds: (Int, Int),
+  skills: (Skill, Skill),
+) {
+  claim if estimate(a, games.0, seeds.0, skills.0) returns of_a {
+    if estimate(b, games.1, seeds.1, skills.1) returns of_b {
+      (if of_a.combined_with(of_b) returns _ { a == b and skills.0 == skills.1 })
+        and (if of_a.combined_with(of_b) fails :levels_differ { a != b })
+        and (if of_a.combined_with(of_b) fails :skills_differ { a == b and skills.0 != skills.1 })
     }
   }
 }

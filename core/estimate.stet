@@ -55,7 +55,11 @@ CombineError is Shown {
 // `rules` are those of `level`.
 pub fn by_playing(level: Level, rules: Rules, games: GameCount, seed: Int) -> Estimate {
   claim is_estimate_of(result, Series { seed, first: 0, count: games }, rules)
-  claim result.skill == rules.skill
+  claim result.skill == rules.skill and result.level == level
+  claim counts_each_game_once(result, rules)
+  claim every other: Int {
+    result.games_of(other) == if other == seed { games } else { 0 }
+  }
 
   batches = batches_of(games, seed)
   var parts = List.filled(batches.size, Results.new(0, keeps_outcomes: false))
@@ -92,6 +96,25 @@ pub fn by_playing(level: Level, rules: Rules, games: GameCount, seed: Int) -> Es
 // Returns one estimate of the games that the two were made from, and plays none. A game that's in
 // both counts once, so only another seed, or more games of a seed, tells anything new.
 pub fn Estimate.combined_with(self, other: Estimate) -> Estimate fails CombineError {
+  claim Series.play never called
+  claim (fails :levels_differ) == (@level != other.level)
+  claim (fails :skills_differ) == (@level == other.level and @skill != other.skill)
+  claim if succeeds {
+    result.level == @level and result.skill == @skill and result.adds_up()
+  }
+
+  claim if succeeds {
+    every seed: Int {
+      result.games_of(seed) == max(@games_of(seed), other.games_of(seed))
+    }
+  }
+
+  claim if succeeds {
+    every seed, tally in result.tallies {
+      @tallies.get(seed) == tally or other.tallies.get(seed) == tally
+    }
+  }
+
   if @level != other.level { fail :levels_differ }
   if @skill != other.skill { fail :skills_differ }
 
@@ -105,8 +128,17 @@ pub fn Estimate.combined_with(self, other: Estimate) -> Estimate fails CombineEr
 }
 
 fn of_tallies(level: Level, skill: Skill, take tallies: Map<Int, Tally>) -> Estimate {
+  claim result.level == level and result.skill == skill and identical(result.tallies, tallies)
+  claim result.adds_up()
+
   var total = Tally.new()
-  for _, tally in tallies { total.merge(tally) }
+  parts = tallies.values()
+  for i, part in parts {
+    invariant total.is_total_of(parts[..i])
+
+    total.merge(part)
+  }
+
   Estimate {
     games: total.games,
     wins: total.wins(),
@@ -215,5 +247,32 @@ pub spec fn Estimate.counts(self, outcomes: [Outcome]) -> Bool {
     and @reshuffles == outcomes.sum(outcome => outcome.reshuffles)
     and every moves: Size {
       (@wins_by_moves.get(moves) else 0) == outcomes.count(outcome => outcome.is_won_in(moves))
+    }
+}
+
+// Returns how many of a seed's first games the estimate was made from.
+pub spec fn Estimate.games_of(self, seed: Int) -> Int { @tallies.get(seed)?.games else 0 }
+
+// Says whether the estimate counts each of those games once, as it ends if it's played alone, and
+// counts nothing else.
+pub spec fn counts_each_game_once(estimate: Estimate, rules: Rules) -> Bool {
+  estimate.adds_up()
+    and every seed, tally in estimate.tallies { is_of_first_games(tally, seed, rules) }
+}
+
+spec fn is_of_first_games(tally: Tally, seed: Int, rules: Rules) -> Bool {
+  any history: History {
+    Series { seed, first: 0, count: tally.games }.has_outcomes(history.outcomes, rules)
+      and tally.counts(history.outcomes)
+  }
+}
+
+spec fn Estimate.adds_up(self) -> Bool {
+  tallies = @tallies.values()
+  @games == tallies.sum(tally => tally.games)
+    and @wins == tallies.sum(tally => tally.wins_by_moves.sum())
+    and @reshuffles == tallies.sum(tally => tally.reshuffles)
+    and every moves: Size {
+      (@wins_by_moves.get(moves) else 0) == tallies.sum(tally => tally.wins_in(moves))
     }
 }

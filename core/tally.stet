@@ -67,6 +67,13 @@ pub spec fn Tally.is_sum_of(self, a: Tally, b: Tally) -> Bool {
     and every moves: Size { @wins_in(moves) == a.wins_in(moves) + b.wins_in(moves) }
 }
 
+pub spec fn Tally.is_total_of(self, parts: [Tally]) -> Bool {
+  @games == parts.sum(part => part.games)
+    and @reshuffles == parts.sum(part => part.reshuffles)
+    and @wins_by_moves.sum() == parts.sum(part => part.wins_by_moves.sum())
+    and every moves: Size { @wins_in(moves) == parts.sum(part => part.wins_in(moves)) }
+}
+
 // Says whether the tally has the wins and the reshuffles of these games, and no others.
 pub spec fn Tally.counts(self, outcomes: [Outcome]) -> Bool {
   opaque
