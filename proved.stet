@@ -136,3 +136,26 @@ pub proof fn just_the_same_level_and_skill_combine(
     }
   }
 }
+
+pub proof fn the_order_of_combining_changes_no_count(a: Estimate, b: Estimate, rules: Rules) {
+  require counts_each_game_once(a, rules), counts_each_game_once(b, rules)
+  claim if a.combined_with(b) returns ab {
+    if b.combined_with(a) returns ba {
+      ab.games == ba.games
+        and ab.wins == ba.wins
+        and ab.reshuffles == ba.reshuffles
+        and ab.skill == ba.skill
+        and every moves: Size {
+          (ab.wins_by_moves.get(moves) else 0) == (ba.wins_by_moves.get(moves) else 0)
+        }
+    }
+  }
+
+  if a.combined_with(b) returns ab {
+    if b.combined_with(a) returns ba {
+      combining_counts_each_game_once(a, b, rules)
+      combining_counts_each_game_once(b, a, rules)
+      estimates.the_games_decide_the_counts(ab, ba, rules)
+    }
+  }
+}

@@ -261,7 +261,7 @@ pub spec fn counts_each_game_once(estimate: Estimate, rules: Rules) -> Bool {
 }
 
 spec fn is_of_first_games(tally: Tally, seed: Int, rules: Rules) -> Bool {
-  any history: History {
+  tally.games >= 1 and any history: History {
     Series { seed, first: 0, count: tally.games }.has_outcomes(history.outcomes, rules)
       and tally.counts(history.outcomes)
   }

@@ -29,3 +29,89 @@ pub proof fn wins_keep_the_limit(report: Estimate, games: Series, rules: Rules) 
     series.outcomes_are_fair(games, history.outcomes, rules)
   }
 }
+
+// Two estimates of the same games report the same, in whatever order they hold their seeds.
+pub proof fn the_games_decide_the_counts(a: Estimate, b: Estimate, rules: Rules) {
+  require counts_each_game_once(a, rules), counts_each_game_once(b, rules)
+  require every seed: Int { a.games_of(seed) == b.games_of(seed) }
+  claim a.games == b.games and a.wins == b.wins and a.reshuffles == b.reshuffles
+  claim every moves: Size {
+    (a.wins_by_moves.get(moves) else 0) == (b.wins_by_moves.get(moves) else 0)
+  }
+
+  counts_no_more(a, b, rules)
+  counts_no_more(b, a, rules)
+}
+
+proof fn counts_no_more(a: Estimate, b: Estimate, rules: Rules) {
+  require counts_each_game_once(a, rules), counts_each_game_once(b, rules)
+  require every seed: Int { a.games_of(seed) == b.games_of(seed) }
+  claim a.games <= b.games and a.wins <= b.wins and a.reshuffles <= b.reshuffles
+  claim every moves: Size {
+    (a.wins_by_moves.get(moves) else 0) <= (b.wins_by_moves.get(moves) else 0)
+  } by {
+    sums_no_more(a.tallies, b.tallies, tally => tally.wins_in(moves))
+  }
+
+  prove every seed, tally in a.tallies {
+    b.tallies.has(seed) and agree(tally, b.tallies[seed])
+  } by {
+    first_games_agree(tally, b.tallies[seed], seed, rules)
+  }
+
+  sums_no_more(a.tallies, b.tallies, tally => tally.games)
+  sums_no_more(a.tallies, b.tallies, tally => tally.wins_by_moves.sum())
+  sums_no_more(a.tallies, b.tallies, tally => tally.reshuffles)
+}
+
+spec fn agree(a: Tally, b: Tally) -> Bool {
+  a.games == b.games
+    and a.reshuffles == b.reshuffles
+    and a.wins_by_moves.sum() == b.wins_by_moves.sum()
+    and every moves: Size { a.wins_in(moves) == b.wins_in(moves) }
+}
+
+proof fn first_games_agree(a: Tally, b: Tally, seed: Int, rules: Rules) {
+  require is_of_first_games(a, seed, rules), is_of_first_games(b, seed, rules), a.games == b.games
+  claim agree(a, b)
+
+  games = Series { seed, first: 0, count: a.games }
+  prove every x: History {
+    every y: History {
+      if games.has_outcomes(x.outcomes, rules) and games.has_outcomes(y.outcomes, rules) {
+        x.outcomes == y.outcomes
+      }
+    }
+  } by {
+    series.outcomes_agree(games, x.outcomes, games, y.outcomes, rules)
+  }
+}
+
+proof fn sums_no_more(a: Map<Int, Tally>, b: Map<Int, Tally>, count: fn(Tally) -> Int) {
+  require every seed, tally in a { b.has(seed) and count(tally) == count(b[seed]) }
+  require every _, tally in b { count(tally) >= 0 }
+  claim a.values().sum(count) <= b.values().sum(count)
+
+  entries_sum_no_more(a.entry_list(), b.entry_list(), count)
+}
+
+// Each of `a`'s entries is matched with a different one of `b`'s.
+proof fn entries_sum_no_more(
+  a: [MapEntry<Int, Tally>],
+  b: [MapEntry<Int, Tally>],
+  count: fn(Tally) -> Int,
+) {
+  require a.all_distinct(entry => entry.key), every y in b { count(y.value) >= 0 }
+  require every x in a {
+    any y in b { y.key == x.key and count(y.value) == count(x.value) }
+  }
+
+  claim a.sum(entry => count(entry.value)) <= b.sum(entry => count(entry.value))
+  decreases a.size
+
+  if a.last() is some(x) {
+    if b.find_where(y => y.key == x.key and count(y.value) == count(x.value)) is some(at) {
+      entries_sum_no_more(a[..a.size - 1], b[..at] + b[at + 1..], count)
+    }
+  }
+}
