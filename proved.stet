@@ -152,10 +152,6 @@ pub proof fn the_order_of_combining_changes_no_count(a: Estimate, b: Estimate, r
   }
 
   if a.combined_with(b) returns ab {
-    if b.combined_with(a) returns ba {
-      combining_counts_each_game_once(a, b, rules)
-      combining_counts_each_game_once(b, a, rules)
-      estimates.the_games_decide_the_counts(ab, ba, rules)
-    }
+    if b.combined_with(a) returns ba { estimates.the_games_decide_the_counts(ab, ba, rules) }
   }
 }
