@@ -50,6 +50,23 @@ won 13704 of 20000 (68.52% ± 0.65%) at skill 100, in 10.8 moves on average
 
 Any other skill is the caller's mistake, like estimating no games, and panics before a game is played. Check a number from outside with `Skill.of(n)`.
 
+## Combining estimates
+Two estimates of the same level at the same skill can be combined into one of all their games. It prints and compares like any other, and can be combined again:
+
+```stet
+first = matchthree.estimate(level, games: 20_000, seed: 1)
+second = matchthree.estimate(level, games: 20_000, seed: 2)
+Console.print("{first.combined_with(second)}")
+```
+```text
+won 21582 of 40000 (53.96% ± 0.50%), in 11.5 moves on average
+```
+**Give each estimate its own seed.** A seed always gives the same games, and a game that's in both estimates counts once. So combining 1,000 games of seed 1 with 20,000 of seed 1 just gives the 20,000.
+
+The levels' shapes, colors, move limits and goals have to be equal as they're written, in the same order. If they aren't, it fails with the CombineError `:levels_differ`, and otherwise, if the skills aren't equal, with `:skills_differ`. Both print why.
+
+Combining plays no games. Its time grows with the number of seeds and not of games, from microseconds for two seeds to about a millisecond for 10,000.
+
 ## Calls
 | Call | What it gives |
 |-|-|
@@ -67,6 +84,7 @@ Both fail with a LevelError, which prints what's wrong, if the level isn't valid
 | `reshuffles` | How often, in all the games, a move left no legal move |
 | `skill` | The skill that the games were played at |
 | `compared_with(other)` | `:harder`, `:easier` or `:too_close_to_call`, by the win rates |
+| `combined_with(other)` | One Estimate of the games of both, or a CombineError. The two stay as they were |
 
 Even at skill 100 the player doesn't plan ahead as a person does, so use the rate to rank levels, and not to predict how often people will win.
 
@@ -97,7 +115,7 @@ These times are from a 2.1 GHz Xeon with four cores, when it's otherwise quiet.
 The second is bench/main.stet, which needs under 2 MB. Run it with `stet build bench/main.stet -o tmp/bench && tmp/bench`. Time grows with the moves that are played. A game that isn't won plays all of its moves.
 
 ## What's proved, and what's tested
-The proofs hold for every shape, seed, skill and number of games, with 3 to 8 colors. proved.stet states the laws of the two calls, and core/layout.stet has the rules of the game, a cell at a time.
+The proofs hold for every shape, seed, skill and number of games, with 3 to 8 colors. proved.stet states the laws of the calls, and core/layout.stet has the rules of the game, a cell at a time.
 
 Proved of one game, at every step from its deal to its end:
 - **Runs.** The shifts and masks find exactly the gems that are in a line of three alike. No run wraps around an edge or crosses a hole. That holds on any board with at most one gem to a cell, and no deal, swap, fall or refill ever puts two gems in a cell, a gem in a hole, or a color that the level lacks.
@@ -110,6 +128,11 @@ Proved of one game, at every step from its deal to its end:
 Proved of the pool and the batches:
 - **Grouping.** Each game ends as it does if the package's own steps play it alone (core/solo.stet), so grouping changes no outcome. Sorting the pool, and starting or removing a game, keep every game whole, with its own dice and goals. That those steps match the plain version is only tested.
 - **Counting.** Each game is played and recorded once. An estimate's `games`, `wins`, `wins_by_moves` and `reshuffles` count exactly the outcomes that `play` gives for that seed and skill, and no win takes more moves than the limit.
+
+Proved of combining:
+- **Counting.** For each seed, a combined estimate has the games of whichever of the two has more of them. Its `games`, `wins`, `wins_by_moves` and `reshuffles` count each of those games once, and nothing else, however often it has been combined. No game is played to do so.
+- **Order.** Those counts and the skill are the same whichever estimate comes first. That `wins_by_moves` ends at the longest win is only tested.
+- **Refusing.** It fails with `:levels_differ` exactly if the levels differ, and with `:skills_differ` exactly if only the skills do.
 
 Only tested:
 - Every game ends exactly as it does in the plain version (test/support/plain.stet). test/vectors.sh checks that on the real vector instructions, with and without AVX-512, for over 340,000 games on about 750 levels, at skills 0, 40 and 100. It also checks that 20,000 aimed games of 30 moves take under a second.
