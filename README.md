@@ -115,32 +115,36 @@ These times are from a 2.1 GHz Xeon with four cores, when it's otherwise quiet.
 The second is bench/main.stet, which needs under 2 MB. Run it with `stet build bench/main.stet -o tmp/bench && tmp/bench`. Time grows with the moves that are played. A game that isn't won plays all of its moves.
 
 ## What's proved, and what's tested
-The proofs hold for every shape, seed, skill and number of games, with 3 to 8 colors. proved.stet states the laws of the calls, and core/layout.stet has the rules of the game, a cell at a time.
+The proofs hold for every shape, seed, skill and number of games, with 3 to 8 colors. They cover playing games and counting them. Reading a level's shape and goals, the fairness of the random numbers, and the statistics, such as the margin of error, are only tested.
 
-Proved of one game, at every step from its deal to its end:
-- **Runs.** The shifts and masks find exactly the gems that are in a line of three alike. No run wraps around an edge or crosses a hole. That holds on any board with at most one gem to a cell, and no deal, swap, fall or refill ever puts two gems in a cell, a gem in a hole, or a color that the level lacks.
-- **Settling.** A game moves or ends only on a full board with no run. It ends exactly when it has settled and is won or out of moves. It never passes the move limit, and is never lost with moves to spare.
-- **Goals.** Each step of a cascade counts just the gems that are in a run, or for a color's goal, those of that color. Nothing counts from a deal until the next move. That the counts start from the level's goals is only tested.
-- **Moves.** The shifts find every legal swap, and no other. A move is one of them, and trades its two gems and nothing else. Each swap that a move is picked from has exactly one number that chooses it, and a game makes the swap whose number its dice pick. That the dice give those numbers evenly is only tested.
-- **Aiming.** A move is aimed exactly if its dice pick, from 0 to 99, a number below the skill, and at skill 0 they aren't rolled for that. An aimed move is picked from all the legal swaps that no legal swap is worth more than, and any other from all the legal swaps. A swap is judged by just the runs that it makes, and what a move's runs are worth to a goal is what clearing them takes off it. That like goals are merged into the larger is only tested.
-- **Falling.** The gems that aren't cleared keep their column and their order, and fill its lowest cells. None is lost or made on the way, and a refill only adds gems to empty cells.
+Proved of every game, from its deal to its end:
+- **The board.** No cell ever has two gems, no hole has one, and no gem has a color that the level lacks.
+- **Runs.** Every line of three alike is found, and nothing else. No run wraps around an edge or crosses a hole.
+- **Settling.** A game moves or ends only on a full board with no run. It ends as soon as it has settled and is won or out of moves, and never passes the move limit.
+- **Goals.** A cascade counts just the gems that it clears, and for a color's goal, just those of that color. What a deal clears counts for nothing.
+- **Moves.** Every legal swap is found, and no other. A move is one of them, and trades its two gems and nothing else.
+- **Aiming.** A move is aimed exactly if a random number from 0 to 99 is below the skill. An aimed move is picked from all the legal swaps of the greatest worth, and any other move from all the legal swaps. A swap's worth is what clearing its runs would take off the goals.
+- **Picking.** If the random numbers are fair, each swap that a move is picked from is as likely as the others.
+- **Falling.** The gems that aren't cleared keep their column and their order, and fill its lowest cells. None is lost or made on the way, and new gems go only in empty cells.
 
-Proved of the pool and the batches:
-- **Grouping.** Each game ends as it does if the package's own steps play it alone (core/solo.stet), so grouping changes no outcome. Sorting the pool, and starting or removing a game, keep every game whole, with its own dice and goals. That those steps match the plain version is only tested.
-- **Counting.** Each game is played and recorded once. An estimate's `games`, `wins`, `wins_by_moves` and `reshuffles` count exactly the outcomes that `play` gives for that seed and skill, and no win takes more moves than the limit.
+Proved of playing and estimating:
+- **Grouping.** A game ends the same whether the package plays it alone or among others. That it also ends as in the plain version is only tested.
+- **Counting.** An estimate's `games`, `wins`, `wins_by_moves` and `reshuffles` count each game that `play` gives for that seed and skill, exactly once. No win takes more moves than the limit.
 
 Proved of combining:
-- **Counting.** For each seed, a combined estimate has the games of whichever of the two has more of them. Its `games`, `wins`, `wins_by_moves` and `reshuffles` count each of those games once, and nothing else, however often it has been combined. No game is played to do so.
-- **Order.** Those counts and the skill are the same whichever estimate comes first. That `wins_by_moves` ends at the longest win is only tested.
+- **No game is lost or counted twice.** Those four counts take in each game of either estimate once, and nothing else, however often estimates are combined. No game is played to do so.
+- **Order.** Those counts and the skill are the same whichever estimate comes first.
 - **Refusing.** It fails with `:levels_differ` exactly if the levels differ, and with `:skills_differ` exactly if only the skills do.
 
+proved.stet states the laws of the calls, and core/layout.stet has the rules of the game, a cell at a time.
+
 Only tested:
-- Every game ends exactly as it does in the plain version (test/support/plain.stet). test/vectors.sh checks that on the real vector instructions, with and without AVX-512, for over 340,000 games on about 750 levels, at skills 0, 40 and 100. It also checks that 20,000 aimed games of 30 moves take under a second.
-- At skill 0, a few levels are won exactly as often as they were before there was a skill. test/skill.sh checks that a skill of -1 or 101 is stopped.
-- Finding runs and dropping gems use vector instructions. test/shifts.sh reads the machine code for each number of colors, with AVX-512 and with AVX2. It's skipped unless it runs on x86-64 Linux with objdump.
-- Reading a level's shape and goals, and which levels are refused.
-- Jelly is refused exactly where no game could clear it. test/jelly.sh checks, on about 10,000 shapes, that a game clears all the jelly that's accepted, and that a game of the plain version clears none that's refused. slow/jelly.sh, which takes minutes, adds every shape of 3 by 8 that has a row with no cell beside it.
-- The random numbers, and the evenness of the colors and the moves, and that moves are aimed as often as the skill says.
-- The statistics, against published values and exact binomial chances, and that a printed margin holds the whole interval.
+- **Reading a level.** The games get the shape and the goals that were written, the larger of two like goals counts, and the right levels are refused.
+- **Unreachable jelly.** It's refused exactly where no game could clear it. test/jelly.sh checks, on about 10,000 shapes, that a game clears all the jelly that's accepted, and that a game of the plain version clears none that's refused. slow/jelly.sh, which takes minutes, adds every shape of 3 by 8 that has a row with no cell beside it.
+- **The random numbers.** Colors and moves come evenly, moves are aimed as often as the skill says, and another seed gives other games. The margin of error relies on the games being independent, which isn't proved.
+- **The statistics,** of played and combined estimates alike. That's the win rate, margin of error, interval, mean and median moves, and `compared_with`. The interval is checked against published values and exact binomial chances. A printed margin holds the whole interval, and `wins_by_moves` ends at the longest win.
+- **The plain version.** Every game ends exactly as it does in test/support/plain.stet, which plays alone and checks cell by cell. test/vectors.sh checks that on the real vector instructions, with and without AVX-512, for over 340,000 games on about 750 levels, at skills 0, 40 and 100.
+- **Skill.** At skill 0, a few levels are won exactly as often as they were before there was a skill. test/skill.sh checks that a skill of -1 or 101 is stopped.
+- **Speed.** test/vectors.sh checks that 20,000 aimed games of 30 moves take under a second. test/shifts.sh checks that finding runs and dropping gems use vector instructions, by reading the machine code for each number of colors, with AVX-512 and with AVX2. It's skipped unless it runs on x86-64 Linux with objdump.
 
 The proofs are about calls that return. Cascades and deals end by chance, so there's no proof that they do. Indexes and sums that aren't proved safe are checked at run time, and so is that the pool has room for a level's goals.
