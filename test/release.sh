@@ -18,3 +18,5 @@ diff - "$work/printed" <<END
 won 25252 of 40000 (63.13% ± 0.48%) at skill 50, in 11.1 moves on average
 5 wins in 10 games
 END
+
+sh test/support/release.sh <test/support/every_call.stet

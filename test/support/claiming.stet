@@ -1,0 +1,32 @@
+// A user's program whose claims rest on the package's. slow/release.sh releases it.
+import matchthree { Estimate, GameCount, Level, Outcome, Skill }
+
+const level = Level {
+  shape: "#....#\n......\n.j##j.\n......\n......",
+  colors: [:red, :yellow, :green, :blue, :purple],
+  move_limit: 15,
+  goals: [:collect(:red, 10), :clear_jelly],
+}
+
+fn main() {
+  Console.print("{of_two_seeds(20_000, skill: 50)}")
+  Console.print("{first_games(10).count(ended => ended.is_won)} wins in 10 games")
+}
+
+fn of_two_seeds(games: GameCount, skill: Skill) -> Estimate {
+  claim if succeeds { result.skill == skill }
+
+  of_seed(games, 1, skill).combined_with(of_seed(games, 2, skill))
+}
+
+fn of_seed(games: GameCount, seed: Int, skill: Skill) -> Estimate {
+  claim if succeeds { result.games == games }
+
+  matchthree.estimate(level, games, seed, skill)
+}
+
+fn first_games(count: Size) -> List<Outcome> {
+  claim if succeeds { result.size == count }
+
+  matchthree.play(level, count, seed: 3)
+}
