@@ -3,6 +3,9 @@
 // Games don't wait for each other. In each round, those that have settled make a move, and then
 // they all take one step of a cascade. That step also sorts them, with the settled ones first, so
 // that the next round's moves fill whole rows.
+//
+// A function with a `proved require` is `internal`, here and in results.stet. If it were `pub`,
+// the release of every program that adds the package would spend minutes proving its callers again.
 part proofs/moves, proofs/pool, proofs/sorting
 
 import ./aim { Search }
@@ -69,7 +72,13 @@ pub inline fn Pool.grow<n>(edit self) -> Place {
 }
 
 // Puts a new game in this place.
-pub inline fn Pool.start<n>(edit self, place: Place, rules: Rules, dice: Dice, position: Size) {
+internal inline fn Pool.start<n>(
+  edit self,
+  place: Place,
+  rules: Rules,
+  dice: Dice,
+  position: Size,
+) {
   proved require has_room_for<n>(rules)
   claim @entry(place, rules) == Entry<n>.new(rules, dice) and @position_at(place) == position
   claim @size == old @size and @keeps_others(old self, place, rules)
@@ -80,7 +89,7 @@ pub inline fn Pool.start<n>(edit self, place: Place, rules: Rules, dice: Dice, p
 }
 
 // Moves the last game to this place.
-pub inline fn Pool.remove<n>(edit self, place: Place, rules: Rules) {
+internal inline fn Pool.remove<n>(edit self, place: Place, rules: Rules) {
   proved require has_room_for<n>(rules)
   claim @size == old @size - 1 and @keeps_others(old self, place, rules)
   claim @entry(place, rules) == (old self).entry(@size, rules)
@@ -96,7 +105,7 @@ pub inline fn Pool.remove<n>(edit self, place: Place, rules: Rules) {
 
 pub inline fn Pool.position<n>(self, place: Place) -> Size { Int(@positions[place]) }
 
-pub inline fn Pool.has_met_goals<n>(self, place: Place, rules: Rules) -> Bool {
+internal inline fn Pool.has_met_goals<n>(self, place: Place, rules: Rules) -> Bool {
   proved require has_room_for<n>(rules)
   claim result == @entry(place, rules).has_met_goals()
 
@@ -110,7 +119,7 @@ pub inline fn Pool.has_met_goals<n>(self, place: Place, rules: Rules) -> Bool {
 //
 // Each part of a move waits for the last, so each has its own loop over the pool. That lets the
 // processor work on several rows at once.
-pub simd fn Pool.make_moves<n>(edit self, rules: Rules, edit turn: Turn) {
+internal simd fn Pool.make_moves<n>(edit self, rules: Rules, edit turn: Turn) {
   proved require has_room_for<n>(rules), @is_sorted()
   claim @size == old @size and @has_settled_at(turn.stalled_places(), @size)
   claim every place in 0..@size {
@@ -318,7 +327,7 @@ inline fn Turn.list(edit self, edit count: Count, start: RowStart, stalled: u8) 
 // Takes a step of every game's cascade, and writes the games to another pool, settled ones first.
 // None of them may have settled, since its dice would be rolled for nothing.
 // For proofs, it returns the place that each game came from.
-pub simd fn Pool.cascade_into<n>(
+internal simd fn Pool.cascade_into<n>(
   self,
   edit next: Pool<n>,
   rules: Rules,

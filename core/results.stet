@@ -29,7 +29,7 @@ pub fn Results.new(count: Size, keeps_outcomes: Bool) -> Results {
 pub inline fn Results.keeps_outcomes(self) -> Bool { not @outcomes.is_empty() }
 
 // `game` is the game's position in the series. So is `position`, but only if outcomes are kept.
-pub fn Results.count_reshuffle(edit self, position: Size, game: ProofOnly<Int>) {
+internal fn Results.count_reshuffle(edit self, position: Size, game: ProofOnly<Int>) {
   proved require @is_playing(game), not @keeps_outcomes() or position == game
   claim @keeps_others(old self, game) and @tally.games == old @tally.games
   claim @is_playing(game) and @reshuffles_of(game) == (old self).reshuffles_of(game) + 1
@@ -42,7 +42,7 @@ pub fn Results.count_reshuffle(edit self, position: Size, game: ProofOnly<Int>) 
 }
 
 // The outcome leaves out the game's reshuffles, which were counted as they came.
-pub fn Results.record(edit self, outcome: Outcome, position: Size, game: ProofOnly<Int>) {
+internal fn Results.record(edit self, outcome: Outcome, position: Size, game: ProofOnly<Int>) {
   // No game is recorded twice.
   proved require @is_playing(game), not @keeps_outcomes() or position == game
   claim @keeps_others(old self, game) and @tally.games == old @tally.games + 1
