@@ -67,13 +67,15 @@ pub spec fn has_lane(lanes: u8, lane: Int) -> Bool {
 pub spec fn puts_first(order: Order, chosen: u8) -> Bool {
   opaque
 
-  every i in 0..lane_count {
-    has_lane(chosen, order[i]) == (i < chosen.count_ones())
-      and (every earlier in 0..i { order[earlier] != order[i] })
-      and (every earlier in 0..i { i >= chosen.count_ones() or order[earlier] < order[i] })
-      and (any at in 0..lane_count { order[at] == i })
-      and if chosen >> i == 0 { order[i] == i }
-  }
+  every i in 0..lane_count { puts_first_at(order, chosen, i) }
+}
+
+spec fn puts_first_at(order: Order, chosen: u8, i: Lane) -> Bool {
+  has_lane(chosen, order[i]) == (i < chosen.count_ones())
+    and (every earlier in 0..i { order[earlier] != order[i] })
+    and (every earlier in 0..i { i >= chosen.count_ones() or order[earlier] < order[i] })
+    and (any at in 0..lane_count { order[at] == i })
+    and if chosen >> i == 0 { order[i] == i }
 }
 
 fn are_all_right(table: [Order]) -> Bool {
@@ -88,13 +90,21 @@ fn are_all_right(table: [Order]) -> Bool {
 fn is_right(order: Order, chosen: u8) -> Bool {
   claim result == puts_first(order, chosen)
 
-  every i in 0..lane_count {
-    ((chosen >> order[i]) & 1 == 1) == (i < chosen.count_ones())
-      and (every earlier in 0..i { order[earlier] != order[i] })
-      and (every earlier in 0..i { i >= chosen.count_ones() or order[earlier] < order[i] })
-      and (any at in 0..lane_count { order[at] == i })
-      and (chosen >> i != 0 or order[i] == i)
-  }
+  every i in 0..lane_count { is_right_at(order, chosen, i) }
+}
+
+fn is_right_at(order: Order, chosen: u8, i: Lane) -> Bool {
+  claim result == puts_first_at(order, chosen, i)
+
+  is_chosen = i < chosen.count_ones()
+  is_new = every earlier in 0..i { order[earlier] != order[i] }
+  rises = every earlier in 0..i { order[earlier] < order[i] }
+  is_listed = any at in 0..lane_count { order[at] == i }
+  ((chosen >> order[i]) & 1 == 1) == is_chosen
+    and is_new
+    and (rises or not is_chosen)
+    and is_listed
+    and (chosen >> i != 0 or order[i] == i)
 }
 
 pub proof fn lanes_in_both(a: u8, b: u8) {

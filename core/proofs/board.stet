@@ -41,8 +41,9 @@ pub proof fn legal_swap_makes_a_run<n>(board: Board<n>, shape: Cells, swap: layo
   claim after.fills(shape) and after.layout() == board.layout().swapped(swap)
   claim not after.layout().has_no_run()
 
-  layout.legal_if_a_line_is_completed(board.layout(), swap)
+  layout.legal_swap_is_of_unlike_gems(board.layout(), swap)
   exchange_swaps(board, swap)
+  layout.legal_swap_leaves_a_run(board.layout(), swap)
 }
 
 pub proof fn colors_are_real<n>(board: Board<n>) {

@@ -43,6 +43,38 @@ pub proof fn legal_if_a_line_is_completed(shown: Layout, swap: Swap) {
   cases swap.is_up
 }
 
+pub proof fn legal_swap_is_of_unlike_gems(shown: Layout, swap: Swap) {
+  require shown.has_no_run(), shown.is_legal(swap)
+  claim swap.is_on_board() and swap.pair() != 0
+  claim has(shown.gems, swap.row, swap.column)
+    and has(shown.gems, swap.other_row(), swap.other_column())
+  claim shown.color_at(swap.row, swap.column)
+    != shown.color_at(swap.other_row(), swap.other_column())
+  claim shown.swapped(swap).gems == shown.gems
+
+  legal_if_a_line_is_completed(shown, swap)
+  prove has(swap.pair(), swap.row, swap.column)
+  unfold shown.swapped(swap)
+  unfold swap.applied_to(shown.gems)
+}
+
+pub proof fn legal_swap_leaves_a_run(shown: Layout, swap: Swap) {
+  require swap.is_on_board(), shown.is_legal(swap)
+  claim not shown.swapped(swap).has_no_run()
+
+  unfold shown.is_legal(swap)
+  one_cell_is_a_run(shown.swapped(swap), swap.row, swap.column)
+  one_cell_is_a_run(shown.swapped(swap), swap.other_row(), swap.other_column())
+}
+
+proof fn one_cell_is_a_run(shown: Layout, row: Int, column: Int) {
+  require 0 <= row < 8, 0 <= column < 8
+  claim if shown.is_in_run(row, column) { not shown.has_no_run() }
+
+  unfold shown.has_runs_at(0)
+  prove not has(0, row, column)
+}
+
 // A set that has only one of a swap's cells is swapped by flipping both.
 pub proof fn flipping_swaps(cells: Cells, swap: Swap) {
   require swap.is_on_board()
