@@ -428,3 +428,39 @@ test "however estimates are combined, they count each of their games once" (
     expect all.reshuffles == outcomes.sum(ended => ended.reshuffles) and all.skill == skill
   }
 }
+
+const golden_step: u64 = 0x9E37_79B9_7F4A_7C15
+
+// Returns 20 seeds from 1 on, with wrapping.
+fn seeds_by(step: u64) -> List<Int> { List.filled_by(20, i => Int.wrap(1 +% (u64(i) *% step))) }
+
+fn count_last_boards(seeds: [Int], games: Size) -> Int {
+  Set.of(seeds.flat_map(seed => play(ten_red, games, seed)).map(ended => ended.gems)).size
+}
+
+test "seeds that are far apart share no games" {
+  other = each(8709371129873690709, -8709371129873690707, 2507927082782345249)
+  expect count_last_boards([1, other], 20_000) == 40_000
+}
+
+test "seeds that are made by adding a step again and again share no games" {
+  step = each(golden_step, 4 *% golden_step, 1, 1 << 32, 1 << 59)
+  expect count_last_boards(seeds_by(step), 1000) == 20_000
+}
+
+test "the most extreme seeds share no games" {
+  expect count_last_boards([Int.min_value(), -1, 0, Int.max_value()], 5000) == 20_000
+}
+
+test "seeds that fit in 32 bits keep the games that designers have noted" {
+  (seed, casual_wins, careful_wins) = each(
+    (-2_147_483_648, 10_935, 13_720),
+    (-1, 10_869, 13_794),
+    (0, 10_794, 13_588),
+    (20_270_107, 10_841, 13_737),
+    (2_147_483_647, 10_876, 13_658),
+  )
+
+  expect estimate(ten_red, 20_000, seed).wins == casual_wins
+  expect estimate(ten_red, 20_000, seed, skill: 100).wins == careful_wins
+}
