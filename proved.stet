@@ -3,7 +3,7 @@ import ./matchthree { Estimate, GameCount, Level, Skill, estimate, play }
 import ./core/estimate as estimates { counts_each_game_once }
 import ./core/rules { Rules }
 import ./core/series { Series }
-import ./core/solo { is_fair }
+import ./core/solo { dice_for, is_fair }
 
 // `play` gives one outcome for each game, in order, and it's how that game ends if it's played
 // alone.
@@ -39,6 +39,20 @@ pub proof fn grouping_changes_no_game(level: Level, a: Series, b: Series, skill:
       if play(level, b.count, b.seed, b.first, skill) returns of_b {
         series.outcomes_agree(a, of_a, b, of_b, rules)
       }
+    }
+  }
+}
+
+// The laws below tell games apart by their seed and number. That's sound, since no two start with
+// the same dice. If both seeds fit in 32 bits, that only covers their first billion games.
+pub proof fn no_game_is_shared(a: Series, b: Series) {
+  spec (a_end, b_end) = (a.first + a.count, b.first + b.count)
+
+  require i32.of(a.seed) is none or i32.of(b.seed) is none or max(a_end, b_end) <= 1_000_000_000
+
+  claim every i in a.first..a_end {
+    every j in b.first..b_end {
+      if dice_for(a.seed, i) == dice_for(b.seed, j) { a.seed == b.seed and i == j }
     }
   }
 }
