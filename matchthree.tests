@@ -71,6 +71,11 @@ test "the highest game numbers and the most extreme seeds can be played" {
   expect play(small, 1, seed, first: 1 << 56) == [plain.play(small, seed, 1 << 56)]
 }
 
+test "games end as in the plain version at both ends of the seeds that fit in 32 bits" {
+  seed = each(-(1 << 31) - 1, -(1 << 31), (1 << 31) - 1, 1 << 31)
+  expect play(small, 5, seed) == List.filled_by(5, game => plain.play(small, seed, game))
+}
+
 test "another seed gives other games" {
   expect not play(small, 20, 1).any(ended => play(small, 20, 2).has(ended))
 }

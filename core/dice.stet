@@ -10,12 +10,35 @@ import ./digits { Digits }
 
 pub data Dice { low: u64, high: u64 }
 
+// Each game of each seed gets its own dice. `high` is odd just for the seeds that fit in 32 bits,
+// so the two ways of making them never meet.
 pub fn Dice.new(seed: Int, game_number: Int) -> Dice {
+  require game_number >= 0
+
+  if i32.of(seed) is none { return scrambled(u64.wrap(seed), u64(game_number)) }
+
+  // Designers have noted results under these seeds, so their games must stay. A stream has only 64
+  // bits for its seed and number, which keeps no more than these seeds apart.
   var stream = random.stream(seed, game_number)
   low = stream.next()
 
   // A state of all zeros would never change.
   Dice { low, high: stream.next() | 1 }
+}
+
+// Each step changes one word by the other, so it could be undone, and no two games come out alike.
+// Only game 0 of seed 0 would come out as all zeros, and that seed isn't scrambled.
+inline fn scrambled(seed: u64, game_number: u64) -> Dice {
+  middle = (game_number << 1) ^ (mix(seed) & ~1)
+  low = seed ^ mix(middle)
+  Dice { low, high: middle ^ (mix(low) & ~1) }
+}
+
+// This is SplitMix64's last step, which spreads each bit over the whole word.
+inline fn mix(word: u64) -> u64 {
+  var mixed = (word ^ (word >> 30)) *% 0xBF58_476D_1CE4_E5B9
+  mixed = (mixed ^ (mixed >> 27)) *% 0x94D0_49BB_1331_11EB
+  mixed ^ (mixed >> 31)
 }
 
 // Returns a number below `choices`, whose chances differ by at most 2^-32. With no choices it

@@ -145,7 +145,7 @@ fn of_tallies(level: Level, skill: Skill, take tallies: Map<Int, Tally>) -> Esti
     wins_by_moves: total.wins_by_moves,
     reshuffles: total.reshuffles,
     skill,
-    level,
+    level: copy level,
     tallies,
   }
 }

@@ -16,6 +16,29 @@ pub fn Generator.next(edit self) -> u64 {
   output
 }
 
+fn Generator.of_game(seed: Int, number: Size) -> Generator {
+  if -2_147_483_648 <= seed <= 2_147_483_647 {
+    var stream = random.stream(seed, number)
+    s0 = stream.next()
+    return Generator { s0, s1: stream.next() | 1 }
+  }
+
+  // Any other seed goes through three rounds of a Feistel network, whose second word stays even.
+  var s0 = u64.wrap(seed), s1 = u64(2 * number)
+  s1 ^= split_mix(s0) / 2 * 2
+  s0 ^= split_mix(s1)
+  s1 ^= split_mix(s0) / 2 * 2
+  Generator { s0, s1 }
+}
+
+// What the generator SplitMix64 gives for a state, as its authors give it.
+fn split_mix(state: u64) -> u64 {
+  var z = state
+  z = (z ^ (z >> 30)) *% 0xbf58476d1ce4e5b9
+  z = (z ^ (z >> 27)) *% 0x94d049bb133111eb
+  z ^ (z >> 31)
+}
+
 type Game {
   level: Level,
   generator: Generator,
@@ -69,9 +92,7 @@ fn Game.new(level: Level, seed: Int, number: Size) -> Game {
     }
   }
 
-  var stream = random.stream(seed, number)
-  s0 = stream.next()
-  generator = Generator { s0, s1: stream.next() | 1 }
+  generator = Generator.of_game(seed, number)
   Game { level, generator, grid: Grid { rows }, jelly, cleared_by_color: level.colors.map(_ => 0) }
 }
 
