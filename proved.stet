@@ -1,5 +1,6 @@
 // The laws that the package's calls keep, for every level, seed and skill. Nothing here is built.
 import ./matchthree { Estimate, GameCount, Level, Skill, estimate, play }
+import ./core/dice
 import ./core/estimate as estimates { counts_each_game_once }
 import ./core/rules { Rules }
 import ./core/series { Series }
@@ -54,6 +55,8 @@ pub proof fn no_game_is_shared(a: Series, b: Series) {
     every j in b.first..b_end {
       if dice_for(a.seed, i) == dice_for(b.seed, j) { a.seed == b.seed and i == j }
     }
+  } by {
+    dice.no_two_start_alike(a.seed, i, b.seed, j)
   }
 }
 

@@ -4,6 +4,8 @@
 // which vector units do slowly. Games side by side all roll together, so a roll that not every
 // game needs says whether this one did. If not, its dice stay as they were, and so never depend on
 // its neighbors.
+part proofs/dice
+
 import random
 import ./cells { Cells }
 import ./digits { Digits }
