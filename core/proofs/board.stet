@@ -20,17 +20,44 @@ proof fn exchange_swaps<n>(board: Board<n>, swap: layout.Swap) {
     layout.swapping_two(swap, board.gems[a], board.gems[b])
   }
 
-  layout.swapping_distributes(swap)
-  prove every color in 0..8 {
-    after.of_color(color) == swap.applied_to(board.of_color(color))
+  prove swap.applied_to(0) == 0 by { layout.swapping_distributes(swap) }
+  the_layout_follows_the_colors(board, after, swap)
+}
+
+proof fn the_layout_follows_the_colors<n>(before: Board<n>, after: Board<n>, swap: layout.Swap) {
+  require swap.is_on_board()
+  require every color in 0..8 {
+    after.of_color(color) == swap.applied_to(before.of_color(color))
   }
 
+  claim after.layout() == before.layout().swapped(swap)
+
+  shown = before.layout()
   unfold after.layout()
-  unfold board.layout()
-  prove after.layout().ones == swap.applied_to(board.layout().ones)
-  prove after.layout().twos == swap.applied_to(board.layout().twos)
-  prove after.layout().fours == swap.applied_to(board.layout().fours)
-  prove after.layout().gems == swap.applied_to(board.layout().gems)
+  unfold before.layout()
+  unfold shown.swapped(swap)
+  layout.swapping_four(
+    swap,
+    before.of_color(1),
+    before.of_color(3),
+    before.of_color(5),
+    before.of_color(7),
+  )
+  layout.swapping_four(
+    swap,
+    before.of_color(2),
+    before.of_color(3),
+    before.of_color(6),
+    before.of_color(7),
+  )
+  layout.swapping_four(
+    swap,
+    before.of_color(4),
+    before.of_color(5),
+    before.of_color(6),
+    before.of_color(7),
+  )
+  layout.swapping_four(swap, before.of_color(0), shown.ones, shown.twos, shown.fours)
 }
 
 pub proof fn legal_swap_makes_a_run<n>(board: Board<n>, shape: Cells, swap: layout.Swap) {

@@ -105,6 +105,16 @@ pub proof fn swapping_two(swap: Swap, a: Cells, b: Cells) {
   claim if a & b == 0 { swap.applied_to(a) & swap.applied_to(b) == 0 } by bits
 }
 
+pub proof fn swapping_four(swap: Swap, a: Cells, b: Cells, c: Cells, d: Cells) {
+  require swap.is_on_board()
+  claim swap.applied_to(a | b | c | d)
+    == swap.applied_to(a) | swap.applied_to(b) | swap.applied_to(c) | swap.applied_to(d)
+
+  swapping_two(swap, a, b)
+  swapping_two(swap, a | b, c)
+  swapping_two(swap, a | b | c, d)
+}
+
 pub proof fn falling_makes_no_color(before: Layout, after: Layout, cleared: Cells, colors: Int) {
   require before.falls_to(after, cleared), before.has_colors_below(colors), colors >= 0
   claim after.has_colors_below(colors)
