@@ -1,10 +1,7 @@
 # Notes
 
 ## Open questions
-1. Is it right to combine two estimates that share a seed? They share that seed's first games, so
-   adding them up would count those twice and shrink the margin, against rules 6 and 7. For now they're
-   combined, and each game counts once: 1,000 and 20,000 games of seed 1 give the 20,000. The other
-   way to keep those rules is to refuse them.
+None.
 
 ## Rules that must always hold
 1. At every skill, a game depends only on the level, the skill, the seed and its number. It ends
@@ -15,17 +12,23 @@
 4. Every move is legal: it swaps two neighbors and makes a run. No legal move is overlooked.
 5. Falling gems keep their column and their order, and none is lost or made on the way.
 6. The report counts every game once, even one that's in both of two estimates that were combined, and
-   no win takes more moves than the limit.
+   no win takes more moves than the limit. Rule 15 gives the one exception.
 7. The margin of error never claims more certainty than the games give, even if none or all are won.
 8. A level is refused for its jelly exactly when no game on its shape, however long or lucky, could
    clear that jelly.
 9. Checking the jelly changes no game of a level that's accepted, and slows none.
 10. An aimed move is legal, and no legal swap is worth more. Every swap that ties with it is as likely
     to be picked.
-11. At skill 0, every seed gives the same games as it did before there was a skill, and as fast.
+11. Every seed from -2,147,483,648 to 2,147,483,647 keeps its games, at every skill. At skill 0,
+    they're the games that it gave before there was a skill, and every seed is as fast as it was then.
 12. Combining estimates plays no games, and leaves the two as they were.
 13. It makes no difference which of two estimates is combined with the other.
 14. Only estimates of the same level at the same skill are combined.
+15. Two different seeds share no games, however they're made. If both are in rule 11's range, that
+    covers the first billion games of each.
+16. Every seed is accepted, and no combination is refused for its seeds.
+17. A program that adds the package can be released with no other step, whichever calls it makes, and
+    prints what its ordinary build prints.
 
 ## Other rules
 - A shape is refused if its lines differ in length, or if no swap on it could ever make a run.
@@ -65,4 +68,4 @@
   the same order. So a line break at the end of a shape makes another level.
 - If both the levels and the skills of two estimates differ, the error names the levels.
 - Two estimates are `==` if their games, wins, wins by moves, reshuffles and skills are, whatever their
-  levels and seeds. An estimate can't be the key of a Map or a Set.
+  levels and seeds.

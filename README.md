@@ -31,6 +31,8 @@ fn main() {
 won 10865 of 20000 (54.33% ± 0.70%), in 11.5 moves on average
 with one move less, it's harder
 ```
+`stet release` needs no other step, and takes seconds. If your program has claims that rest on the package's, its first release proves those again, which takes a few minutes.
+
 demo/main.stet compares three levels. Build and run it with `stet build demo/main.stet -o tmp/demo && tmp/demo`.
 
 ## Skill
@@ -63,6 +65,8 @@ won 21582 of 40000 (53.96% ± 0.50%), in 11.5 moves on average
 ```
 **Give each estimate its own seed.** A seed always gives the same games, and a game that's in both estimates counts once. So combining 1,000 games of seed 1 with 20,000 of seed 1 just gives the 20,000.
 
+Any Int is a seed, and two different seeds share no games, however you make them. There's one limit: if both are from -2,147,483,648 to 2,147,483,647, that holds for **the first billion games of each.** Past that, two such seeds may have games in common, which would count twice.
+
 The levels' shapes, colors, move limits and goals have to be equal as they're written, in the same order. If they aren't, it fails with the CombineError `:levels_differ`, and otherwise, if the skills aren't equal, with `:skills_differ`. Both print why.
 
 Combining plays no games. Its time grows with the number of seeds and not of games, from microseconds for two seeds to about a millisecond for 10,000.
@@ -85,6 +89,8 @@ Both fail with a LevelError, which prints what's wrong, if the level isn't valid
 | `skill` | The skill that the games were played at |
 | `compared_with(other)` | `:harder`, `:easier` or `:too_close_to_call`, by the win rates |
 | `combined_with(other)` | One Estimate of the games of both, or a CombineError. The two stay as they were |
+
+An Estimate can't be the key of a Map or a Set.
 
 Even at skill 100 the player doesn't plan ahead as a person does, so use the rate to rank levels, and not to predict how often people will win.
 
@@ -130,9 +136,10 @@ Proved of every game, from its deal to its end:
 Proved of playing and estimating:
 - **Grouping.** A game ends the same whether the package plays it alone or among others. That it also ends as in the plain version is only tested.
 - **Counting.** An estimate's `games`, `wins`, `wins_by_moves` and `reshuffles` count each game that `play` gives for that seed and skill, exactly once. No win takes more moves than the limit.
+- **Seeds.** No two games start with the same state of the random number generator, whether their seeds or only their numbers differ. If both seeds are from -2,147,483,648 to 2,147,483,647, that's proved of their first billion games.
 
 Proved of combining:
-- **No game is lost or counted twice.** Those four counts take in each game of either estimate once, and nothing else, however often estimates are combined. No game is played to do so.
+- **No game is lost or counted twice.** Those four counts take in each game of either estimate once, and nothing else, however often estimates are combined. That goes by a game's seed and number, so it has the limit on seeds above. No game is played to do so.
 - **Order.** Those counts and the skill are the same whichever estimate comes first.
 - **Refusing.** It fails with `:levels_differ` exactly if the levels differ, and with `:skills_differ` exactly if only the skills do.
 
@@ -141,10 +148,11 @@ proved.stet states the laws of the calls, and core/layout.stet has the rules of 
 Only tested:
 - **Reading a level.** The games get the shape and the goals that were written, the larger of two like goals counts, and the right levels are refused.
 - **Unreachable jelly.** It's refused exactly where no game could clear it. test/jelly.sh checks, on about 10,000 shapes, that a game clears all the jelly that's accepted, and that a game of the plain version clears none that's refused. slow/jelly.sh, which takes minutes, adds every shape of 3 by 8 that has a row with no cell beside it.
-- **The random numbers.** Colors and moves come evenly, moves are aimed as often as the skill says, and another seed gives other games. The margin of error relies on the games being independent, which isn't proved.
+- **The random numbers.** Colors and moves come evenly, moves are aimed as often as the skill says, and games of different seeds end on different boards. The margin of error relies on the games being independent, which isn't proved. test/seeds.sh checks that the interval of 20 combined seeds holds the true rate about as often as it says. Five seeds, from both ends and the middle of the range above, are won exactly as often as they always were.
 - **The statistics,** of played and combined estimates alike. That's the win rate, margin of error, interval, mean and median moves, and `compared_with`. The interval is checked against published values and exact binomial chances. A printed margin holds the whole interval, and `wins_by_moves` ends at the longest win.
 - **The plain version.** Every game ends exactly as it does in test/support/plain.stet, which plays alone and checks cell by cell. test/vectors.sh checks that on the real vector instructions, with and without AVX-512, for over 340,000 games on about 750 levels, at skills 0, 40 and 100.
 - **Skill.** At skill 0, a few levels are won exactly as often as they were before there was a skill. test/skill.sh checks that a skill of -1 or 101 is stopped.
+- **Releasing.** test/release.sh releases three programs that add the package, each in a project of its own: the first example above, one that combines estimates, and one that makes every call. slow/release.sh, which takes minutes, releases one whose claims rest on the package's. Run it after changing a proof.
 - **Speed.** test/vectors.sh checks that 20,000 aimed games of 30 moves take under a second. test/shifts.sh checks that finding runs and dropping gems use vector instructions, by reading the machine code for each number of colors, with AVX-512 and with AVX2. It's skipped unless it runs on x86-64 Linux with objdump.
 
 The proofs are about calls that return. Cascades and deals end by chance, so there's no proof that they do. Indexes and sums that aren't proved safe are checked at run time, and so is that the pool has room for a level's goals.
