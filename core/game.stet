@@ -397,15 +397,10 @@ pub proof fn a_pick_is_sound<n>(game: Game<n>, options: Swaps, rules: Rules, has
   (chosen, choice) = game.chosen(options, rules, has_met_goals)
   unfold chosen.swapped(choice.pair(), rules)
   if is_turn and options.count() != 0 {
-    prove before.is_legal(choice.swap())
     board.legal_swap_makes_a_run(game.board, rules.shape, choice.swap())
     prove choice.pair() == choice.swap().pair()
-    prove game.moves() < rules.move_limit by { unfold game.is_sound(rules) }
+    prove game.moves() < rules.move_limit
     prove after.moves() == game.moves() + 1
-    prove after.board.fills(rules.shape)
     prove after.marks_runs(rules)
-    unfold after.is_sound(rules)
-  } else {
-    prove after == game
   }
 }

@@ -20,6 +20,7 @@ proof fn exchange_swaps<n>(board: Board<n>, swap: layout.Swap) {
     layout.swapping_two(swap, board.gems[a], board.gems[b])
   }
 
+  // A color that the level lacks has no gems, before or after.
   prove swap.applied_to(0) == 0 by { layout.swapping_distributes(swap) }
   the_layout_follows_the_colors(board, after, swap)
 }
@@ -33,7 +34,7 @@ proof fn the_layout_follows_the_colors<n>(before: Board<n>, after: Board<n>, swa
   claim after.layout() == before.layout().swapped(swap)
 
   shown = before.layout()
-  unfold after.layout()
+  unfold after.layout()  // Each word of a layout is a union of four others.
   unfold before.layout()
   unfold shown.swapped(swap)
   layout.swapping_four(

@@ -18,7 +18,7 @@ pub proof fn no_two_start_alike(a: Int, i: Int, b: Int, j: Int) {
       scrambling_loses_nothing(u64.wrap(a), u64(i), u64.wrap(b), u64(j))
     } else {
       the_stream_decides_the_low_word(i32(a), i)
-      the_stream_decides_the_low_word(i32(b), j)
+      the_stream_decides_the_low_word(i32(b), j)  // So equal dice have equal streams.
       first_words_differ(stream_of(a, i), stream_of(b, j))
       short_seeds_stay_apart(i32(a), i, i32(b), j)
     }
@@ -30,7 +30,6 @@ pub proof fn none_start_as_all_zeros(seed: Int, number: Int) {
   require Int.min_value() <= seed <= Int.max_value(), 0 <= number <= Int.max_value()
   claim Dice.new(seed, number) != Dice { low: 0, high: 0 }
 
-  only_short_seeds_are_odd(seed, number)
   if i32.of(seed) is none and Dice.new(seed, number) == scrambled(0, 0) {
     scrambling_loses_nothing(u64.wrap(seed), u64(number), 0, 0)
   }
@@ -74,17 +73,12 @@ spec fn first_word(stream: u64) -> u64 {
 proof fn the_stream_decides_the_low_word(seed: i32, number: Int) {
   require 0 <= number <= Int.max_value()
   claim Dice.new(seed, number).low == first_word(stream_of(seed, number))
-
-  unfold stream_of(seed, number)
-  unfold first_word(stream_of(seed, number))
 }
 
 proof fn first_words_differ(a: u64, b: u64) {
   require first_word(a) == first_word(b)
   claim a == b
 
-  unfold first_word(a)
-  unfold first_word(b)
   (x, y) = (a +% golden +% golden, b +% golden +% golden)
   odd_factors_cancel((mix(x) *% 5).rotate_left(7), (mix(y) *% 5).rotate_left(7), 9)
   rotating_loses_nothing(mix(x) *% 5, mix(y) *% 5)
@@ -139,29 +133,15 @@ proof fn only_zero_wraps_to_zero(number: Int, factor: Int, wraps: Int, bits: Int
   decreases bits
   claim number == 0
 
-  if bits > 0 {
-    prove number * factor == 2 * (number * (factor / 2)) + number
-    prove number * factor == 2 * (wraps * pow2(bits - 1))
-    prove number == 2 * (number / 2)
-    only_zero_wraps_to_zero(number / 2, factor, wraps, bits - 1)
-  }
+  if bits > 0 { only_zero_wraps_to_zero(number / 2, factor, wraps, bits - 1) }
 }
 
 proof fn short_seeds_stay_apart(a: i32, i: Int, b: i32, j: Int) {
   require 0 <= i < 1_000_000_000, 0 <= j < 1_000_000_000, stream_of(a, i) == stream_of(b, j)
   claim a == b and i == j
 
-  streams_are_steps_apart(a, i)
-  streams_are_steps_apart(b, j)
   wraps = (a + i * stream_step).floor_div(1 << 64) - (b + j * stream_step).floor_div(1 << 64)
   no_steps_come_close(a - b, i - j, wraps)
-}
-
-proof fn streams_are_steps_apart(seed: i32, number: Int) {
-  require 0 <= number < 1_000_000_000
-  claim stream_of(seed, number) == (seed + number * stream_step).floor_mod(1 << 64)
-
-  unfold stream_of(seed, number)
 }
 
 // Fewer than a billion steps never end within 2^32 of where they began.

@@ -53,16 +53,12 @@ pub proof fn legal_swap_is_of_unlike_gems(shown: Layout, swap: Swap) {
   claim shown.swapped(swap).gems == shown.gems
 
   legal_if_a_line_is_completed(shown, swap)
-  prove has(swap.pair(), swap.row, swap.column)
-  unfold shown.swapped(swap)
-  unfold swap.applied_to(shown.gems)
 }
 
 pub proof fn legal_swap_leaves_a_run(shown: Layout, swap: Swap) {
   require swap.is_on_board(), shown.is_legal(swap)
   claim not shown.swapped(swap).has_no_run()
 
-  unfold shown.is_legal(swap)
   one_cell_is_a_run(shown.swapped(swap), swap.row, swap.column)
   one_cell_is_a_run(shown.swapped(swap), swap.other_row(), swap.other_column())
 }
@@ -70,9 +66,6 @@ pub proof fn legal_swap_leaves_a_run(shown: Layout, swap: Swap) {
 proof fn one_cell_is_a_run(shown: Layout, row: Int, column: Int) {
   require 0 <= row < 8, 0 <= column < 8
   claim if shown.is_in_run(row, column) { not shown.has_no_run() }
-
-  unfold shown.has_runs_at(0)
-  prove not has(0, row, column)
 }
 
 // A set that has only one of a swap's cells is swapped by flipping both.
