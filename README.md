@@ -148,7 +148,7 @@ proved.stet states the laws of the calls, and core/layout.stet has the rules of 
 Only tested:
 - **Reading a level.** The games get the shape and the goals that were written, the larger of two like goals counts, and the right levels are refused.
 - **Unreachable jelly.** It's refused exactly where no game could clear it. test/jelly.sh checks, on about 10,000 shapes, that a game clears all the jelly that's accepted, and that a game of the plain version clears none that's refused. slow/jelly.sh, which takes minutes, adds every shape of 3 by 8 that has a row with no cell beside it.
-- **The random numbers.** Colors and moves come evenly, moves are aimed as often as the skill says, and games of different seeds end on different boards. The margin of error relies on the games being independent, which isn't proved. test/seeds.sh checks that the interval of 20 combined seeds holds the true rate about as often as it says. Five seeds, from both ends and the middle of the range above, are won exactly as often as they always were.
+- **The random numbers.** Colors and moves come evenly, moves are aimed as often as the skill says, and the games of seeds that are made in several common ways all end on different boards. The margin of error relies on the games being independent, which isn't proved. test/seeds.sh checks that the interval of 20 combined seeds holds the true rate about as often as it says. Five seeds, from both ends and the middle of the range above, are won exactly as often as they always were.
 - **The statistics,** of played and combined estimates alike. That's the win rate, margin of error, interval, mean and median moves, and `compared_with`. The interval is checked against published values and exact binomial chances. A printed margin holds the whole interval, and `wins_by_moves` ends at the longest win.
 - **The plain version.** Every game ends exactly as it does in test/support/plain.stet, which plays alone and checks cell by cell. test/vectors.sh checks that on the real vector instructions, with and without AVX-512, for over 340,000 games on about 750 levels, at skills 0, 40 and 100.
 - **Skill.** At skill 0, a few levels are won exactly as often as they were before there was a skill. test/skill.sh checks that a skill of -1 or 101 is stopped.
