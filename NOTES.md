@@ -11,8 +11,8 @@ None.
 3. A game makes its next move only after its cascades have settled.
 4. Every move is legal: it swaps two neighbors and makes a run. No legal move is overlooked.
 5. Falling gems keep their column and their order, and none is lost or made on the way.
-6. The report counts every game once, even one that's in both of two estimates that were combined, and
-   no win takes more moves than the limit. Rule 15 gives the one exception.
+6. The report counts every game once, even one that's in both of two estimates that were combined,
+   whatever their seeds, within rule 15's billion games. No win takes more moves than the limit.
 7. The margin of error never claims more certainty than the games give, even if none or all are won.
 8. A level is refused for its jelly exactly when no game on its shape, however long or lucky, could
    clear that jelly.
