@@ -67,7 +67,7 @@ won 21582 of 40000 (53.96% ± 0.50%), in 11.5 moves on average
 
 Any Int is a seed, and two different seeds share no games, however you make them. There's one limit: if both are from -2,147,483,648 to 2,147,483,647, that holds for **the first billion games of each.** Past that, two such seeds may have games in common, which would count twice.
 
-The levels' shapes, colors, move limits and goals have to be equal as they're written, in the same order. If they aren't, it fails with the CombineError `:levels_differ`, and otherwise, if the skills aren't equal, with `:skills_differ`. Both print why.
+The levels' shapes, colors, move limits and goals have to be equal as they're written, in the same order, so even a line break at the end of a shape makes another level. If they aren't, it fails with the CombineError `:levels_differ`, and otherwise, if the skills aren't equal, with `:skills_differ`. Both print why.
 
 Combining plays no games. Its time grows with the number of seeds and not of games, from microseconds for two seeds to about a millisecond for 10,000.
 
@@ -86,7 +86,7 @@ Both fail with a LevelError, which prints what's wrong, if the level isn't valid
 | `wins_by_moves` | A list whose item `m` is the number of wins that took `m` moves |
 | `mean_moves()`, `median_moves()` | The same in one number, or none if no game was won |
 | `reshuffles` | How often, in all the games, a move left no legal move |
-| `skill` | The skill that the games were played at |
+| `skill` | The skill that the games were played at, which is printed if it's above 0 |
 | `compared_with(other)` | `:harder`, `:easier` or `:too_close_to_call`, by the win rates |
 | `combined_with(other)` | One Estimate of the games of both, or a CombineError. The two stay as they were |
 
@@ -101,8 +101,8 @@ Even at skill 100 the player doesn't plan ahead as a person does, so use the rat
 - **A swap's worth** comes from the gems that are in a run just after it, before anything falls. Each goal adds the number of them that it counts, but no more than it still needs, and a jelly goal adds those whose cells still have jelly. Of two like goals, only the larger counts.
 - **A cascade** clears all runs at once, drops the gems above, and fills the empty cells with evenly random colors, until no run is left.
 - **The goals** are `:clear_gems(n)` of any colors, `:collect(color, n)` and `:clear_jelly`, which needs a gem cleared from each `j`. A game is won if all are met once a move has settled, even its last move.
-- **The deal** fills the board and lets it settle, which counts toward no goal. If no legal move remains, then or later, the board is dealt again, and that costs no move.
-- **A run can reach** a cell that's in a line of three, if a gem can be swapped into the line, or a run can reach a cell lower down in one of its columns. The exception is a row of three with no cell beside it, if only other rows ever fall into it, whole, since those weren't runs.
+- **The deal** fills the board at random and lets it settle, which counts toward no goal and brings no cell within reach. If no legal move remains, then or later, the board is dealt again, and that costs no move.
+- **A run can reach** a cell that's in a line of three, if a gem can be swapped into the line, or a run can reach a cell lower down in one of its columns. The exception is a row of three with no cell beside it, if only other rows ever fall into it, whole, since those weren't runs. So `.../###/jjj/###/.../.##`, where a slash ends a row, is refused. Jelly that only great luck could clear is accepted, and such a level looks just like a hard one.
 
 ## Speed
 A board is held as one 64-bit word for each color. Within a step, those are merged into the two or three binary digits of the colors, so that finding runs and dropping gems shift fewer words.
