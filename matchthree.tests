@@ -469,3 +469,95 @@ test "seeds that fit in 32 bits keep the games that designers have noted" {
   expect estimate(ten_red, 20_000, seed).wins == casual_wins
   expect estimate(ten_red, 20_000, seed, skill: 100).wins == careful_wins
 }
+
+test "seeds that don't fit in 32 bits give the same games each time" {
+  (seed, casual_wins, careful_wins) = each(
+    (2_147_483_648, 1098, 1376),
+    (-2_147_483_649, 1100, 1345),
+    (9_223_372_036_854_775_807, 1160, 1371),
+  )
+
+  expect estimate(ten_red, 2000, seed).wins == casual_wins
+  expect estimate(ten_red, 2000, seed, skill: 100).wins == careful_wins
+}
+
+test "seeds with the same low 32 bits count as two" {
+  long_seed = 4_294_967_297
+  both = estimate(ten_red, 300, long_seed).combined_with(estimate(ten_red, 200, 1))
+  all = both.combined_with(estimate(ten_red, 500, long_seed))
+  expect "{all}" == "won 374 of 700 (53.43% ± 3.78%), in 11.6 moves on average"
+  expect all.reshuffles == 857
+}
+
+test "an outcome has the last board, as a bitboard for each color from the bottom left" {
+  ended = play(ten_red, 1, 1)[0]
+  expect not ended.is_won and ended.moves == 15 and ended.reshuffles == 1
+  expect ended.gems[0] == 0x1100_1500
+
+  var gems = [u64(0); 8]
+  for row, line in ["#YBBP#", "RGGPRY", "BG##YY", "RYRGRG", "BYBBYP"].reversed() {
+    for column, initial in line.bytes {
+      if "RYGBP".find(initial) is some(color) { gems[color] |= u64(1) << (8 * row + column) }
+    }
+  }
+
+  expect ended.gems == gems and ended.gems[5..] == [0, 0, 0]
+}
+
+test "the median of an even number of wins is the lower of the middle two" {
+  wins = play(ten_red, 8, 7).filter(ended => ended.is_won)
+  expect wins.map(win => win.moves).sorted() == [7, 8, 12, 14]
+
+  report = estimate(ten_red, 8, 7)
+  expect report.median_moves() == 8 and report.mean_moves() == 10.25
+  expect "{report}" == "won 4 of 8 (50.00% ± 32.56%), in 10.3 moves on average"
+}
+
+test "the order of the goals, the names of the colors and the line endings change no wins" {
+  level = each(
+    ten_red,
+    Level { ..ten_red, goals: ten_red.goals.reversed() },
+    Level { ..ten_red, colors: [:red, :black, :white, :orange, :green] },
+    Level { ..ten_red, shape: ten_red.shape.replace("\n", "\r\n") + "\r\n" },
+  )
+
+  expect estimate(level, 2000, 1).wins == 1085
+}
+
+test "the order of the colors changes which games a seed gives" {
+  expect estimate(Level { ..ten_red, colors: ten_red.colors.reversed() }, 2000, 1).wins == 1139
+}
+
+// Returns the words that a level is refused with, or none if it's accepted.
+fn refusal_of(level: Level) -> Text? {
+  _ = estimate(level, 1, 1) catch error { return "{error}" }
+  none
+}
+
+test "a refusal says what's wrong with the level" {
+  expect refusal_of(Level { ..ten_red, shape: "........." })
+    == "a shape can have at most 8 rows and 8 columns"
+  expect refusal_of(Level { ..ten_red, shape: "..." })
+    == "no swap on this shape could ever make a run"
+  expect refusal_of(Level { ..ten_red, colors: [:red, :yellow, :green, :red] })
+    == "red is listed twice among the colors"
+  expect refusal_of(Level { ..ten_red, move_limit: 0 }) == "the move limit has to be at least 1"
+  expect refusal_of(Level { ..ten_red, goals: [] }) == "a level needs a goal"
+  expect refusal_of(Level { ..ten_red, goals: [:collect(:red, 0)] })
+    == "a goal has to ask for at least 1 gem"
+  expect refusal_of(Level { ..ten_red, shape: ten_red.shape.replace("j", ".") })
+    == "a goal is to clear the jelly, but the shape has none"
+}
+
+test "a level's faults are reported in the order of its shape, colors, move limit and goals" {
+  var level = Level { shape: "...", colors: [:red, :red], move_limit: 0, goals: [] }
+  expect estimate(level, 1, 1) fails :no_room_to_move
+  level.shape = "...."
+  expect estimate(level, 1, 1) fails :repeated_color(:red)
+  level.colors = [:red, :blue]
+  expect estimate(level, 1, 1) fails :too_few_colors
+  level.colors = [:red, :blue, :green]
+  expect estimate(level, 1, 1) fails :no_moves
+  level.move_limit = 1
+  expect estimate(level, 1, 1) fails :no_goals
+}
