@@ -1,7 +1,7 @@
 // The laws that the package's calls keep, for every level, seed and skill. Nothing here is built.
 import ./matchthree { Estimate, GameCount, Level, Skill, estimate, play }
 import ./core/dice
-import ./core/estimate as estimates { counts_each_game_once }
+import ./core/estimate as estimates { counts_each_game_once, total_of }
 import ./core/rules { Rules }
 import ./core/series { Series }
 import ./core/solo { dice_for, is_fair }
@@ -89,12 +89,7 @@ pub proof fn an_estimate_counts_each_game_once(
   if Rules.of(level, skill) returns rules {
     if estimates.by_playing(level, rules, games, seed) returns report {
       if play(level, games, seed, 0, skill) returns outcomes {
-        estimates.only_these_are_counted(
-          report,
-          Series { seed, first: 0, count: games },
-          outcomes,
-          rules,
-        )
+        estimates.only_these_are_counted(report, seed, games, outcomes, rules)
       }
     }
   }
@@ -107,7 +102,7 @@ pub proof fn no_win_passes_the_limit(level: Level, games: GameCount, seed: Int, 
 
   if Rules.of(level, skill) returns rules {
     if estimates.by_playing(level, rules, games, seed) returns report {
-      estimates.wins_keep_the_limit(report, Series { seed, first: 0, count: games }, rules)
+      estimates.wins_keep_the_limit(report, seed, games, rules)
     }
   }
 }
@@ -158,13 +153,7 @@ pub proof fn the_order_of_combining_changes_no_count(a: Estimate, b: Estimate, r
   require counts_each_game_once(a, rules), counts_each_game_once(b, rules)
   claim if a.combined_with(b) returns ab {
     if b.combined_with(a) returns ba {
-      ab.games == ba.games
-        and ab.wins == ba.wins
-        and ab.reshuffles == ba.reshuffles
-        and ab.skill == ba.skill
-        and every moves: Size {
-          (ab.wins_by_moves.get(moves) else 0) == (ba.wins_by_moves.get(moves) else 0)
-        }
+      ab.skill == ba.skill and ab.wins == ba.wins and total_of(ab).agrees_with(total_of(ba))
     }
   }
 

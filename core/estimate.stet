@@ -24,9 +24,12 @@ pub type Estimate {
   // The skill that the games were played at.
   pub readonly skill: Skill,
   level: Level,
-  // For each seed that was played, the tally of its first games. The counts above are their total.
+  // For each seed that was played, the tally of its first games.
   tallies: Map<Int, Tally>,
 } where 1 <= games and wins <= games
+  // The public counts are the total of those tallies.
+  claim @wins == @wins_by_moves.sum()
+    and Tally.of(@games, @reshuffles, @wins_by_moves).is_total_of(@tallies.values())
 
 // Estimates are equal if they report the same, whichever levels and seeds they came from.
 Estimate is Equal {
@@ -54,12 +57,8 @@ CombineError is Shown {
 
 // `rules` are those of `level`.
 pub fn by_playing(level: Level, rules: Rules, games: GameCount, seed: Int) -> Estimate {
-  claim is_estimate_of(result, Series { seed, first: 0, count: games }, rules)
-  claim result.skill == rules.skill and result.level == level
-  claim counts_each_game_once(result, rules)
-  claim every other: Int {
-    result.games_of(other) == if other == seed { games } else { 0 }
-  }
+  claim counts_each_game_once(result, rules) and is_of_one_seed(result, seed, games)
+  claim result.games == games and result.skill == rules.skill and result.level == level
 
   batches = batches_of(games, seed)
   var parts = List.filled(batches.size, Results.new(0, keeps_outcomes: false))
@@ -99,9 +98,7 @@ pub fn Estimate.combined_with(self, other: Estimate) -> Estimate fails CombineEr
   claim Series.play never called
   claim (fails :levels_differ) == (@level != other.level)
   claim (fails :skills_differ) == (@level == other.level and @skill != other.skill)
-  claim if succeeds {
-    result.level == @level and result.skill == @skill and result.adds_up()
-  }
+  claim if succeeds { result.level == @level and result.skill == @skill }
 
   claim if succeeds {
     every seed: Int {
@@ -117,19 +114,27 @@ pub fn Estimate.combined_with(self, other: Estimate) -> Estimate fails CombineEr
 
   if @level != other.level { fail :levels_differ }
   if @skill != other.skill { fail :skills_differ }
+  of_tallies(@level, @skill, union(@tallies, other.tallies))
+}
 
-  // Both start from a seed's first game, so the one with more of its games has all of the other's.
-  var tallies = copy @tallies
-  for seed, tally in other.tallies {
+// Every tally starts from its seed's first game, so the larger of two has all of the other's games.
+fn union(a: Map<Int, Tally>, b: Map<Int, Tally>) -> Map<Int, Tally> {
+  claim every seed: Int {
+    games_in(result, seed) == max(games_in(a, seed), games_in(b, seed))
+  }
+
+  claim every seed, tally in result { a.get(seed) == tally or b.get(seed) == tally }
+
+  var tallies = copy a
+  for seed, tally in b {
     if tally.games > (tallies.get(seed)?.games else 0) { tallies[seed] = tally }
   }
 
-  of_tallies(@level, @skill, tallies)
+  tallies
 }
 
 fn of_tallies(level: Level, skill: Skill, take tallies: Map<Int, Tally>) -> Estimate {
   claim result.level == level and result.skill == skill and identical(result.tallies, tallies)
-  claim result.adds_up()
 
   var total = Tally.new()
   parts = tallies.values()
@@ -234,30 +239,32 @@ fn percent(share: F64) -> Text { "{(share * 100.0).to_fixed(2)}%" }
 
 spec data History { outcomes: List<Outcome> }
 
-// Says whether the estimate counts each of the series' games once, as it ends if it's played alone.
-pub spec fn is_estimate_of(estimate: Estimate, series: Series, rules: Rules) -> Bool {
-  any history: History {
-    series.has_outcomes(history.outcomes, rules) and estimate.counts(history.outcomes)
-  }
+// Returns the estimate's public counts as a Tally, in whose terms the claims are stated.
+pub spec fn total_of(estimate: Estimate) -> Tally {
+  Tally.of(estimate.games, estimate.reshuffles, estimate.wins_by_moves)
 }
 
+// Says whether the estimate counts these games, and no others.
 pub spec fn Estimate.counts(self, outcomes: [Outcome]) -> Bool {
-  @games == outcomes.size
-    and @wins == outcomes.count(outcome => outcome.is_won)
-    and @reshuffles == outcomes.sum(outcome => outcome.reshuffles)
-    and every moves: Size {
-      (@wins_by_moves.get(moves) else 0) == outcomes.count(outcome => outcome.is_won_in(moves))
-    }
+  @games == outcomes.size and total_of(self).counts(outcomes)
 }
 
 // Returns how many of a seed's first games the estimate was made from.
-pub spec fn Estimate.games_of(self, seed: Int) -> Int { @tallies.get(seed)?.games else 0 }
+pub spec fn Estimate.games_of(self, seed: Int) -> Int { games_in(@tallies, seed) }
 
-// Says whether the estimate counts each of those games once, as it ends if it's played alone, and
-// counts nothing else.
+spec fn games_in(tallies: Map<Int, Tally>, seed: Int) -> Int { tallies.get(seed)?.games else 0 }
+
+// Says whether the estimate was made from these first games of one seed, and from no others.
+pub spec fn is_of_one_seed(estimate: Estimate, seed: Int, games: Int) -> Bool {
+  every other: Int {
+    estimate.games_of(other) == if other == seed { games } else { 0 }
+  }
+}
+
+// This is the law of every estimate, whether it was played or combined. It says that the estimate
+// counts each of the games that it was made from once, as the game ends if it's played alone.
 pub spec fn counts_each_game_once(estimate: Estimate, rules: Rules) -> Bool {
-  estimate.adds_up()
-    and every seed, tally in estimate.tallies { is_of_first_games(tally, seed, rules) }
+  every seed, tally in estimate.tallies { is_of_first_games(tally, seed, rules) }
 }
 
 spec fn is_of_first_games(tally: Tally, seed: Int, rules: Rules) -> Bool {
@@ -265,14 +272,4 @@ spec fn is_of_first_games(tally: Tally, seed: Int, rules: Rules) -> Bool {
     Series { seed, first: 0, count: tally.games }.has_outcomes(history.outcomes, rules)
       and tally.counts(history.outcomes)
   }
-}
-
-spec fn Estimate.adds_up(self) -> Bool {
-  tallies = @tallies.values()
-  @games == tallies.sum(tally => tally.games)
-    and @wins == tallies.sum(tally => tally.wins_by_moves.sum())
-    and @reshuffles == tallies.sum(tally => tally.reshuffles)
-    and every moves: Size {
-      (@wins_by_moves.get(moves) else 0) == tallies.sum(tally => tally.wins_in(moves))
-    }
 }

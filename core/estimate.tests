@@ -5,17 +5,14 @@ const strip = Level {
   goals: [:clear_gems(4)],
 }
 
-// This has no tallies, so it can't be combined.
-fn of_wins(games: Size, take wins_by_moves: List<Size>) -> Estimate {
-  Estimate {
-    games,
-    wins: wins_by_moves.sum(),
-    wins_by_moves,
-    reshuffles: 0,
-    skill: 0,
-    level: strip,
-    tallies: Map(),
-  }
+// Returns the estimate of one seed whose games ended in this way.
+fn of_wins(
+  games: Size,
+  wins_by_moves: List<Size>,
+  reshuffles: Size = 0,
+  skill: Skill = 0,
+) -> Estimate {
+  of_tallies(strip, skill, Map.of_pairs([(1, tally.with_counts(games, wins_by_moves, reshuffles))]))
 }
 
 test "the mean and the median are of the wins alone" {
@@ -75,16 +72,15 @@ test "a level is only called harder or easier if the gap is beyond chance" {
 }
 
 test "a comparison ignores the skills" {
-  (casual, careful) =
-    (of_wins(20_000, [0, 10_000]), Estimate { ..of_wins(20_000, [0, 10_000]), skill: 100 })
+  (casual, careful) = (of_wins(20_000, [0, 10_000]), of_wins(20_000, [0, 10_000], skill: 100))
   expect casual.compared_with(careful) == :too_close_to_call
 }
 
 test "estimates that report anything differently aren't equal" {
   report = of_wins(10, [0, 2, 1])
   expect report != of_wins(11, [0, 2, 1]) and report != of_wins(10, [0, 1, 2])
-  expect report != Estimate { ..report, reshuffles: 1 }
-    and report != Estimate { ..report, skill: 1 }
+  expect report != of_wins(10, [0, 2, 1], reshuffles: 1)
+  expect report != of_wins(10, [0, 2, 1], skill: 1)
 }
 
 test "an estimate remembers its level, and its games by their seed" {

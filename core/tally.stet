@@ -56,9 +56,23 @@ fn add_wins(edit wins_by_moves: List<Size>, moves: Size, wins: Size) {
   wins_by_moves[moves] += wins
 }
 
+pub spec fn Tally.of(games: Size, reshuffles: Size, wins_by_moves: List<Size>) -> Tally {
+  require wins_by_moves.sum() <= games
+
+  Tally { games, reshuffles, wins_by_moves }
+}
+
+// Returns the number of wins that took this many moves.
 pub spec fn Tally.wins_in(self, moves: Int) -> Int { item(@wins_by_moves, moves) }
 
 spec fn item(counts: [Size], at: Int) -> Int { counts.get(at) else 0 }
+
+pub spec fn Tally.agrees_with(self, other: Tally) -> Bool {
+  @games == other.games
+    and @reshuffles == other.reshuffles
+    and @wins_by_moves.sum() == other.wins_by_moves.sum()
+    and every moves: Size { @wins_in(moves) == other.wins_in(moves) }
+}
 
 pub spec fn Tally.is_sum_of(self, a: Tally, b: Tally) -> Bool {
   @games == a.games + b.games

@@ -1,3 +1,9 @@
+// Returns a tally with these counts, which may be of more games than a test could record.
+pub fn with_counts(games: Size, take wins_by_moves: List<Size>, reshuffles: Size = 0) -> Tally {
+  while wins_by_moves.last() == 0 { _ = wins_by_moves.pop() }
+  Tally { games, reshuffles, wins_by_moves }
+}
+
 fn tally_of(endings: [(Bool, u8)]) -> Tally {
   var tally = Tally.new()
   for (is_won, moves) in endings {

@@ -1,32 +1,71 @@
 part of estimate
 
+proof fn one_seed_is_the_total(report: Estimate, seed: Int, games: GameCount, rules: Rules) {
+  require counts_each_game_once(report, rules), is_of_one_seed(report, seed, games)
+  claim report.games == games and is_of_first_games(total_of(report), seed, rules)
+
+  one_seed_has_one_tally(report, seed, games, rules)
+  one_key_has_one_value(report.tallies, seed)
+  one_part_is_the_total(total_of(report), report.tallies.values())
+  prove total_of(report).agrees_with(report.tallies[seed])
+}
+
+proof fn one_seed_has_one_tally(report: Estimate, seed: Int, games: GameCount, rules: Rules) {
+  require counts_each_game_once(report, rules), is_of_one_seed(report, seed, games)
+  claim report.tallies.has(seed) and report.tallies[seed].games == games
+  claim every other, _ in report.tallies { other == seed }
+
+  prove report.games_of(seed) == games
+  prove every other, _ in report.tallies { report.games_of(other) >= 1 }
+}
+
+proof fn one_key_has_one_value(tallies: Map<Int, Tally>, seed: Int) {
+  require tallies.has(seed), every other, _ in tallies { other == seed }
+  claim tallies.values().size == 1 and tallies.values()[0] == tallies[seed]
+
+  if tallies.size > 1 { prove tallies.keys()[0] != tallies.keys()[1] }
+}
+
+proof fn one_part_is_the_total(total: Tally, parts: [Tally]) {
+  require total.is_total_of(parts), parts.size == 1
+  claim total.agrees_with(parts[0])
+}
+
 pub proof fn only_these_are_counted(
   report: Estimate,
-  games: Series,
+  seed: Int,
+  games: GameCount,
   outcomes: [Outcome],
   rules: Rules,
 ) {
-  require is_estimate_of(report, games, rules), games.has_outcomes(outcomes, rules)
+  spec played = Series { seed, first: 0, count: games }
+
+  require counts_each_game_once(report, rules), is_of_one_seed(report, seed, games)
+  require played.has_outcomes(outcomes, rules)
+
   claim report.counts(outcomes)
 
+  one_seed_is_the_total(report, seed, games, rules)
   prove every history: History {
-    if games.has_outcomes(history.outcomes, rules) { history.outcomes == outcomes }
+    if played.has_outcomes(history.outcomes, rules) { history.outcomes == outcomes }
   } by {
-    series.outcomes_agree(games, history.outcomes, games, outcomes, rules)
+    series.outcomes_agree(played, history.outcomes, played, outcomes, rules)
   }
 }
 
-pub proof fn wins_keep_the_limit(report: Estimate, games: Series, rules: Rules) {
-  require is_estimate_of(report, games, rules)
-  claim report.games == games.count
+pub proof fn wins_keep_the_limit(report: Estimate, seed: Int, games: GameCount, rules: Rules) {
+  require counts_each_game_once(report, rules), is_of_one_seed(report, seed, games)
+  claim report.games == games
   claim every moves, wins in report.wins_by_moves { wins == 0 or moves <= rules.move_limit }
 
+  one_seed_is_the_total(report, seed, games, rules)
+  played = Series { seed, first: 0, count: games }
   prove every history: History {
-    if games.has_outcomes(history.outcomes, rules) {
+    if played.has_outcomes(history.outcomes, rules) {
       every outcome in history.outcomes { outcome.moves <= rules.move_limit }
     }
   } by {
-    series.outcomes_are_fair(games, history.outcomes, rules)
+    series.outcomes_are_fair(played, history.outcomes, rules)
   }
 }
 
@@ -34,10 +73,7 @@ pub proof fn wins_keep_the_limit(report: Estimate, games: Series, rules: Rules) 
 pub proof fn the_games_decide_the_counts(a: Estimate, b: Estimate, rules: Rules) {
   require counts_each_game_once(a, rules), counts_each_game_once(b, rules)
   require every seed: Int { a.games_of(seed) == b.games_of(seed) }
-  claim a.games == b.games and a.wins == b.wins and a.reshuffles == b.reshuffles
-  claim every moves: Size {
-    (a.wins_by_moves.get(moves) else 0) == (b.wins_by_moves.get(moves) else 0)
-  }
+  claim total_of(a).agrees_with(total_of(b))
 
   counts_no_more(a, b, rules)
   counts_no_more(b, a, rules)
@@ -47,14 +83,12 @@ proof fn counts_no_more(a: Estimate, b: Estimate, rules: Rules) {
   require counts_each_game_once(a, rules), counts_each_game_once(b, rules)
   require every seed: Int { a.games_of(seed) == b.games_of(seed) }
   claim a.games <= b.games and a.wins <= b.wins and a.reshuffles <= b.reshuffles
-  claim every moves: Size {
-    (a.wins_by_moves.get(moves) else 0) <= (b.wins_by_moves.get(moves) else 0)
-  } by {
+  claim every moves: Size { total_of(a).wins_in(moves) <= total_of(b).wins_in(moves) } by {
     sums_no_more(a.tallies, b.tallies, tally => tally.wins_in(moves))
   }
 
   prove every seed, tally in a.tallies {
-    b.tallies.has(seed) and agree(tally, b.tallies[seed])
+    b.tallies.has(seed) and tally.agrees_with(b.tallies[seed])
   } by {
     first_games_agree(tally, b.tallies[seed], seed, rules)
   }
@@ -64,16 +98,9 @@ proof fn counts_no_more(a: Estimate, b: Estimate, rules: Rules) {
   sums_no_more(a.tallies, b.tallies, tally => tally.reshuffles)
 }
 
-spec fn agree(a: Tally, b: Tally) -> Bool {
-  a.games == b.games
-    and a.reshuffles == b.reshuffles
-    and a.wins_by_moves.sum() == b.wins_by_moves.sum()
-    and every moves: Size { a.wins_in(moves) == b.wins_in(moves) }
-}
-
 proof fn first_games_agree(a: Tally, b: Tally, seed: Int, rules: Rules) {
   require is_of_first_games(a, seed, rules), is_of_first_games(b, seed, rules), a.games == b.games
-  claim agree(a, b)
+  claim a.agrees_with(b)
 
   games = Series { seed, first: 0, count: a.games }
   prove every x: History {
