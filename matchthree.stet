@@ -2,6 +2,7 @@
 
 pub module
 
+import ./core/batches
 import ./core/confidence
 import ./core/estimate as estimates
 import ./core/level as levels
@@ -13,7 +14,7 @@ pub type Color = levels.Color
 pub type CombineError = estimates.CombineError
 pub type Comparison = estimates.Comparison
 pub type Estimate = estimates.Estimate
-pub type GameCount = estimates.GameCount
+pub type GameCount = batches.GameCount
 pub type Goal = levels.Goal
 pub type Interval = confidence.Interval
 pub type Level = levels.Level

@@ -1,3 +1,4 @@
+// Why an estimate's counts follow from the games that it was made from.
 part of estimate
 
 proof fn one_seed_is_the_total(report: Estimate, seed: Int, games: GameCount, rules: Rules) {
