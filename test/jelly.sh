@@ -6,5 +6,5 @@ set -e
 work=$(mktemp -d)
 trap 'rm -r "$work"' EXIT
 
-stet build test/support/jelly.stet -o "$work/jelly"
+stet build test/programs/jelly.stet -o "$work/jelly"
 "$work/jelly" "${1:-6}" "${2:-5000}"

@@ -13,10 +13,10 @@ won 10865 of 20000 (54.33% ± 0.70%), in 11.5 moves on average
 with one move less, it's harder
 END
 
-sh test/support/release.sh <test/support/combining.stet >"$work/printed"
+sh test/support/release.sh <test/standalone/combining.stet >"$work/printed"
 diff - "$work/printed" <<END
 won 25252 of 40000 (63.13% ± 0.48%) at skill 50, in 11.1 moves on average
 5 wins in 10 games
 END
 
-sh test/support/release.sh <test/support/every_call.stet
+sh test/support/release.sh <test/standalone/every_call.stet

@@ -6,5 +6,5 @@ set -e
 work=$(mktemp -d)
 trap 'rm -r "$work"' EXIT
 
-stet build test/support/seeds.stet -o "$work/seeds"
+stet build test/programs/seeds.stet -o "$work/seeds"
 "$work/seeds"

@@ -13,4 +13,4 @@ trap 'rm -r "$work"' EXIT
 
 stet build bench/main.stet -o "$work/bench"
 objdump --disassemble --line-numbers --no-show-raw-insn "$work/bench" >"$work/code"
-awk -f test/support/shifts.awk "$work/code"
+awk -f test/programs/shifts.awk "$work/code"

@@ -5,7 +5,7 @@ set -e
 work=$(mktemp -d)
 trap 'rm -r "$work"' EXIT
 
-stet build test/support/skill.stet --dev -o "$work/skill"
+stet build test/programs/skill.stet --dev -o "$work/skill"
 for call in estimate play; do
   for skill in 0 100; do
     test "$("$work/skill" $call $skill)" = "played 5"

@@ -6,8 +6,8 @@ set -e
 work=$(mktemp -d)
 trap 'rm -r "$work"' EXIT
 
-stet build test/support/compare.stet -o "$work/widest"
+stet build test/programs/compare.stet -o "$work/widest"
 "$work/widest"
 
-stet build test/support/compare.stet --no-avx512 -o "$work/narrow"
+stet build test/programs/compare.stet --no-avx512 -o "$work/narrow"
 "$work/narrow"

@@ -1,8 +1,8 @@
 // Compares the package with the plain version at full size, and prints how long each took.
 import matchthree { Color, Estimate, Goal, Level, Outcome, Skill }
 import parallel
-import ./levels { random_level }
-import ./plain
+import ../support/levels { random_level }
+import ../support/plain
 
 const small = Level {
   shape: "#....#\n......\n.j##j.\n......\n......",

@@ -1,4 +1,5 @@
 // A user's program that makes each of the package's calls. test/release.sh releases it.
+// It stands alone, since it's copied into a project of its own, and can import only the package.
 import matchthree { Color, Estimate, Level, Skill }
 
 const level = Level {

@@ -3,7 +3,7 @@
 import matchthree { Level }
 import parallel
 import random
-import ./plain
+import ../support/plain
 
 // Each item is a row, from the top down, whose bits are its cells from the left.
 type Rows = List<Int>

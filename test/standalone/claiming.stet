@@ -1,4 +1,5 @@
 // A user's program whose claims rest on the package's. slow/release.sh releases it.
+// It stands alone, since it's copied into a project of its own, and can import only the package.
 import matchthree { Estimate, GameCount, Level, Outcome, Skill }
 
 const level = Level {

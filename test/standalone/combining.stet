@@ -1,4 +1,5 @@
 // A user's program that combines estimates and plays single games. test/release.sh releases it.
+// It stands alone, since it's copied into a project of its own, and can import only the package.
 import matchthree { Level }
 
 const level = Level {
