@@ -1,4 +1,5 @@
 import ./core/pool
+import ./test/support/counts
 import ./test/support/levels as made_up
 import ./test/support/plain
 
@@ -86,14 +87,9 @@ test "a bad level is refused, even for no games" {
 
 test "an estimate counts each game once, wherever the batches end" {
   games = each(1, 99, 100, 511, 512, 513, 1100)
-  outcomes = play(small, games, 7)
   report = estimate(small, games, 7)
-  expect report.games == games and report.wins == outcomes.count(ended => ended.is_won)
-  expect report.reshuffles == outcomes.sum(ended => ended.reshuffles)
-  expect report.wins_by_moves.size <= small.move_limit + 1
-  for moves, wins in report.wins_by_moves {
-    expect wins == outcomes.count(ended => ended.is_won and ended.moves == moves)
-  }
+  expect counts.of_estimate(report) == counts.of_outcomes(play(small, games, 7))
+  expect report.games == games and report.wins_by_moves.size <= small.move_limit + 1
 }
 
 // This is worked out by hand, so it doesn't lean on the plain version. A strip with a legal move is
@@ -117,10 +113,8 @@ test "an estimate of any level agrees with the games that `play` gives" (
   count: FewGames,
 ) {
   level = made_up.random_level(seed, colors)
-  outcomes = play(level, count + 1, seed)
-  report = estimate(level, count + 1, seed)
-  expect report.wins == outcomes.count(ended => ended.is_won)
-  expect report.reshuffles == outcomes.sum(ended => ended.reshuffles)
+  expect counts.of_estimate(estimate(level, count + 1, seed))
+    == counts.of_outcomes(play(level, count + 1, seed))
 }
 
 test "a huge move limit or goal costs nothing by itself" {
@@ -270,7 +264,7 @@ test "a player can aim at jelly and a color at once" {
 test "with skill too, an estimate counts the games that `play` gives, however they're grouped" {
   outcomes = play(jelly_and_red, 20_000, 1, skill: 50)
   expect play(jelly_and_red, 7, 1, first: 1000, skill: 50) == outcomes[1000..1007]
-  expect at_skill(jelly_and_red, 50).wins == outcomes.count(ended => ended.is_won)
+  expect counts.of_estimate(at_skill(jelly_and_red, 50)) == counts.of_outcomes(outcomes)
 }
 
 test "skill counts from the first move" {
@@ -420,17 +414,13 @@ test "however estimates are combined, they count each of their games once" (
     for game, ended in play(level, count + 1, seed, skill: skill) { played[(seed, game)] = ended }
   }
 
-  outcomes = played.values()
-  wins = outcomes.filter(ended => ended.is_won).map(ended => ended.moves)
-  by_moves = List.filled_by((wins.max() else -1) + 1, moves => wins.count(took => took == moves))
   (left, right) = (combine_all(level, skill, runs[..2]), combine_all(level, skill, runs[2..]))
   for all in [
     left.combined_with(right),
     right.combined_with(left),
     combine_all(level, skill, runs),
   ] {
-    expect all.games == outcomes.size and all.wins == wins.size and all.wins_by_moves == by_moves
-    expect all.reshuffles == outcomes.sum(ended => ended.reshuffles) and all.skill == skill
+    expect counts.of_estimate(all) == counts.of_outcomes(played.values()) and all.skill == skill
   }
 }
 

@@ -1,6 +1,7 @@
 // Compares the package with the plain version at full size, and prints how long each took.
 import matchthree { Color, Estimate, Goal, Level, Outcome, Skill }
 import parallel
+import ../support/counts
 import ../support/levels { random_level }
 import ../support/plain
 
@@ -103,12 +104,7 @@ fn compare_with_estimate(level: Level, games: Size, seed: Int, skill: Skill) {
 }
 
 fn check_counts(estimate: Estimate, outcomes: [Outcome]) {
-  wins = outcomes.filter(outcome => outcome.is_won)
-  by_moves =
-    List.filled_by(estimate.wins_by_moves.size, moves => wins.count(win => win.moves == moves))
-  is_right = estimate.games == outcomes.size
-    and estimate.wins == wins.size
-    and estimate.wins_by_moves == by_moves
-    and estimate.reshuffles == outcomes.sum(outcome => outcome.reshuffles)
-  if not is_right { panic("the games are miscounted: {estimate}") }
+  if counts.of_estimate(estimate) != counts.of_outcomes(outcomes) {
+    panic("the games are miscounted: {estimate}")
+  }
 }
