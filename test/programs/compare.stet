@@ -1,16 +1,9 @@
 // Compares the package with the plain version at full size, and prints how long each took.
 import matchthree { Color, Estimate, Goal, Level, Outcome, Skill }
 import parallel
-import ../support/counts
-import ../support/levels { random_level }
+import ../support/estimates { counts_of, expected_counts }
+import ../support/levels { random_level, readme_level }
 import ../support/plain
-
-const small = Level {
-  shape: "#....#\n......\n.j##j.\n......\n......",
-  colors: [:red, :yellow, :green, :blue, :purple],
-  move_limit: 15,
-  goals: [:collect(:red, 10), :clear_jelly],
-}
 
 // A strip that's often dealt again, a single column, and holes that need each size of shift.
 const odd_shapes: List<Text> = [
@@ -21,18 +14,21 @@ const odd_shapes: List<Text> = [
 
 fn main() {
   start = Clock.monotonic()
-  estimate = matchthree.estimate(small, 20_000, 1)
+  estimate = matchthree.estimate(readme_level, 20_000, 1)
   took = Clock.monotonic() - start
   Console.print("{estimate}, in {took}")
   if took > 5s { panic("twenty thousand games should take seconds at most") }
 
   plain_start = Clock.monotonic()
-  expected = compare(small, 20_000, 1, skill: 0)
+  expected = compare(readme_level, 20_000, 1, skill: 0)
   Console.print("the plain version took {Clock.monotonic() - plain_start}")
   check_counts(estimate, expected)
 
   // With this many games, there are nearly a hundred batches.
-  check_counts(matchthree.estimate(small, 200_001, 2), matchthree.play(small, 200_001, 2))
+  check_counts(
+    matchthree.estimate(readme_level, 200_001, 2),
+    matchthree.play(readme_level, 200_001, 2),
+  )
 
   for colors in 3..=8 {
     for skill in [0, 40, 100] { compare_levels(colors, skill) }
@@ -104,7 +100,7 @@ fn compare_with_estimate(level: Level, games: Size, seed: Int, skill: Skill) {
 }
 
 fn check_counts(estimate: Estimate, outcomes: [Outcome]) {
-  if counts.of_estimate(estimate) != counts.of_outcomes(outcomes) {
+  if counts_of(estimate) != expected_counts(outcomes) {
     panic("the games are miscounted: {estimate}")
   }
 }

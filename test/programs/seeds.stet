@@ -1,14 +1,8 @@
 // Checks that the interval of many combined seeds holds the true rate about as often as it says.
-import matchthree { Estimate, Level }
+import matchthree { Estimate }
+import ../support/levels { readme_level }
 
-const level = Level {
-  shape: "#....#\n......\n.j##j.\n......\n......",
-  colors: [:red, :yellow, :green, :blue, :purple],
-  move_limit: 15,
-  goals: [:collect(:red, 10), :clear_jelly],
-}
-
-// This is from 200 million games.
+// This is the level's win rate in 200 million games.
 const true_rate = 0.5412
 
 // Programs often make seeds by adding this again and again.
@@ -26,10 +20,10 @@ fn main() {
 }
 
 fn of_twenty_seeds(base: Int) -> Estimate {
-  var all = matchthree.estimate(level, 1000, base)
+  var all = matchthree.estimate(readme_level, 1000, base)
   for i in 1..20 {
     seed = Int.wrap(u64(base) +% (u64(i) *% step))
-    all = all.combined_with(matchthree.estimate(level, 1000, seed))
+    all = all.combined_with(matchthree.estimate(readme_level, 1000, seed))
   }
 
   all

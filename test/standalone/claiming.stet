@@ -2,7 +2,7 @@
 // It stands alone, since it's copied into a project of its own, and can import only the package.
 import matchthree { Estimate, GameCount, Level, Outcome, Skill }
 
-const level = Level {
+const readme_level = Level {
   shape: "#....#\n......\n.j##j.\n......\n......",
   colors: [:red, :yellow, :green, :blue, :purple],
   move_limit: 15,
@@ -23,11 +23,11 @@ fn of_two_seeds(games: GameCount, skill: Skill) -> Estimate {
 fn of_seed(games: GameCount, seed: Int, skill: Skill) -> Estimate {
   claim if succeeds { result.games == games }
 
-  matchthree.estimate(level, games, seed, skill)
+  matchthree.estimate(readme_level, games, seed, skill)
 }
 
 fn first_games(count: Size) -> List<Outcome> {
   claim if succeeds { result.size == count }
 
-  matchthree.play(level, count, seed: 3)
+  matchthree.play(readme_level, count, seed: 3)
 }

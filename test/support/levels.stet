@@ -3,6 +3,42 @@ import random
 import ../../core/level { Color, Goal, Level }
 import ../../core/rules { Rules }
 
+pub type ColorCount = Int where 3 <= it <= 8
+
+// This is the level of README.md's examples.
+pub const readme_level = Level {
+  shape: "#....#\n......\n.j##j.\n......\n......",
+  colors: [:red, :yellow, :green, :blue, :purple],
+  move_limit: 15,
+  goals: [:collect(:red, 10), :clear_jelly],
+}
+
+// Its games are short enough for the plain version to play many.
+pub const small_level = Level {
+  shape: ".....\n.j#j.\n.....\n#...#",
+  colors: [:red, :yellow, :green, :blue],
+  move_limit: 6,
+  goals: [:collect(:red, 6), :clear_jelly],
+}
+
+// Returns a level with four colors, whose shape is drawn on one line. A slash ends a row.
+pub fn drawn_level(shape: Str, take goals: List<Goal>, move_limit: Int = 20) -> Level {
+  Level {
+    shape: shape.replace("/", "\n"),
+    colors: [:red, :orange, :yellow, :green],
+    move_limit,
+    goals,
+  }
+}
+
+// Returns such a level whose one goal is to clear its jelly.
+pub fn jelly_level(shape: Str) -> Level { drawn_level(shape, [:clear_jelly]) }
+
+// Returns a level that has to clear this many gems in one move. Every move clears at least three.
+pub fn one_move_for(gems: Int) -> Level {
+  drawn_level("...../".repeat(5), [:clear_gems(gems)], move_limit: 1)
+}
+
 // Returns a valid level of any size, with or without holes, and with any mix of goals.
 pub fn random_level(seed: Int, color_count: Int) -> Level {
   var rng = random.new(seed)
