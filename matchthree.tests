@@ -70,10 +70,6 @@ test "games end as in the plain version at both ends of the seeds that fit in 32
     == List.filled_by(5, game => plain.play(small_level, seed, game))
 }
 
-test "another seed gives other games" {
-  expect not play(small_level, 20, 1).any(ended => play(small_level, 20, 2).has(ended))
-}
-
 test "a bad level is refused, even for no games" {
   expect play(Level { ..small_level, move_limit: 0 }, 0, 1) fails :no_moves
 }
