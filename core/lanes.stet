@@ -157,23 +157,32 @@ pub spec fn Choices.get(self, lane: Lane) -> Choice {
   Choice { among: @among[lane], rank: @ranks[lane], pattern: @patterns[lane] }
 }
 
-// Returns a row that's 1 for each game whose next move is aimed, and 0 for the others. Here and
-// below, `wanted` is 0 for a game that has met its goals.
-pub inline fn Lanes.roll_to_aim<n>(edit self, legal: SwapRows, wanted: Row, rules: Rules) -> Row {
+// Which of a row's games have met all their goals. `unmet` is 0 for just those.
+pub data GoalStatus { unmet: Row }
+
+pub inline fn GoalStatus.are_met(self, lane: Lane) -> Bool { @unmet[lane] == 0 }
+
+// Returns a row that's 1 for each game whose next move is aimed, and 0 for the others.
+pub inline fn Lanes.roll_to_aim<n>(
+  edit self,
+  legal: SwapRows,
+  goals: GoalStatus,
+  rules: Rules,
+) -> Row {
   claim every lane in 0..lane_count {
-    (@get(lane), result[lane] != 0) == (old self).rolled_to_aim(lane, legal, wanted, rules)
+    (@get(lane), result[lane] != 0) == (old self).rolled_to_aim(lane, legal, goals, rules)
   }
 
   var aims = zeros
   for lane in 0..lane_count {
     invariant every done in 0..lane {
-      (@get(done), aims[done] != 0) == (old self).rolled_to_aim(done, legal, wanted, rules)
+      (@get(done), aims[done] != 0) == (old self).rolled_to_aim(done, legal, goals, rules)
     }
 
     invariant every later in lane..lane_count { @get(later) == (old self).get(later) }
 
     var game = @get(lane)
-    aims[lane] = if game.roll_to_aim(legal.get(lane), rules, wanted[lane] == 0) { 1 } else { 0 }
+    aims[lane] = if game.roll_to_aim(legal.get(lane), rules, goals.are_met(lane)) { 1 } else { 0 }
     @put(lane, game)
   }
 
@@ -184,29 +193,34 @@ pub spec fn Lanes.rolled_to_aim<n>(
   self,
   lane: Lane,
   legal: SwapRows,
-  wanted: Row,
+  goals: GoalStatus,
   rules: Rules,
 ) -> (Game<n>, Bool) {
-  @get(lane).rolled_to_aim(legal.get(lane), rules, wanted[lane] == 0)
+  @get(lane).rolled_to_aim(legal.get(lane), rules, goals.are_met(lane))
 }
 
 // Begins each game's move, with one of its options.
-pub inline fn Lanes.choose<n>(edit self, options: SwapRows, wanted: Row, rules: Rules) -> Choices {
+pub inline fn Lanes.choose<n>(
+  edit self,
+  options: SwapRows,
+  goals: GoalStatus,
+  rules: Rules,
+) -> Choices {
   claim every lane in 0..lane_count {
-    (@get(lane), result.get(lane)) == (old self).chosen(lane, options, wanted, rules)
+    (@get(lane), result.get(lane)) == (old self).chosen(lane, options, goals, rules)
   }
 
   var among = zeros, ranks = zeros, patterns = zeros
   for lane in 0..lane_count {
     invariant every done in 0..lane {
       (@get(done), Choices { among, ranks, patterns }.get(done))
-        == (old self).chosen(done, options, wanted, rules)
+        == (old self).chosen(done, options, goals, rules)
     }
 
     invariant every later in lane..lane_count { @get(later) == (old self).get(later) }
 
     var game = @get(lane)
-    choice = game.choose(options.get(lane), rules, wanted[lane] == 0)
+    choice = game.choose(options.get(lane), rules, goals.are_met(lane))
     (among[lane], ranks[lane], patterns[lane]) = (choice.among, choice.rank, choice.pattern)
     @put(lane, game)
   }
@@ -218,10 +232,10 @@ pub spec fn Lanes.chosen<n>(
   self,
   lane: Lane,
   options: SwapRows,
-  wanted: Row,
+  goals: GoalStatus,
   rules: Rules,
 ) -> (Game<n>, Choice) {
-  @get(lane).chosen(options.get(lane), rules, wanted[lane] == 0)
+  @get(lane).chosen(options.get(lane), rules, goals.are_met(lane))
 }
 
 // Returns the games once their moves have ended. Putting them back in the lanes that they came from

@@ -18,9 +18,9 @@ import ./colors { each_color }
 import ./dice { Dice }
 import ./entry { Entry }
 import ./game { Game }
-import ./lanes { Lanes, Searches, SwapRows }
+import ./lanes { GoalStatus, Lanes, Searches, SwapRows }
 import ./rows { Order, Row, chosen_first, has_lane, lane_count, puts_first, row_of, zeros }
-import ./rules { Rules, TargetKind }
+import ./rules { GemCount, Rules, TargetKind }
 import ./swaps { Choice }
 
 // Enough games to spread the cost of a round's branches, and few enough to fit in the first cache.
@@ -40,7 +40,8 @@ pub type Pool<n> {
   dice_high: Column = [0; capacity],
   unsettled: Column = [0; capacity],
   progress: Column = [0; capacity],
-  // What each of the level's targets still asks for. There can be one for each color, and two more.
+  // What each of the level's targets still asks for, as a `rules.Wanted`. There can be a target for
+  // each color, and two more.
   wanted: [Column; n + 2] = [[0; capacity]; n + 2],
   // Which of its series each game is. They're only kept up to date if the caller asks for that.
   positions: Column = [0; capacity],

@@ -21,10 +21,14 @@ pub type Rules {
 }
   claim @shape != 0 and @holes.are_those_of(@shape)
 
-// What a goal asks for: a number of gems, or for jelly a set of cells. It's met when that
-// reaches 0. No two of a level's targets are of the same kind.
-pub data Target { kind: TargetKind, wanted: u64 }
+// What a goal asks for. No two of a level's targets are of the same kind.
+pub data Target { kind: TargetKind, wanted: Wanted }
 pub type TargetKind = any_gems | gems_of(ColorNumber) | jelly
+
+// What a target asks for is one word, so that it fits in a vector's lane. For jelly it's the Cells
+// that have jelly, and for the other kinds it's a GemCount. Either is 0 once the target is met.
+pub type Wanted = u64
+pub type GemCount = u64
 
 type Drawing { height: Int, shape: Cells = 0, jelly: Cells = 0 }
 
@@ -122,7 +126,7 @@ fn targets_of(goals: [Goal], palette: [Color], jelly: Cells) -> List<Target> fai
   targets
 }
 
-fn gem_count(count: Int) -> u64 fails LevelError {
+fn gem_count(count: Int) -> GemCount fails LevelError {
   if count < 1 { fail :nothing_to_clear }
   u64(count)
 }

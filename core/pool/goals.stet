@@ -5,29 +5,29 @@ internal inline fn Pool.has_met_goals<n>(self, place: Place, rules: Rules) -> Bo
   proved require has_room_for<n>(rules)
   claim result == @entry(place, rules).has_met_goals()
 
-  var wanted: u64 = 0
-  for i in 0..rules.targets.size { wanted |= @wanted[i][place] }
+  var unmet: u64 = 0
+  for i in 0..rules.targets.size { unmet |= @wanted[i][place] }
 
-  wanted == 0
+  unmet == 0
 }
 
-// Returns a row that's 0 for each game that has met its goals.
-inline fn Pool.any_wanted<n>(self, start: RowStart, rules: Rules) -> Row {
+// The same, for a row of games at once.
+inline fn Pool.goal_status<n>(self, start: RowStart, rules: Rules) -> GoalStatus {
   proved require has_room_for<n>(rules)
   claim every lane in 0..lane_count {
-    (result[lane] == 0) == @entry(start + lane, rules).has_met_goals()
+    result.are_met(lane) == @entry(start + lane, rules).has_met_goals()
   }
 
-  var wanted = load(@wanted[0], start)
+  var unmet = load(@wanted[0], start)
   for i, column in @wanted[1..rules.targets.size] {
     invariant every lane in 0..lane_count {
-      (wanted[lane] == 0) == every done in 0..i + 1 { @wanted_at(start + lane, rules)[done] == 0 }
+      (unmet[lane] == 0) == every done in 0..i + 1 { @wanted_at(start + lane, rules)[done] == 0 }
     }
 
-    wanted = row_of(lane => wanted[lane] | column[start + lane])
+    unmet = row_of(lane => unmet[lane] | column[start + lane])
   }
 
-  wanted
+  GoalStatus { unmet }
 }
 
 // Returns what the runs of games that have just swapped add to a target.
@@ -38,11 +38,11 @@ inline fn gains_toward<n>(kind: TargetKind, wanted: Row, after: Lanes<n>) -> Row
 
   runs = after.unsettled
   match kind {
-    :jelly => row_of(lane => cells.count(runs[lane] & wanted[lane]))
-    :any_gems => row_of(lane => min(wanted[lane], cells.count(runs[lane])))
+    :jelly => row_of(lane => jelly_gain(wanted[lane], runs[lane]))
+    :any_gems => row_of(lane => gem_gain(wanted[lane], runs[lane]))
     :gems_of(color) => {
       gems = after.gems[color]
-      row_of(lane => min(wanted[lane], cells.count(runs[lane] & gems[lane])))
+      row_of(lane => gem_gain(wanted[lane], runs[lane] & gems[lane]))
     }
   }
 }
@@ -97,7 +97,7 @@ inline fn Pool.still_wanted<n>(
 
   wanted = load(@wanted[target], start)
   match kind {
-    :jelly => row_of(lane => wanted[lane] & ~cleared[lane])
+    :jelly => row_of(lane => less_jelly(wanted[lane], cleared[lane]))
     :any_gems => row_of(lane => less_gems(wanted[lane], cleared[lane]))
     :gems_of(color) => {
       gems = load(@gems[color], start)
@@ -106,6 +106,13 @@ inline fn Pool.still_wanted<n>(
   }
 }
 
-inline fn less_gems(wanted: u64, cleared: Cells) -> u64 {
-  wanted -% min(wanted, cells.count(cleared))
+// A target for jelly wants a set of cells, and gains each of them that's cleared.
+inline fn jelly_gain(jelly: Cells, cleared: Cells) -> u64 { cells.count(cleared & jelly) }
+inline fn less_jelly(jelly: Cells, cleared: Cells) -> Cells { jelly & ~cleared }
+
+// Any other target wants a count of gems, and gains no more than it needs.
+inline fn gem_gain(needed: GemCount, cleared: Cells) -> u64 { min(needed, cells.count(cleared)) }
+
+inline fn less_gems(needed: GemCount, cleared: Cells) -> GemCount {
+  needed -% gem_gain(needed, cleared)
 }

@@ -91,11 +91,11 @@ inline fn Pool.choose<n>(edit self, start: RowStart, rules: Rules, edit turn: Tu
       }
   }
 
-  wanted = @any_wanted(start, rules)
+  goals = @goal_status(start, rules)
   var lanes = @load(start)
   var options = lanes.legal_swaps(rules)
   if can_aim {
-    aims = lanes.roll_to_aim(options, wanted, rules)
+    aims = lanes.roll_to_aim(options, goals, rules)
     options = @options(start, options, aims, rules)
   }
 
@@ -104,7 +104,7 @@ inline fn Pool.choose<n>(edit self, start: RowStart, rules: Rules, edit turn: Tu
       and options.get(lane) == @entry(start + lane, rules).options(rules)
   }
 
-  choices = lanes.choose(options, wanted, rules)
+  choices = lanes.choose(options, goals, rules)
   store(lanes.dice_low, edit @dice_low, start)
   store(lanes.dice_high, edit @dice_high, start)
   store(lanes.progress, edit @progress, start)
