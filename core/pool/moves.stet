@@ -3,9 +3,11 @@ part of pool
 
 // What a round of moves works on, and what it finds.
 pub type Turn {
-  // Each game's Choice. Its pattern becomes its pair.
+  // A column for each field of the games' Choices.
   among: Column = [0; capacity],
   ranks: Column = [0; capacity],
+  patterns: Column = [0; capacity],
+  // The two cells that each of those swaps.
   pairs: Column = [0; capacity],
   // The places of the games that didn't move, in rising order. A row is written at a time.
   stalled: [u8; capacity + lane_count] = [0; capacity + lane_count],
@@ -38,9 +40,8 @@ internal simd fn Pool.make_moves<n>(edit self, rules: Rules, edit turn: Turn) {
     @choose_in_rows(row_count, rules, edit turn, can_aim: true)
   }
 
-  spec choices = turn
   for row in 0..row_count {
-    invariant turn.has_found_pairs(choices, row * lane_count)
+    invariant turn.has_found_pairs(row * lane_count)
 
     turn.find_pairs(row * lane_count)
   }
@@ -59,7 +60,7 @@ internal simd fn Pool.make_moves<n>(edit self, rules: Rules, edit turn: Turn) {
   }
 
   turn.stalled_count = count
-  proof moves_end(old self, chosen, self, choices, turn, row_count * lane_count, rules)
+  proof moves_end(old self, chosen, self, turn, row_count * lane_count, rules)
 }
 
 inline fn Pool.choose_in_rows<n>(
@@ -110,18 +111,17 @@ inline fn Pool.choose<n>(edit self, start: RowStart, rules: Rules, edit turn: Tu
   store(lanes.progress, edit @progress, start)
   store(choices.among, edit turn.among, start)
   store(choices.ranks, edit turn.ranks, start)
-  store(choices.patterns, edit turn.pairs, start)
+  store(choices.patterns, edit turn.patterns, start)
 }
 
 inline fn Turn.find_pairs(edit self, start: RowStart) {
   claim every place in 0..capacity {
-    @pairs[place]
-      == if is_in_row(place, start) { (old self).pair_at(place) } else { (old @pairs)[place] }
+    @pairs[place] == if is_in_row(place, start) { @pair_at(place) } else { (old @pairs)[place] }
   }
 
   pairs = row_of(lane => {
     place = start + lane
-    Choice { among: @among[place], rank: @ranks[place], pattern: @pairs[place] }.pair()
+    Choice { among: @among[place], rank: @ranks[place], pattern: @patterns[place] }.pair()
   })
 
   store(pairs, edit @pairs, start)

@@ -13,7 +13,7 @@ spec fn Pool.finished<n>(self, search: Search, place: Int, rules: Rules) -> Sear
 }
 
 spec fn Turn.choice_at(self, place: Int) -> Choice {
-  Choice { among: item(@among, place), rank: item(@ranks, place), pattern: item(@pairs, place) }
+  Choice { among: item(@among, place), rank: item(@ranks, place), pattern: item(@patterns, place) }
 }
 
 spec fn Turn.pair_at(self, place: Int) -> Cells { pair_of(@choice_at(place)) }
@@ -35,9 +35,9 @@ spec fn Pool.has_chosen<n>(self, before: Pool<n>, turn: Turn, end: Int, rules: R
   }
 }
 
-spec fn Turn.has_found_pairs(self, before: Turn, end: Int) -> Bool {
+spec fn Turn.has_found_pairs(self, end: Int) -> Bool {
   every place in 0..capacity {
-    @pairs[place] == if place < end { before.pair_at(place) } else { before.pairs[place] }
+    if place < end { @pairs[place] == @pair_at(place) }
   }
 }
 
@@ -74,7 +74,6 @@ proof fn moves_end<n>(
   before: Pool<n>,
   chosen: Pool<n>,
   after: Pool<n>,
-  choices: Turn,
   turn: Turn,
   end: Int,
   rules: Rules,
@@ -83,7 +82,7 @@ proof fn moves_end<n>(
     before.settled <= end,
     after.size == before.size,
     after.wanted == before.wanted
-  require chosen.has_chosen(before, choices, end, rules), turn.has_found_pairs(choices, end)
+  require chosen.has_chosen(before, turn, end, rules), turn.has_found_pairs(end)
   require after.has_swapped(chosen, turn.pairs, end, rules)
   require after.has_settled_at(turn.stalled_places(), min(end, after.size))
   claim after.has_settled_at(turn.stalled_places(), after.size)
@@ -94,6 +93,6 @@ proof fn moves_end<n>(
   prove every place in 0..after.size {
     after.game_at(place) == before.entry(place, rules).after_move(rules).game
   } by {
-    if place < end { unfold pair_of(choices.choice_at(place)) }
+    if place < end { unfold pair_of(turn.choice_at(place)) }
   }
 }
