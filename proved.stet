@@ -45,11 +45,11 @@ pub proof fn grouping_changes_no_game(level: Level, a: Series, b: Series, skill:
 }
 
 // The laws below tell games apart by their seed and number. That's sound, since no two start with
-// the same dice. If both seeds fit in 32 bits, that only covers their first billion games.
+// the same dice. If both seeds are short, that only covers their first `dice.unshared_games`.
 pub proof fn no_game_is_shared(a: Series, b: Series) {
   spec (a_end, b_end) = (a.first + a.count, b.first + b.count)
 
-  require i32.of(a.seed) is none or i32.of(b.seed) is none or max(a_end, b_end) <= 1_000_000_000
+  require dice.are_kept_apart(a.seed, b.seed, max(a_end, b_end))
 
   claim every i in a.first..a_end {
     every j in b.first..b_end {

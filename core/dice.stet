@@ -12,15 +12,40 @@ import ./digits { Digits }
 
 pub data Dice { low: u64, high: u64 }
 
-// Each game of each seed gets its own dice. `high` is odd just for the seeds that fit in 32 bits,
-// so the two ways of making them never meet.
+// Each game of each seed gets its own dice, which are made in one of two ways. Scrambling keeps all
+// games apart. But designers have noted their results under short seeds, which fit in 32 bits, so
+// those have to keep the games that `random.stream` gives them.
+//
+// `high` is odd just for the short seeds, so the two ways never give the same dice.
 pub fn Dice.new(seed: Int, game_number: Int) -> Dice {
   require game_number >= 0
 
-  if i32.of(seed) is none { return scrambled(u64.wrap(seed), u64(game_number)) }
+  if fits_in_32_bits(seed) {
+    streamed(seed, game_number)
+  } else {
+    scrambled(u64.wrap(seed), u64(game_number))
+  }
+}
 
-  // Designers have noted results under these seeds, so their games must stay. A stream has only 64
-  // bits for its seed and number, which keeps no more than these seeds apart.
+inline fn fits_in_32_bits(seed: Int) -> Bool {
+  claim result == is_short_seed(seed)
+
+  i32.of(seed) is not none
+}
+
+pub spec fn is_short_seed(seed: Int) -> Bool { -(1 << 31) <= seed < 1 << 31 }
+
+// A stream starts from one word, which is the seed plus a fixed step for each game, with wrapping.
+// So two seeds share games once some number of steps comes to the gap between them. Short seeds are
+// less than 2^32 apart, which takes about three billion steps. This round number is safely below.
+pub const unshared_games = 1_000_000_000
+
+// Says whether the first games of these two seeds are sure to have different dice.
+pub spec fn are_kept_apart(a: Int, b: Int, games: Int) -> Bool {
+  games <= unshared_games or not (is_short_seed(a) and is_short_seed(b))
+}
+
+inline fn streamed(seed: Int, game_number: Int) -> Dice {
   var stream = random.stream(seed, game_number)
   low = stream.next()
 

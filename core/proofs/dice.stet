@@ -8,13 +8,13 @@ const stream_step: u64 = 4 *% golden
 pub proof fn no_two_start_alike(a: Int, i: Int, b: Int, j: Int) {
   require Int.min_value() <= a <= Int.max_value(), Int.min_value() <= b <= Int.max_value()
   require 0 <= i <= Int.max_value(), 0 <= j <= Int.max_value()
-  require i32.of(a) is none or i32.of(b) is none or max(i, j) < 1_000_000_000
+  require are_kept_apart(a, b, max(i, j) + 1)
   claim if Dice.new(a, i) == Dice.new(b, j) { a == b and i == j }
 
   only_short_seeds_are_odd(a, i)
   only_short_seeds_are_odd(b, j)
   if Dice.new(a, i) == Dice.new(b, j) {
-    if i32.of(a) is none {
+    if not is_short_seed(a) {
       scrambling_loses_nothing(u64.wrap(a), u64(i), u64.wrap(b), u64(j))
     } else {
       the_stream_decides_the_low_word(i32(a), i)
@@ -30,14 +30,14 @@ pub proof fn none_start_as_all_zeros(seed: Int, number: Int) {
   require Int.min_value() <= seed <= Int.max_value(), 0 <= number <= Int.max_value()
   claim Dice.new(seed, number) != Dice { low: 0, high: 0 }
 
-  if i32.of(seed) is none and Dice.new(seed, number) == scrambled(0, 0) {
+  if not is_short_seed(seed) and Dice.new(seed, number) == scrambled(0, 0) {
     scrambling_loses_nothing(u64.wrap(seed), u64(number), 0, 0)
   }
 }
 
 proof fn only_short_seeds_are_odd(seed: Int, number: Int) {
   require Int.min_value() <= seed <= Int.max_value(), 0 <= number <= Int.max_value()
-  claim (Dice.new(seed, number).high & 1 == 0) == (i32.of(seed) is none)
+  claim (Dice.new(seed, number).high & 1 != 0) == is_short_seed(seed)
 }
 
 proof fn scrambling_loses_nothing(a: u64, i: u64, b: u64, j: u64) {
@@ -137,16 +137,16 @@ proof fn only_zero_wraps_to_zero(number: Int, factor: Int, wraps: Int, bits: Int
 }
 
 proof fn short_seeds_stay_apart(a: i32, i: Int, b: i32, j: Int) {
-  require 0 <= i < 1_000_000_000, 0 <= j < 1_000_000_000, stream_of(a, i) == stream_of(b, j)
+  require 0 <= i < unshared_games, 0 <= j < unshared_games, stream_of(a, i) == stream_of(b, j)
   claim a == b and i == j
 
   wraps = (a + i * stream_step).floor_div(1 << 64) - (b + j * stream_step).floor_div(1 << 64)
   no_steps_come_close(a - b, i - j, wraps)
 }
 
-// Fewer than a billion steps never end within 2^32 of where they began.
+// Fewer steps than `unshared_games` never end within 2^32 of where they began.
 proof fn no_steps_come_close(gap: Int, steps: Int, wraps: Int) {
-  require -(1 << 32) < gap < 1 << 32, -1_000_000_000 < steps < 1_000_000_000
+  require -(1 << 32) < gap < 1 << 32, -unshared_games < steps < unshared_games
   require gap + steps * stream_step == wraps * (1 << 64)
   claim gap == 0 and steps == 0
 
