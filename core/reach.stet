@@ -24,31 +24,94 @@ pub fn reachable_cells(shape: Cells) -> Cells {
   reached
 }
 
-// Says whether all that ever falls into a row with no cell beside it is another row of three,
-// whole. That row would have been cleared if it were a run, so the lone row never has one.
+// Says whether all that ever falls into a lone row, which has no cell beside it, is another row of
+// three, whole. That row would have been cleared if it were a run, so the lone row never has one.
+//
+// A drain is a line whose runs make the lone row's gems fall. In the shapes below, the lone row is
+// the one with jelly.
 fn gets_only_whole_rows(middle: Cells, shape: Cells, changing: Lines) -> Bool {
-  // The three columns fall in step only if every run that drains them lies squarely beneath.
   drains = changing.through(below(widened(middle)))
-  if drains.columns != 0 or drains.rows & ~below(middle) != 0 { return false }
+  if not falls_in_step(middle, drains) { return false }
 
-  // Where just one or two of the columns have a cell, the rows that fall past it are broken up.
-  rows = Lines.of(shape).rows
-  ragged = above(drains.rows) & widened(shape) & ~rows
-  whole_rows = rows & above(middle) & ~above(ragged & above(middle))
-  loose_cells = shape & widened(ragged & below(middle))
-  if loose_cells == 0 {
-    // Whole rows start no cascade below, so they fall only by the rows that the swap itself clears.
-    return cells.count(whole_rows) >= cells.count(drains.rows & Lines.swappable(shape).rows)
+  stack = Stack.of(middle, drains.rows, shape)
+  if stack.loose_cells == 0 {
+    stack.has_a_row_for_each_drain(shape)
+  } else {
+    stack.has_rows_for_a_staggered_fall(changing)
   }
+}
 
-  // With one loose cell in each column, their gems can fall into a run, but a whole row follows
-  // them. That's two falls, so it takes two whole rows, and no run may cut into the second on its
-  // way.
-  is_staggered_row = cells.count(loose_cells) == 3 and widened(middle) & ~above(loose_cells) == 0
-  nearest = whole_rows & ~above(whole_rows)
-  is_staggered_row
-    and cells.count(whole_rows) >= 2
-    and changing.through(widened(nearest)) == Lines { rows: nearest, columns: 0 }
+// Case 1: the three columns fall in step only if every drain is a row that lies squarely beneath.
+// Here a run at the bottom right drains just two of them, so the lone row gets a mix of two rows.
+//
+//   ...#
+//   ####
+//   jjj#
+//   ####
+//   ....
+fn falls_in_step(middle: Cells, drains: Lines) -> Bool {
+  drains.columns == 0 and drains.rows & ~below(middle) == 0
+}
+
+// The three columns of a lone row that falls in step. Each row is named by its middle cell.
+//
+//   ...   This row is broken up as it falls past the next, so it isn't one of `whole_rows`.
+//   .##   A partial row has cells in just one or two of the columns.
+//   ...   `whole_rows` are those above the lone row, up to the first partial row.
+//   ###
+//   jjj   This is the lone row, `middle`.
+//   ###
+//   #..   `loose_cells` are those of the partial rows between it and the lowest drain.
+//   ...   This is one of the `drains`.
+type Stack { middle: Cells, drains: Cells, whole_rows: Cells, loose_cells: Cells }
+
+fn Stack.of(middle: Cells, drains: Cells, shape: Cells) -> Stack {
+  rows = Lines.of(shape).rows
+  partial_rows = above(drains) & widened(shape) & ~rows
+  Stack {
+    middle,
+    drains,
+    whole_rows: rows & above(middle) & ~above(partial_rows & above(middle)),
+    loose_cells: shape & widened(partial_rows & below(middle)),
+  }
+}
+
+// Case 2: with no loose cells, only whole rows fall into the drains, and those start no cascade. So
+// the stack falls only by the drains that the swap itself clears. If there's a whole row for each
+// drain that a swap can clear, nothing else gets as far as the lone row.
+//
+//   Out of reach   Within reach, since one swap can clear both drains
+//   ...            ...
+//   ###            ###
+//   jjj            jjj
+//   ###            ###
+//   ...            ...
+//   .##            ...
+fn Stack.has_a_row_for_each_drain(self, shape: Cells) -> Bool {
+  cells.count(@whole_rows) >= cells.count(@drains & Lines.swappable(shape).rows)
+}
+
+// Case 3: the gems of loose cells can fall into a drain as a run, so the stack can fall again. If
+// they're a staggered row, with one cell in each column, a whole row follows them and ends the
+// cascade. That's two falls, so it takes two whole rows, and no run may cut into the second while
+// it waits in the place of the first. Any other loose cells break up every row that falls past
+// them, so the cascade can outlast the whole rows.
+//
+//   Out of reach   Within reach
+//                  Not staggered   One whole row   A run cuts in
+//   ...                                            ...#
+//   ...            ...             ...             ....
+//   ###            ###             ###             ####
+//   jjj            jjj             jjj             jjj#
+//   ###            ###             ###             ####
+//   .##            .##             .##             .###
+//   #..            ...             #..             #..#
+//   ...                            ...             ...#
+fn Stack.has_rows_for_a_staggered_fall(self, changing: Lines) -> Bool {
+  is_staggered = cells.count(@loose_cells) == 3 and widened(@middle) & ~above(@loose_cells) == 0
+  first = @whole_rows & ~above(@whole_rows)
+  can_be_cut_into = changing.through(widened(first)) != Lines { rows: first, columns: 0 }
+  is_staggered and cells.count(@whole_rows) >= 2 and not can_be_cut_into
 }
 
 fn Lines.of(shape: Cells) -> Lines {

@@ -1,5 +1,8 @@
 import random
+import ../matchthree { Level }
+import ../test/support/estimates { report_on }
 import ../test/support/grid { Cell, Grid }
+import ../test/support/levels { jelly_level }
 
 // Fills a shape with gems that all differ.
 fn unmatched_grid(shape: Cells) -> Grid {
@@ -69,4 +72,32 @@ test "the lines that can change are those of the plain version" (seed: Int) {
 test "runs reach all of a full board, and nothing of an empty one" {
   shape: Cells = each(0, u64.max_value())
   expect reachable_cells(shape) == shape
+}
+
+// Says whether one long game clears the shape's jelly.
+fn can_be_won(shape: Str) -> Bool {
+  level = Level { ..jelly_level(shape), colors: [:red, :green, :blue], move_limit: 1_000_000 }
+  matchthree.estimate(level, 1, 1).wins == 1
+}
+
+test "a lone row is won if its columns can fall out of step" {
+  expect can_be_won("...#/####/jjj#/####/....")
+}
+
+test "a lone row with no loose cells is out of reach if there's a whole row for each drain" {
+  expect report_on(jelly_level(".../###/jjj/###/.../.##")) fails :unreachable_jelly(3, 1)
+  expect report_on(jelly_level("#.##/#.../####/#..j/####/#.../##.#")) fails :unreachable_jelly(4, 4)
+  expect report_on(jelly_level(".../.../###/.j./###/.../...")) fails :unreachable_jelly(4, 2)
+
+  expect can_be_won("jjj/###/.../###/.../.##")      // New gems fall into the top row.
+  expect can_be_won(".../###/jjj/###/.../...")      // One swap can clear two rows.
+  expect can_be_won(".../.##/###/jjj/###/.../.##")  // The row above is broken up as it falls.
+}
+
+test "a lone row above a staggered row is out of reach if two whole rows fall into it" {
+  expect report_on(jelly_level(".../.../###/jjj/###/.##/#../...")) fails :unreachable_jelly(4, 1)
+
+  expect can_be_won(".../###/jjj/###/.##/...")  // A cascade can clear the top and bottom at once.
+  expect can_be_won(".../###/jjj/###/.##/#../...")  // So can the one that a staggered row allows.
+  expect can_be_won("...#/..../####/jjj#/####/.###/#..#/...#")  // A run cuts into the second row.
 }

@@ -70,25 +70,3 @@ test "a line is within reach if a run below drains it, or drains a line that doe
   expect report_on(jelly_level("jjj#/####/..../....")).wins == 15_117
   expect report_on(jelly_level("j..#####/########/##...###/########/####..../####....")).wins == 568
 }
-
-test "a row is out of reach if only whole rows ever fall into it" {
-  expect report_on(jelly_level(".../###/jjj/###/.../.##")) fails :unreachable_jelly(3, 1)
-  expect report_on(jelly_level("#.##/#.../####/#..j/####/#.../##.#")) fails :unreachable_jelly(4, 4)
-  expect report_on(jelly_level(".../.../###/.j./###/.../...")) fails :unreachable_jelly(4, 2)
-  expect report_on(jelly_level(".../.../###/jjj/###/.##/#../...")) fails :unreachable_jelly(4, 1)
-}
-
-test "a row in a stack of rows is won if anything else can fall into it" {
-  shape = each(
-    "jjj/###/.../###/.../.##",  // New gems fall into the top row.
-    ".../###/jjj/###/.../...",  // One swap can clear two rows.
-    ".../.##/###/jjj/###/.../.##",  // The row above is broken up as it falls.
-    ".../###/jjj/###/.##/...",  // A cascade can clear the top and the bottom row at once.
-    ".../###/jjj/###/.##/#../...",  // So can the one cascade that a staggered row allows.
-    "...#/..../####/jjj#/####/.###/#..#/...#",  // A run can cut into the second row as it falls.
-    "...#/####/jjj#/####/....",  // A run can drain just two of the columns.
-  )
-
-  level = Level { ..jelly_level(shape), colors: [:red, :green, :blue], move_limit: 1_000_000 }
-  expect estimate(level, 1, 1).wins == 1
-}
