@@ -11,7 +11,6 @@ pub const side = 8
 pub type Cells = u64
 
 pub const left_column: Cells = 0x0101_0101_0101_0101
-pub const right_column: Cells = left_column << 7
 
 pub fn at(row: Int, column: Int) -> Cells {
   require 0 <= row < side, 0 <= column < side

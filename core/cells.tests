@@ -1,4 +1,5 @@
 test "nothing has a neighbor beyond an edge" {
+  right_column = left_column << 7
   expect having(left_column, 0, 1) == 0
   expect having(right_column, 0, -1) == 0
   expect having(0xff, 1, 0) == 0

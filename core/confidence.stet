@@ -9,7 +9,7 @@ pub data Sample { wins: Size, games: Size } where 1 <= games and wins <= games
 pub data Interval { low: F64, high: F64 }
 
 // Returns the distance from a rate to the interval's farther end.
-pub fn reach(interval: Interval, rate: F64) -> F64 {
+pub fn margin_around(interval: Interval, rate: F64) -> F64 {
   max(rate - interval.low, interval.high - rate)
 }
 
@@ -22,7 +22,7 @@ pub fn Sample.interval(self) -> Interval {
 }
 
 // The interval is lopsided near 0 and 1, so this is the longer of its two sides.
-pub fn Sample.margin(self) -> F64 { reach(@interval(), @rate()) }
+pub fn Sample.margin(self) -> F64 { margin_around(@interval(), @rate()) }
 
 // Says whether this rate is lower than the other by more than chance would explain. That's so if
 // Newcombe's 95% interval for their difference leaves out 0.

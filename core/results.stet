@@ -28,57 +28,66 @@ pub fn Results.new(count: Size, keeps_outcomes: Bool) -> Results {
 
 pub inline fn Results.keeps_outcomes(self) -> Bool { not @outcomes.is_empty() }
 
-// `game` is the game's position in the series. So is `position`, but only if outcomes are kept.
-internal fn Results.count_reshuffle(edit self, position: Size, game: ProofOnly<Int>) {
-  proved require @is_playing(game), not @keeps_outcomes() or position == game
-  claim @keeps_others(old self, game) and @tally.games == old @tally.games
-  claim @is_playing(game) and @reshuffles_of(game) == (old self).reshuffles_of(game) + 1
+// Here and in `record`, both positions are one number, the game's position in the series. A pool
+// only tracks `position` if outcomes are kept, so proofs, which always need it, get their own copy.
+internal fn Results.count_reshuffle(edit self, position: Size, proof_position: ProofOnly<Int>) {
+  proved require @is_playing(proof_position), not @keeps_outcomes() or position == proof_position
+  claim @keeps_others(old self, proof_position) and @tally.games == old @tally.games
+  claim @is_playing(proof_position)
+    and @reshuffles_of(proof_position) == (old self).reshuffles_of(proof_position) + 1
 
   @tally.count_reshuffle()
   if not @outcomes.is_empty() { @outcomes[position].reshuffles += 1 }
-  @all = proof_only(
-    @all.with_item_at(game, Outcome { ..@all[game], reshuffles: @all[game].reshuffles + 1 })
-  )
+
+  spec so_far = @all[proof_position]
+  spec reshuffled = Outcome { ..so_far, reshuffles: so_far.reshuffles + 1 }
+  @all = proof_only(@all.with_item_at(proof_position, reshuffled))
 }
 
 // The outcome leaves out the game's reshuffles, which were counted as they came.
-internal fn Results.record(edit self, outcome: Outcome, position: Size, game: ProofOnly<Int>) {
+internal fn Results.record(
+  edit self,
+  outcome: Outcome,
+  position: Size,
+  proof_position: ProofOnly<Int>,
+) {
   // No game is recorded twice.
-  proved require @is_playing(game), not @keeps_outcomes() or position == game
-  claim @keeps_others(old self, game) and @tally.games == old @tally.games + 1
-  claim not @is_playing(game)
-    and @all[game] == Outcome { ..outcome, reshuffles: (old @all)[game].reshuffles }
+  proved require @is_playing(proof_position), not @keeps_outcomes() or position == proof_position
+  claim @keeps_others(old self, proof_position) and @tally.games == old @tally.games + 1
+  claim not @is_playing(proof_position)
+    and @all[proof_position]
+      == Outcome { ..outcome, reshuffles: (old @all)[proof_position].reshuffles }
 
   @tally.record(outcome)
   if not @outcomes.is_empty() {
     @outcomes[position] = Outcome { ..outcome, reshuffles: @outcomes[position].reshuffles }
   }
 
-  @all =
-    proof_only(@all.with_item_at(game, Outcome { ..outcome, reshuffles: @all[game].reshuffles }))
-  @has_ended = proof_only(@has_ended.with_item_at(game, true))
+  spec ended = Outcome { ..outcome, reshuffles: @all[proof_position].reshuffles }
+  @all = proof_only(@all.with_item_at(proof_position, ended))
+  @has_ended = proof_only(@has_ended.with_item_at(proof_position, true))
 }
 
-pub spec fn Results.is_playing(self, game: Int) -> Bool {
-  0 <= game < @has_ended.size and not @has_ended[game]
+pub spec fn Results.is_playing(self, position: Int) -> Bool {
+  0 <= position < @has_ended.size and not @has_ended[position]
 }
 
-pub spec fn Results.reshuffles_of(self, game: Int) -> Int {
-  if 0 <= game < @all.size { @all[game].reshuffles } else { 0 }
+pub spec fn Results.reshuffles_of(self, position: Int) -> Int {
+  if 0 <= position < @all.size { @all[position].reshuffles } else { 0 }
 }
 
 pub spec fn Results.is_new(self, count: Int) -> Bool {
   @all.size == count
     and @tally.games == 0
-    and every game in 0..count { @is_playing(game) and @reshuffles_of(game) == 0 }
+    and every position in 0..count { @is_playing(position) and @reshuffles_of(position) == 0 }
 }
 
 // Says whether all that's known of the other games is as it was before.
-pub spec fn Results.keeps_others(self, before: Results, game: Int) -> Bool {
+pub spec fn Results.keeps_others(self, before: Results, position: Int) -> Bool {
   @all.size == before.all.size
     and @outcomes.size == before.outcomes.size
     and every other in 0..@all.size {
-      other == game
+      other == position
         or (@all[other] == before.all[other] and @is_playing(other) == before.is_playing(other))
     }
 }

@@ -1,4 +1,5 @@
-// One board, and what its four legal swaps are worth for various goals, as the owner worked it out.
+// One board, and what its four legal swaps are worth for various goals. The worths follow from
+// the runs that are listed above `swaps`, and weren't taken from the code.
 import ../../core/level { Goal, Level }
 import ./grid { Cell, Grid, Place, Swap }
 
