@@ -6,8 +6,14 @@ set -e
 work=$(mktemp -d)
 trap 'rm -r "$work"' EXIT
 
-awk '/^```$/ { exit } is_code; /^```stet$/ { is_code = 1 }' README.md >"$work/first_example"
+# Prints README.md's first block of code in this language.
+first_block() {
+  awk -v start='```'"$1" 'is_code && /^```$/ { exit } is_code; $0 == start { is_code = 1 }' README.md
+}
+
+first_block stet >"$work/first_example"
 sh test/support/release.sh <"$work/first_example" >"$work/printed"
+first_block text | diff - "$work/printed"
 diff - "$work/printed" <<END
 won 10865 of 20000 (54.33% ± 0.70%), in 11.5 moves on average
 with one move less, it's harder
