@@ -25,6 +25,8 @@ pub fn play(rules: Rules, games: GameCount, seed: Int) -> Tally {
   spec var all = List<Outcome>()
   for i, part in parts {
     invariant total.games == if i < batches.size { batches[i].first } else { games }
+
+    // The total counts just the games of the batches so far, whose outcomes are in `all`.
     invariant Series { seed, first: 0, count: total.games }.has_outcomes(all, rules)
       and total.counts(all)
 
@@ -41,6 +43,7 @@ pub fn play(rules: Rules, games: GameCount, seed: Int) -> Tally {
     spec all = all + part.all
   }
 
+  // Those outcomes are the history that the claim asks for.
   prove total.counts(History { outcomes: all }.outcomes)
   total
 }

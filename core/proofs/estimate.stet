@@ -16,15 +16,12 @@ proof fn one_seed_has_one_tally(report: Estimate, seed: Int, games: GameCount, r
   claim report.tallies.has(seed) and report.tallies[seed].games == games
   claim every other, _ in report.tallies { other == seed }
 
-  prove report.games_of(seed) == games
   prove every other, _ in report.tallies { report.games_of(other) >= 1 }
 }
 
 proof fn one_key_has_one_value(tallies: Map<Int, Tally>, seed: Int) {
   require tallies.has(seed), every other, _ in tallies { other == seed }
   claim tallies.values().size == 1 and tallies.values()[0] == tallies[seed]
-
-  if tallies.size > 1 { prove tallies.keys()[0] != tallies.keys()[1] }
 }
 
 proof fn one_part_is_the_total(total: Tally, parts: [Tally]) {
