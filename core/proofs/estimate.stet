@@ -8,7 +8,12 @@ proof fn one_seed_is_the_total(report: Estimate, seed: Int, games: GameCount, ru
   one_seed_has_one_tally(report, seed, games, rules)
   one_key_has_one_value(report.tallies, seed)
   one_part_is_the_total(total_of(report), report.tallies.values())
-  prove total_of(report).agrees_with(report.tallies[seed])
+  agreeing_tallies_count_alike(total_of(report), report.tallies[seed], seed, rules)
+}
+
+proof fn agreeing_tallies_count_alike(a: Tally, b: Tally, seed: Int, rules: Rules) {
+  require a.agrees_with(b), is_of_first_games(b, seed, rules)
+  claim a.games == b.games and is_of_first_games(a, seed, rules)
 }
 
 proof fn one_seed_has_one_tally(report: Estimate, seed: Int, games: GameCount, rules: Rules) {
